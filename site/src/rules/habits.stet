@@ -1,0 +1,88 @@
+// The ways in which a student may misread pulses, and what such a student would answer.
+import ./bloch { Axis, Direction, Pulse, all_pulses, run }
+
+// A half turn ends in the same place whichever way it goes, so only these have a wrong way.
+pub type QuarterTurn = Pulse where it.turn != :half
+
+pub table AxisPair | first: Axis | second: Axis {
+  xy               | :x          | :y
+  yz               | :y          | :z
+  xz               | :x          | :z
+}
+
+fn AxisPair.exchange(self, axis: Axis) -> Axis {
+  if axis == @first { @second } else if axis == @second { @first } else { axis }
+}
+
+pub type Habit = wrong_way(QuarterTurn) | swapped(AxisPair) | reversed_order
+
+pub const quarter_turns: List<QuarterTurn> = all_pulses.filter_map(pulse => QuarterTurn.of(pulse))
+pub const wrong_ways: List<Habit> = quarter_turns.map(pulse => Habit.wrong_way(pulse))
+pub const swaps: List<Habit> = AxisPair.all.map(pair => Habit.swapped(pair))
+pub const all_habits: List<Habit> = wrong_ways + swaps + [Habit.reversed_order]
+
+// A student's belief that these pulses take the arrow from `start` to `end`. Clicking where the
+// arrow ends gives one, and so does choosing pulses for a goal.
+pub data Answer { start: Direction, pulses: List<Pulse>, end: Direction }
+
+pub fn Answer.is_right(self) -> Bool { run(@start, @pulses) == @end }
+
+// All the habits that one student has. With the defaults, it has none.
+pub data Mind { flipped: List<Pulse> = [], swap: AxisPair? = none, is_reversed: Bool = false }
+
+pub fn Mind.having(habit: Habit) -> Mind {
+  claim every other: Habit { result.has(other) == (other == habit) }
+
+  match habit {
+    :wrong_way(pulse) => Mind { flipped: [pulse] }
+    :swapped(pair) => Mind { swap: pair }
+    :reversed_order => Mind { is_reversed: true }
+  }
+}
+
+pub fn Mind.has(self, habit: Habit) -> Bool {
+  match habit {
+    :wrong_way(pulse) => @flipped.has(pulse)
+    :swapped(pair) => @swap == pair
+    :reversed_order => @is_reversed
+  }
+}
+
+pub fn Mind.habit_count(self) -> Int {
+  @flipped.size + (if @swap is none { 0 } else { 1 }) + (if @is_reversed { 1 } else { 0 })
+}
+
+fn Mind.misread_pulse(self, pulse: Pulse) -> Pulse {
+  turned = if @flipped.has(pulse) { pulse.inverse() } else { pulse }
+  pair = @swap else return turned
+  Pulse { ..turned, axis: pair.exchange(pulse.axis) }
+}
+
+// The pulses that this student really carries out when given these.
+pub fn Mind.misread(self, pulses: [Pulse]) -> List<Pulse> {
+  var imagined = pulses.map(pulse => @misread_pulse(pulse))
+  if @is_reversed { imagined.reverse() }
+  imagined
+}
+
+pub fn Mind.predict(self, start: Direction, pulses: [Pulse]) -> Direction {
+  run(start, @misread(pulses))
+}
+
+pub fn Mind.explains(self, answer: Answer) -> Bool {
+  @predict(answer.start, answer.pulses) == answer.end
+}
+
+// Every mix of habits that has at most one swap. A student who has two habits gives answers that
+// neither would explain alone, so answers are tested against all of these.
+pub const all_minds: List<Mind> = mix_habits()
+
+fn mix_habits() -> List<Mind> {
+  var minds: List<Mind> = [Mind {}] + AxisPair.all.map(pair => Mind { swap: pair })
+  minds += minds.map(mind => Mind { ..mind, is_reversed: true })
+  for pulse in quarter_turns {
+    minds += minds.map(mind => Mind { ..mind, flipped: mind.flipped + [pulse] })
+  }
+
+  minds
+}

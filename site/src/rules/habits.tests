@@ -1,0 +1,23 @@
+import ./notation { mx90, my90, x180, x90, y180, y90, z90 }
+
+expect Mind.having(:wrong_way(x90)).misread([x90, mx90, y90, x180]) == [mx90, mx90, y90, x180]
+expect Mind.having(:swapped(:xy)).misread([x90, my90, z90, x180]) == [y90, mx90, z90, y180]
+expect Mind.having(:swapped(:yz)).misread([x90, y90, z90]) == [x90, z90, y90]
+expect Mind.having(:swapped(:xz)).misread([x90, y90, z90]) == [z90, y90, x90]
+expect Mind.having(:reversed_order).misread([x90, y90, z90]) == [z90, y90, x90]
+
+test "a wrong way belongs to the pulse as it's written, even if its axis is swapped" {
+  mind = Mind { flipped: [x90], swap: :xy, is_reversed: true }
+  expect mind.misread([x90, y90]) == [x90, my90]
+}
+
+test "a student with no habits is always right" (answer: Answer) {
+  expect Mind {}.explains(answer) == answer.is_right()
+}
+
+test "each mix of the ten habits is there once" {
+  expect all_habits.size == 10
+  mixes = Set.of(all_minds.map(mind => all_habits.map(habit => mind.has(habit))))
+  expect all_minds.size == 64 * 4 * 2 and mixes.size == all_minds.size
+  expect all_minds.all(mind => mind.habit_count() == all_habits.count(habit => mind.has(habit)))
+}
