@@ -1,0 +1,93 @@
+// A probe asks where the arrow ends, in order to test for one habit.
+import random { Rng }
+import ./bloch { Direction, Pulse, all_pulses, run }
+import ./habits { Answer, Habit, Mind }
+
+// No other file can build or change one, so these hold for every probe that the page asks.
+pub type Probe {
+  pub readonly aim: Habit,
+  pub readonly start: Direction,
+  pub readonly pulses: List<Pulse>,
+}
+  // In a test of turning direction, no pulse meets an arrow that lies along its own axis.
+  claim if @aim is :wrong_way(_) {
+    every i in 0..@pulses.size { run(@start, @pulses[..i]).axis != @pulses[i].axis }
+  }
+  // A student who has just the habit that's tested for can't be right by accident.
+  claim Mind.having(@aim).predict(@start, @pulses) != run(@start, @pulses)
+
+// Returns none unless the pulses are a fair test of the habit.
+pub fn Probe.checked(aim: Habit, start: Direction, pulses: [Pulse]) -> Probe? {
+  if aim is :wrong_way(_) {
+    for i, pulse in pulses {
+      if run(start, pulses[..i]).axis == pulse.axis { return none }
+    }
+  }
+
+  if Mind.having(aim).predict(start, pulses) == run(start, pulses) { return none }
+  Probe { aim, start, pulses }
+}
+
+pub fn Probe.answer(self, end: Direction) -> Answer {
+  claim result.is_right() == (end == run(@start, @pulses))
+
+  Answer { start: @start, pulses: @pulses, end }
+}
+
+// It takes two pulses to have an order.
+pub fn fewest_pulses(aim: Habit) -> Size {
+  if aim is :reversed_order { 2 } else { 1 }
+}
+
+// Draws sequences until one is fair. `padding` is how many other pulses hide the ones under test.
+pub fn Probe.draw(aim: Habit, padding: Size, edit rng: Rng) -> Probe {
+  claim result.aim == aim
+  claim result.pulses.size == fewest_pulses(aim) + padding
+
+  loop {
+    pulses = pad(draw_core(aim, edit rng), padding, edit rng)
+    if Probe.checked(aim, pick(Direction.all, edit rng), pulses) is some(probe) { return probe }
+  }
+}
+
+fn draw_core(aim: Habit, edit rng: Rng) -> List<Pulse> {
+  match aim {
+    :wrong_way(pulse) => [pulse]
+    :swapped(pair) => {
+      [
+        pick(
+          all_pulses.filter(pulse => pulse.axis == pair.first or pulse.axis == pair.second),
+          edit rng,
+        ),
+      ]
+    }
+    :reversed_order => {
+      first = pick(all_pulses, edit rng)
+      [first, draw_neighbor(first, edit rng)]
+    }
+  }
+}
+
+// The padding goes on alternate sides, so that the core ends up in the middle.
+fn pad(take core: List<Pulse>, padding: Size, edit rng: Rng) -> List<Pulse> {
+  var pulses = core
+  first_side = rng.below(2)
+  for added in 0..padding {
+    if added % 2 == first_side {
+      pulses.insert(0, draw_neighbor(pulses[0], edit rng))
+    } else {
+      pulses.push(draw_neighbor(pulses[pulses.size - 1], edit rng))
+    }
+  }
+
+  pulses
+}
+
+// Two pulses in a row about one axis would only be one pulse in disguise.
+fn draw_neighbor(pulse: Pulse, edit rng: Rng) -> Pulse {
+  pick(all_pulses.filter(other => other.axis != pulse.axis), edit rng)
+}
+
+pub fn pick<T: Copy>(choices: [T], edit rng: Rng) -> T {
+  rng.choice(choices) else panic("there's nothing to pick from")
+}

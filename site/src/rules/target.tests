@@ -1,0 +1,19 @@
+import ./notation { my90, x90, y90, z180, z90 }
+
+const up_to_x = Target { start: :plus_z, goal: :plus_x }
+
+expect up_to_x.shortcut() == y90
+expect up_to_x.answer([y90]).is_right()
+expect up_to_x.answer([x90, z90]).is_right()
+expect up_to_x.answer(List.filled(1003, my90)).is_right()
+expect not up_to_x.answer([]).is_right()
+
+// Passing through the goal isn't ending there.
+expect not up_to_x.answer([y90, z180]).is_right()
+
+expect up_to_x.is_detour([x90, z90]) and not up_to_x.is_detour([z90, y90])
+
+test "all 24 targets come up" {
+  var rng = random.new(1)
+  expect Set.of(List.filled_by(500, _ => Target.draw(edit rng))).size == 24
+}
