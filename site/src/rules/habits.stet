@@ -86,3 +86,20 @@ fn mix_habits() -> List<Mind> {
 
   minds
 }
+
+// The prover can't unroll 512 minds, so the build works this out for it.
+const has_simple_minds: Bool =
+  all_minds.has(Mind {}) and all_habits.all(habit => all_minds.has(Mind.having(habit)))
+
+pub proof fn simple_minds_are_listed() {
+  claim all_minds.has(Mind {})
+  claim every habit in all_habits { all_minds.has(Mind.having(habit)) }
+
+  prove has_simple_minds
+}
+
+pub proof fn no_habits_means_right(answer: Answer) {
+  claim Mind {}.explains(answer) == answer.is_right()
+
+  prove Mind {}.misread(answer.pulses) == answer.pulses
+}

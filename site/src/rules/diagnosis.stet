@@ -1,0 +1,150 @@
+// Finds the simplest story that fits a student's answers. A story is a mix of habits. It pays for
+// each habit that it assumes, and pays more for each answer that it has to call a slip.
+import ./habits { Answer, Habit, Mind, all_habits, all_minds }
+
+const habit_cost = 2
+const slip_cost = 3
+
+// Each of these is the lead that two telling answers give, with none the other way.
+pub const suspect_lead = 2 * slip_cost - habit_cost
+pub const ruled_out_lead = -2 * slip_cost - habit_cost
+
+// A round gives up after this many slips, or this many answers.
+const most_slips = 4
+const most_answers = 24
+
+pub data Story { mind: Mind, cost: Int }
+
+fn slips(mind: Mind, answers: [Answer]) -> Int {
+  answers.count(answer => not mind.explains(answer))
+}
+
+fn cost(mind: Mind, answers: [Answer]) -> Int {
+  habit_cost * mind.habit_count() + slip_cost * slips(mind, answers)
+}
+
+// The cheapest story that has the habit, and the cheapest that doesn't.
+pub data Evidence { habit: Habit, guilty: Story, innocent: Story }
+
+pub fn Evidence.lead(self) -> Int { @innocent.cost - @guilty.cost }
+
+pub fn Evidence.is_ruled_out(self) -> Bool { @lead() <= ruled_out_lead }
+
+fn weigh(habit: Habit, stories: [Story]) -> Evidence {
+  Evidence {
+    habit,
+    guilty: cheapest(stories, habit, true),
+    innocent: cheapest(stories, habit, false),
+  }
+}
+
+fn cheapest(stories: [Story], habit: Habit, has_it: Bool) -> Story {
+  claim stories.has(result) and result.mind.has(habit) == has_it
+  claim every story in stories {
+    if story.mind.has(habit) == has_it { result.cost <= story.cost }
+  }
+
+  fitting = stories.filter(story => story.mind.has(habit) == has_it)
+  fitting.min_by(story => story.cost) else panic("some minds have each habit, and some don't")
+}
+
+pub fn weigh_all(answers: [Answer]) -> List<Evidence> {
+  claim result.map(item => item.habit) == all_habits
+  claim every item in result {
+    is_cheapest(item.guilty, item.habit, true, answers)
+      and is_cheapest(item.innocent, item.habit, false, answers)
+  }
+
+  stories = all_minds.map(mind => Story { mind, cost: cost(mind, answers) })
+  all_habits.map(habit => weigh(habit, stories))
+}
+
+spec fn is_cheapest(story: Story, habit: Habit, has_it: Bool, answers: [Answer]) -> Bool {
+  story.mind.has(habit) == has_it
+    and story.cost == cost(story.mind, answers)
+    and every mind in all_minds {
+      if mind.has(habit) == has_it { story.cost <= cost(mind, answers) }
+    }
+}
+
+pub type Verdict = suspect(Habit) | clear | no_pattern
+
+// Returns none while more answers are needed.
+pub fn diagnose(answers: [Answer]) -> Verdict? {
+  // Nobody is accused for a single mistake, or for none.
+  claim if result is some(:suspect(_)) { answers.count(answer => not answer.is_right()) >= 2 }
+
+  // If one habit explains every answer, the student is neither cleared nor accused of another.
+  claim every habit in all_habits {
+    if answers.all(answer => Mind.having(habit).explains(answer)) {
+      result != :clear and if result is some(:suspect(named)) { named == habit }
+    }
+  }
+
+  evidence = weigh_all(answers)
+  strongest = evidence.max_by(item => item.lead()) else panic("there are no habits")
+  proof lead_needs_mistakes(strongest, answers)
+  prove every habit in all_habits {
+    if answers.all(answer => Mind.having(habit).explains(answer)) {
+      strongest.lead() >= -habit_cost and (strongest.habit == habit or strongest.lead() <= 0)
+    }
+  } by {
+    steady_habit_leads(habit, strongest, answers)
+    if all_habits.find(habit) is some(at) { steady_habit_leads(habit, evidence[at], answers) }
+  }
+
+  if strongest.lead() >= suspect_lead { return :suspect(strongest.habit) }
+  if strongest.is_ruled_out() { return :clear }
+
+  best = if strongest.lead() > 0 { strongest.guilty } else { strongest.innocent }
+  if slips(best.mind, answers) >= most_slips or answers.size >= most_answers { return :no_pattern }
+  none
+}
+
+// Of the habits that would give this wrong answer by themselves, the one with the most evidence.
+pub fn likeliest_cause(answer: Answer, evidence: [Evidence]) -> Habit? {
+  claim if result is some(habit) {
+    Mind.having(habit).explains(answer) and not answer.is_right()
+  }
+
+  if answer.is_right() { return none }
+  causes = evidence.filter(item => Mind.having(item.habit).explains(answer))
+  causes.max_by(item => item.lead())?.habit
+}
+
+// One innocent story is that every mistake was a slip, and that limits any habit's lead.
+proof fn lead_needs_mistakes(item: Evidence, answers: [Answer]) {
+  require is_cheapest(item.guilty, item.habit, true, answers)
+  require is_cheapest(item.innocent, item.habit, false, answers)
+  claim item.innocent.cost - item.guilty.cost
+    <= slip_cost * answers.count(answer => not answer.is_right()) - habit_cost
+
+  habits.simple_minds_are_listed()
+  prove every answer in answers { Mind {}.explains(answer) == answer.is_right() } by {
+    habits.no_habits_means_right(answer)
+  }
+
+  prove slips(Mind {}, answers) == answers.count(answer => not answer.is_right())
+  prove item.guilty.cost >= habit_cost
+}
+
+// If one habit explains every answer, no story that has any habit can be cheaper.
+proof fn steady_habit_leads(habit: Habit, item: Evidence, answers: [Answer]) {
+  require all_habits.has(habit)
+  require is_cheapest(item.guilty, item.habit, true, answers)
+  require is_cheapest(item.innocent, item.habit, false, answers)
+  claim if answers.all(answer => Mind.having(habit).explains(answer)) {
+    if item.habit == habit {
+      item.guilty.cost <= item.innocent.cost + habit_cost
+    } else {
+      item.innocent.cost <= item.guilty.cost
+    }
+  }
+
+  habits.simple_minds_are_listed()
+  prove all_minds.has(Mind.having(habit))
+  prove item.guilty.cost >= habit_cost
+  if answers.all(answer => Mind.having(habit).explains(answer)) {
+    prove cost(Mind.having(habit), answers) == habit_cost
+  }
+}

@@ -1,0 +1,46 @@
+import ./notation { x180, x90, y90, z90 }
+
+const flipped_from_top = Answer { start: :plus_z, pulses: [x90], end: :plus_y }
+const flipped_from_side = Answer { start: :plus_y, pulses: [x90], end: :minus_z }
+const right_from_top = Answer { start: :plus_z, pulses: [x90], end: :minus_y }
+const along_the_axis = Answer { start: :plus_x, pulses: [x90], end: :plus_x }
+const wild_guess = Answer { start: :plus_z, pulses: [x180], end: :plus_y }
+
+fn lead_of(habit: Habit, answers: [Answer]) -> Int? {
+  weigh_all(answers).first_where(item => item.habit == habit)?.lead()
+}
+
+expect diagnose([]) is none
+expect diagnose([flipped_from_top]) is none
+expect diagnose([flipped_from_top, flipped_from_side]) == :suspect(:wrong_way(x90))
+expect diagnose([flipped_from_top, right_from_top, flipped_from_side]) is none
+expect diagnose(List.filled(3, wild_guess)) is none
+expect diagnose(List.filled(4, wild_guess)) == :no_pattern
+expect diagnose(List.filled(23, right_from_top)) is none
+expect diagnose(List.filled(24, right_from_top)) == :no_pattern
+
+test "an arrow along the pulse's axis says nothing about which way it turns" {
+  expect lead_of(:wrong_way(x90), []) == -2
+  expect lead_of(:wrong_way(x90), [along_the_axis, along_the_axis]) == -2
+  expect lead_of(:wrong_way(x90), [right_from_top, right_from_top]) == -8
+}
+
+test "swapped axes are found" {
+  answers = [
+    Answer { start: :plus_z, pulses: [x90], end: :plus_x },
+    Answer { start: :plus_z, pulses: [y90], end: :minus_y },
+  ]
+
+  expect diagnose(answers) == :suspect(:swapped(:xy))
+}
+
+test "earlier answers decide between two habits that give the same mistake" {
+  // The right answer is +x. Turning either pulse the wrong way gives −x.
+  mistake = Answer { start: :plus_z, pulses: [x90, z90], end: :minus_x }
+  expect diagnose([mistake, mistake]) is none
+  expect likeliest_cause(mistake, weigh_all([flipped_from_top, mistake])) == :wrong_way(x90)
+  expect likeliest_cause(mistake, weigh_all([right_from_top, mistake])) == :wrong_way(z90)
+}
+
+expect likeliest_cause(wild_guess, weigh_all([wild_guess])) is none
+expect likeliest_cause(along_the_axis, weigh_all([])) is none
