@@ -5,12 +5,12 @@ import ./habits { Answer, Habit, Mind, all_habits, all_minds }
 const habit_cost = 2
 const slip_cost = 3
 
-// Each of these is the lead that two telling answers give, with none the other way.
-pub const suspect_lead = 2 * slip_cost - habit_cost
+// With no answers the other way, it takes three to suspect a habit and two to rule it out.
+pub const suspect_lead = 3 * slip_cost - habit_cost
 pub const ruled_out_lead = -2 * slip_cost - habit_cost
 
 // A round gives up after this many slips, or this many answers.
-const most_slips = 4
+const most_slips = 5
 const most_answers = 24
 
 pub data Story { mind: Mind, cost: Int }
@@ -20,7 +20,13 @@ fn slips(mind: Mind, answers: [Answer]) -> Int {
 }
 
 fn cost(mind: Mind, answers: [Answer]) -> Int {
-  habit_cost * mind.habit_count() + slip_cost * slips(mind, answers)
+  habit_cost * mind.habit_count() - handedness_discount(mind) + slip_cost * slips(mind, answers)
+}
+
+// Wrong ways come together, so each after the first costs less. To turn all six the wrong way is
+// just to use the left hand, which costs little more than one habit.
+fn handedness_discount(mind: Mind) -> Int {
+  if mind.is_left_handed() { 5 * habit_cost - 1 } else { max(mind.flipped.size - 1, 0) }
 }
 
 // The cheapest story that has the habit, and the cheapest that doesn't.
@@ -71,8 +77,8 @@ pub type Verdict = suspect(Habit) | clear | no_pattern
 
 // Returns none while more answers are needed.
 pub fn diagnose(answers: [Answer]) -> Verdict? {
-  // Nobody is accused for a single mistake, or for none.
-  claim if result is some(:suspect(_)) { answers.count(answer => not answer.is_right()) >= 2 }
+  // Nobody is accused with fewer than three mistakes.
+  claim if result is some(:suspect(_)) { answers.count(answer => not answer.is_right()) >= 3 }
 
   // If one habit explains every answer, the student is neither cleared nor accused of another.
   claim every habit in all_habits {

@@ -12,10 +12,14 @@ fn lead_of(habit: Habit, answers: [Answer]) -> Int? {
 
 expect diagnose([]) is none
 expect diagnose([flipped_from_top]) is none
-expect diagnose([flipped_from_top, flipped_from_side]) == :suspect(:wrong_way(x90))
-expect diagnose([flipped_from_top, right_from_top, flipped_from_side]) is none
-expect diagnose(List.filled(3, wild_guess)) is none
-expect diagnose(List.filled(4, wild_guess)) == :no_pattern
+expect diagnose([flipped_from_top, flipped_from_side]) is none
+
+expect diagnose([flipped_from_top, flipped_from_side, flipped_from_top])
+  == :suspect(:wrong_way(x90))
+
+expect diagnose([flipped_from_top, right_from_top, flipped_from_side, flipped_from_top]) is none
+expect diagnose(List.filled(4, wild_guess)) is none
+expect diagnose(List.filled(5, wild_guess)) == :no_pattern
 expect diagnose(List.filled(23, right_from_top)) is none
 expect diagnose(List.filled(24, right_from_top)) == :no_pattern
 
@@ -29,6 +33,7 @@ test "swapped axes are found" {
   answers = [
     Answer { start: :plus_z, pulses: [x90], end: :plus_x },
     Answer { start: :plus_z, pulses: [y90], end: :minus_y },
+    Answer { start: :plus_y, pulses: [x180], end: :plus_y },
   ]
 
   expect diagnose(answers) == :suspect(:swapped(:xy))
@@ -37,7 +42,7 @@ test "swapped axes are found" {
 test "earlier answers decide between two habits that give the same mistake" {
   // The right answer is +x. Turning either pulse the wrong way gives −x.
   mistake = Answer { start: :plus_z, pulses: [x90, z90], end: :minus_x }
-  expect diagnose([mistake, mistake]) is none
+  expect diagnose([mistake, mistake, mistake]) is none
   expect likeliest_cause(mistake, weigh_all([flipped_from_top, mistake])) == :wrong_way(x90)
   expect likeliest_cause(mistake, weigh_all([right_from_top, mistake])) == :wrong_way(z90)
 }

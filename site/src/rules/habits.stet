@@ -52,6 +52,8 @@ pub fn Mind.habit_count(self) -> Int {
   @flipped.size + (if @swap is none { 0 } else { 1 }) + (if @is_reversed { 1 } else { 0 })
 }
 
+pub fn Mind.is_left_handed(self) -> Bool { @flipped.size == quarter_turns.size }
+
 fn Mind.misread_pulse(self, pulse: Pulse) -> Pulse {
   turned = if @flipped.has(pulse) { pulse.inverse() } else { pulse }
   pair = @swap else return turned

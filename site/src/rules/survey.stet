@@ -1,0 +1,38 @@
+// Chooses the questions that will tell the most about a student's habits.
+import random { Rng }
+import ./diagnosis { Evidence, weigh_all }
+import ./habits { Answer }
+import ./probe { Probe }
+import ./target { Target }
+
+const questions_per_target = 4
+const probes_to_compare = 16
+
+pub type Question = predict(Probe) | steer(Target)
+
+pub fn next_question(answers: [Answer], edit rng: Rng) -> Question {
+  if answers.size % questions_per_target == 2 { return :steer(Target.draw(edit rng)) }
+
+  // The shuffle breaks ties, so that each round takes the habits in a new order.
+  var evidence = weigh_all(answers)
+  rng.shuffle(edit evidence)
+  aim = evidence.max_by(item => item.lead()) else panic("there are no habits")
+
+  // A round warms up on short sequences, and goes back to them to follow up a mistake.
+  length = if aim.lead() > 0 or answers.size < 4 { 2 } else { 3 }
+  padding = length - probe.fewest_pulses(aim.habit)
+  drawn = List.filled_by(probes_to_compare, _ => Probe.draw(aim.habit, padding, edit rng))
+  best = drawn.max_by(one => (separates(one, aim), doubts_tested(one, evidence)))
+    else panic("no probes were drawn")
+  :predict(best)
+}
+
+// Whether the best stories for and against a habit would answer this probe differently.
+fn separates(question: Probe, evidence: Evidence) -> Bool {
+  guilty_end = evidence.guilty.mind.predict(question.start, question.pulses)
+  guilty_end != evidence.innocent.mind.predict(question.start, question.pulses)
+}
+
+fn doubts_tested(question: Probe, evidence: [Evidence]) -> Int {
+  evidence.count(item => not item.is_ruled_out() and separates(question, item))
+}

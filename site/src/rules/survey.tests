@@ -1,0 +1,50 @@
+import ./bloch { Direction }
+import ./diagnosis { Verdict, diagnose }
+import ./habits { Mind, all_habits, all_minds }
+import ./students { answer_of }
+
+// Plays a round, and returns its verdict and how many answers it took. At the positions in
+// `guesses`, the student clicks anywhere.
+fn play(mind: Mind, seed: Int, guesses: [Int] = []) -> (Verdict, Int) {
+  var rng = random.new(seed), answers = List<Answer>()
+  loop {
+    if diagnose(answers) is some(verdict) { return (verdict, answers.size) }
+    var answer = answer_of(mind, next_question(answers, edit rng))
+    if guesses.has(answers.size) { answer.end = probe.pick(Direction.all, edit rng) }
+    answers.push(answer)
+  }
+}
+
+test "a student with no habits is cleared within ten questions" {
+  for seed in 0..30 {
+    (verdict, asked) = play(Mind {}, seed)
+    expect verdict == :clear and asked <= 10
+  }
+}
+
+test "a student who slips once is still cleared" {
+  for seed in 0..32 { expect play(Mind {}, seed, guesses: [seed % 8]).0 == :clear }
+}
+
+test "each habit is named within twelve questions" {
+  habit = all_habits[each(0..10)]
+  for seed in 0..10 {
+    (verdict, asked) = play(Mind.having(habit), seed)
+    expect verdict == :suspect(habit) and asked <= 12
+  }
+}
+
+test "a student with any mix of habits is told of one that they have" {
+  set_time_limit(120s)
+  for seed, mind in all_minds {
+    if mind.habit_count() > 0 {
+      expect play(mind, seed).0 is :suspect(habit) and mind.has(habit)
+    }
+  }
+}
+
+test "someone who clicks at random is never cleared, and seldom accused" {
+  verdicts = List.filled_by(100, seed => play(Mind {}, seed, guesses: List.filled_by(24, i => i)).0)
+  expect not verdicts.has(:clear)
+  expect verdicts.count(verdict => verdict is :suspect(_)) <= 10
+}
