@@ -1,6 +1,7 @@
 // Simulated students, for the tests of whole rounds.
 import ./bloch { Pulse, all_pulses }
 import ./habits { Answer, Mind }
+import ./session { Move, Step }
 import ./survey { Question }
 import ./target { Target }
 
@@ -14,5 +15,13 @@ pub fn answer_of(mind: Mind, question: Question) -> Answer {
   match question {
     :predict(probe) => probe.answer(mind.predict(probe.start, probe.pulses))
     :steer(goal) => goal.answer(route_of(mind, goal))
+  }
+}
+
+pub fn move_of(mind: Mind, step: Step, seed: Int) -> Move {
+  match step {
+    :asking(:predict(probe)) => :point(mind.predict(probe.start, probe.pulses))
+    :asking(:steer(goal)) => :fire(route_of(mind, goal))
+    else => :go_on(seed)
   }
 }

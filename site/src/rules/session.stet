@@ -1,0 +1,141 @@
+// The drill's course. A round asks questions until there's a verdict. If that names a habit, the
+// habit is taught alone, and then practiced in longer and longer sequences.
+import random { Rng }
+import ./bloch { Direction, Pulse, run }
+import ./diagnosis { diagnose, likeliest_cause, weigh_all }
+import ./habits { Answer, Habit, Mind }
+import ./probe { Probe, fewest_pulses }
+import ./survey { Question, next_question }
+
+pub const rungs = 4
+pub const most_misses = 3
+
+// `rung` counts the right answers so far, and is how many other pulses hide the suspect next.
+pub data Practice { habit: Habit, rung: Size = 0, misses: Size = 0 }
+
+pub data Entry { question: Question, answer: Answer, cause: Habit? }
+
+pub type Outcome = clear | no_pattern | mended(Habit) | unmended(Habit)
+
+pub type Step = asking(Question) | reviewing(Entry) | teaching(Habit) | finished(Outcome)
+
+// All that a student can do.
+pub type Move = point(Direction) | fire(List<Pulse>) | go_on(seed: Int)
+
+pub type Session {
+  pub readonly step: Step,
+  // This round's answers, apart from practice. A lesson changes the student, so rounds share none.
+  pub readonly answers: List<Answer> = [],
+  pub readonly practice: Practice? = none,
+  pub readonly log: List<Entry> = [],
+  pub readonly outcomes: List<Outcome> = [],
+}
+  // Each practice question tests the suspected habit, behind one more pulse for each rung.
+  claim if @practice is some(practice) and @step is :asking(question) {
+    question is :predict(asked)
+      and asked.aim == practice.habit
+      and asked.pulses.size == fewest_pulses(practice.habit) + practice.rung
+  }
+
+// Everyone starts with the lab's most common pulse, on the ground state.
+pub fn Session.new() -> Session {
+  pulse = Pulse { axis: :x, turn: :plus }
+  opener = Probe.checked(:wrong_way(pulse), :plus_z, [pulse]) else panic("the opener is fair")
+  Session { step: :asking(:predict(opener)) }
+}
+
+// A move that doesn't fit the step, such as a second answer to one question, does nothing.
+pub fn Session.play(edit self, move: Move) {
+  claim if old @step is :asking(:predict(asked)) and move is :point(end) {
+    @step is :reviewing(entry)
+      and entry.answer.is_right() == (run(asked.start, asked.pulses) == end)
+  }
+
+  claim if old @step is :asking(:steer(target)) and move is :fire(pulses) {
+    @step is :reviewing(entry)
+      and entry.answer.is_right() == (run(target.start, pulses) == target.goal)
+  }
+
+  claim if old @step is not :asking(_) { @log == old @log }
+
+  match (@step, move) {
+    (:asking(:predict(asked)), :point(end)) => @record(:predict(asked), asked.answer(end))
+    (:asking(:steer(target)), :fire(pulses)) => @record(:steer(target), target.answer(pulses))
+    (_, :go_on(seed)) => @go_on(seed)
+    else => {}
+  }
+}
+
+fn Session.record(edit self, question: Question, answer: Answer) {
+  if @practice is none { @answers.push(answer) }
+  entry = Entry { question, answer, cause: @cause_of(answer) }
+  @log.push(entry)
+  @step = :reviewing(entry)
+  if edit @practice is some(practice) {
+    if answer.is_right() { practice.rung += 1 } else { practice.misses += 1 }
+  }
+}
+
+fn Session.cause_of(self, answer: Answer) -> Habit? {
+  if @practice is some(practice) and Mind.having(practice.habit).explains(answer) {
+    return practice.habit
+  }
+
+  likeliest_cause(answer, weigh_all(@answers))
+}
+
+fn Session.go_on(edit self, seed: Int) {
+  var rng = random.new(seed)
+  match (@step, @practice) {
+    (:asking(_), _) => {}
+    (:finished(_), _) => @start_round(edit rng)
+    (_, none) => @go_on_surveying(edit rng)
+    (:teaching(_), some(practice)) => @ask_practice(practice, edit rng)
+    (:reviewing(entry), some(practice)) => @go_on_practicing(practice, entry, edit rng)
+  }
+}
+
+fn Session.start_round(edit self, edit rng: Rng) {
+  @answers = []
+  @practice = none
+  @step = :asking(next_question([], edit rng))
+}
+
+fn Session.go_on_surveying(edit self, edit rng: Rng) {
+  require @practice is none
+
+  match diagnose(@answers) {
+    none => @step = :asking(next_question(@answers, edit rng))
+    some(:clear) => @finish(:clear)
+    some(:no_pattern) => @finish(:no_pattern)
+    some(:suspect(habit)) => {
+      @step = :teaching(habit)
+      @practice = Practice { habit }
+    }
+  }
+}
+
+fn Session.go_on_practicing(edit self, practice: Practice, last: Entry, edit rng: Rng) {
+  require @practice == practice
+
+  if practice.rung >= rungs {
+    @finish(:mended(practice.habit))
+  } else if practice.misses >= most_misses {
+    @finish(:unmended(practice.habit))
+  } else if last.cause == practice.habit {
+    @step = :teaching(practice.habit)
+  } else {
+    @ask_practice(practice, edit rng)
+  }
+}
+
+fn Session.ask_practice(edit self, practice: Practice, edit rng: Rng) {
+  require @practice == practice
+
+  @step = :asking(:predict(Probe.draw(practice.habit, practice.rung, edit rng)))
+}
+
+fn Session.finish(edit self, outcome: Outcome) {
+  @outcomes.push(outcome)
+  @step = :finished(outcome)
+}

@@ -1,0 +1,84 @@
+import ./habits { all_habits }
+import ./notation { x90 }
+import ./students { move_of }
+
+// Answers the question that's open, and goes on from its review.
+fn answer_as(edit session: Session, mind: Mind) {
+  for _ in 0..2 { session.play(move_of(mind, session.step, session.log.size)) }
+}
+
+fn taught(habit: Habit) -> Session {
+  var session = Session()
+  while session.step is :asking(_) { answer_as(edit session, Mind.having(habit)) }
+  expect session.step == :teaching(habit)
+  session.play(:go_on(0))
+  session
+}
+
+fn length_asked(session: Session) -> Int? {
+  if session.step is :asking(:predict(asked)) { asked.pulses.size } else { none }
+}
+
+test "a habit is taught, hidden in longer and longer sequences, and mended" {
+  habit = all_habits[each(0..10)]
+  var session = taught(habit), lengths = List<Int>()
+  surveyed = session.answers.size
+  while length_asked(session) is some(length) {
+    lengths.push(length)
+    answer_as(edit session, Mind {})
+  }
+
+  expect lengths == (if habit == :reversed_order { [2, 3, 4, 5] } else { [1, 2, 3, 4] })
+  expect session.step == :finished(:mended(habit))
+  expect session.answers.size == surveyed and session.log.size == surveyed + 4
+}
+
+test "the next round doesn't hold a mended habit against the student" {
+  var session = taught(:wrong_way(x90))
+  while session.step is :asking(_) { answer_as(edit session, Mind {}) }
+  session.play(:go_on(0))
+  while session.step is :asking(_) { answer_as(edit session, Mind {}) }
+  expect session.outcomes == [:mended(:wrong_way(x90)), :clear]
+}
+
+test "a relapse brings the lesson back, and the third ends the round" {
+  habit = Habit.swapped(:yz)
+  var session = taught(habit)
+  for _ in 0..2 {
+    answer_as(edit session, Mind.having(habit))
+    expect session.step == :teaching(habit)
+    session.play(:go_on(0))
+    expect length_asked(session) == 1
+  }
+
+  answer_as(edit session, Mind.having(habit))
+  expect session.step == :finished(:unmended(habit))
+}
+
+test "some other mistake repeats the rung without the lesson" {
+  var session = taught(:wrong_way(x90))
+  session.play(:point(:plus_x))
+  session.play(:go_on(0))
+  expect length_asked(session) == 1 and session.practice?.misses == 1
+}
+
+test "a question can't be skipped, answered in the wrong form or answered twice" {
+  var session = Session()
+  session.play(:go_on(0))
+  session.play(:fire([x90]))
+  expect session == Session()
+  session.play(:point(:plus_y))
+  session.play(:point(:minus_y))
+  expect session.log.map(entry => entry.answer.end) == [:plus_y]
+}
+
+test "whatever a student does, a round ends" (moves: List<Move>, end: Direction) {
+  var session = Session()
+  for move in moves { session.play(move) }
+  for seed in 0..40 {
+    if not session.outcomes.is_empty() { break }
+    for move in [Move.point(end), Move.fire([x90]), Move.go_on(seed)] { session.play(move) }
+  }
+
+  expect not session.outcomes.is_empty()
+}
