@@ -1,0 +1,35 @@
+import test_tabs { css, open_tab }
+import ../reading { drawn }
+
+with test_tabs
+
+test "the arrow is drawn to the direction that's picked" {
+  tab = open_tab("/")
+  for label in ["+x", "−x", "+y", "−y", "−z", "+z"] {
+    tab.click(label)
+    expect drawn(tab) == label
+  }
+}
+
+test "a tap on a dot picks it, but a drag from one only turns the view" {
+  tab = open_tab("/")
+  tab.point_at(css(".globe"), 454.0, 337.0)
+  tab.pointer_down()
+  tab.pointer_up()
+  expect drawn(tab) == "+y"
+
+  tab.point_at(css(".globe"), 200.0, 350.0)
+  tab.pointer_down()
+  tab.point_at(css(".globe"), 230.0, 350.0)
+  tab.pointer_up()
+  expect drawn(tab) is none
+  tab.click("Reset view")
+  expect drawn(tab) == "+y"
+}
+
+test "a touch that's interrupted picks nothing" {
+  tab = open_tab("/")
+  tab.finger_down(css(".globe"), 454.0, 337.0)
+  tab.cancel_touch()
+  expect drawn(tab) == "+z"
+}
