@@ -8,6 +8,7 @@
   --background: light-dark(#f9f7f1, #0b0f1e);
   --right: light-dark(#12703f, #7fe3a9);
   --wrong: light-dark(#a8440a, #ffab5e);
+  --font-size: 1rem;
   --font-heading: "Iowan Old Style", "Palatino Linotype", Palatino, Georgia, "Liberation Serif", serif;
 }
 
@@ -15,3 +16,38 @@
 .axis-x { --axis: light-dark(#b7235c, #ff9cc0) }
 .axis-y { --axis: light-dark(#0a6f72, #6fe3dc) }
 .axis-z { --axis: light-dark(#5a3fc4, #c7b8ff) }
+
+.page { max-width: 78rem; margin-inline: auto; padding: 1rem clamp(.75rem, 3vw, 2rem) 2rem }
+
+.masthead { display: flex; flex-wrap: wrap; align-items: center; gap: .25rem 1.25rem; margin-bottom: 1rem }
+.masthead h1 { margin: 0 auto 0 0; color: var(--primary-text); font-size: clamp(1.3rem, 3vw, 1.8rem); font-style: italic }
+
+/* On a phone the sphere comes between the question and its answer. With room, it's beside both. */
+.bench {
+  display: grid;
+  grid-template: "prompt" "stage" "details" / minmax(0, 36rem);
+  justify-content: center;
+  align-items: start;
+  gap: 1rem 2.5rem;
+}
+@media (min-width: 56rem) {
+  .bench {
+    grid-template:
+      "stage prompt" auto
+      "stage details" 1fr
+      / min(50%, max(24rem, 100dvh - 10rem)) minmax(0, 38rem);
+  }
+}
+
+.prompt { grid-area: prompt; display: grid; gap: .5rem }
+.prompt h2 { margin: 0; font: 700 clamp(1.5rem, 3vw, 2.2rem)/1.15 var(--font-heading); outline: none }
+.prompt .circuit { font-size: clamp(.9rem, 1.5vw, 1.15rem) }
+.details { grid-area: details; display: grid; grid-template-columns: minmax(0, 1fr); gap: 1rem }
+.prompt p, .details p { margin: 0 }
+
+.eyebrow {
+  color: var(--muted-foreground);
+  font: 600 .75rem var(--font-sans);
+  letter-spacing: .08em;
+  text-transform: uppercase;
+}

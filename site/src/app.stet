@@ -1,10 +1,10 @@
-import ./parts/sphere { Sphere }
-import ./rules/bloch { Direction }
-
-var arrow = Direction.plus_z
+import ./screens/playground { Playground }
 
 view Page() {
-  <main class="flow narrow dark">
-    <Sphere arrow={@arrow} can_pick={true} on.pick={@arrow = value}/>
+  <main class="page">
+    <header class="masthead">
+      <h1>"Where the Qubit Points"</h1>
+    </header>
+    <Playground/>
   </main>
 }

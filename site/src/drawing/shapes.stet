@@ -1,5 +1,5 @@
 // The sphere's lines and arrows, as SVG paths.
-import ../rules/bloch { Axis, Direction }
+import ../rules/bloch { Axis, Direction, Pulse, positive_end }
 import ./space { Camera, Spot, Vector, vector_of }
 
 const segments_per_quarter = 18.0
@@ -15,8 +15,10 @@ pub fn arc(from: Vector, axis: Axis, quarters: F64) -> List<Vector> {
 }
 
 // The great circle that goes round an axis.
-pub fn equator(axis: Axis) -> List<Vector> {
-  arc(vector_of(if axis == :z { Direction.plus_x } else { Direction.plus_z }), axis, 4.0)
+pub fn equator(axis: Axis) -> List<Vector> { arc(square_to(axis), axis, 4.0) }
+
+fn square_to(axis: Axis) -> Vector {
+  vector_of(if axis == :z { Direction.plus_y } else { Direction.plus_z })
 }
 
 // A line on the sphere, in two paths, so that the part on the far side can be fainter.
@@ -43,4 +45,27 @@ pub fn arrowhead(base: Spot, tip: Spot, half_width: F64) -> Text {
   left = Spot { x: base.x + across, y: base.y + down }
   right = Spot { x: base.x - across, y: base.y - down }
   line([tip, left, right]) + "Z"
+}
+
+// Specks in the glaze show that a pulse turns the whole sphere. They have a cube's symmetry, so
+// they look the same after any pulse as they did before it.
+pub const specks: List<Vector> = scatter_specks()
+
+fn scatter_specks() -> List<Vector> {
+  steps = [-1.0, -0.3, 0.3, 1.0]
+  grid = steps.flat_map(x => steps.flat_map(y => steps.map(z => Vector { x, y, z })))
+  grid.filter(point => point.length() > 1.0).map(point => point.scaled(1.0 / point.length()))
+}
+
+// A dot for each of the points that's on the near side.
+pub fn dots(points: [Vector], camera: Camera) -> Text {
+  near = points.map(point => camera.project(point)).filter(spot => spot.nearness > 0.0)
+  near.map(spot => line([spot, spot])).join("")
+}
+
+// Most of a ring round the positive half of the axis, which runs the way the pulse turns.
+pub fn curl(pulse: Pulse) -> List<Vector> {
+  hub = vector_of(positive_end(pulse.axis)).scaled(0.7)
+  quarters = if pulse.turn == :minus { -3.4 } else { 3.4 }
+  arc(square_to(pulse.axis).scaled(0.19), pulse.axis, quarters).map(point => point.plus(hub))
 }

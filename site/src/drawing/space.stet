@@ -8,7 +8,7 @@ pub const middle = picture_size / 2.0
 pub const radius = 188.0
 
 // Each direction's label is this many radii from the middle.
-pub const label_distance = 1.36
+const label_distance = 1.36
 
 const degree = pi / 180.0
 const dot_reach = 24.0
@@ -23,6 +23,12 @@ pub fn vector_of(arrow: Direction) -> Vector {
 pub fn Vector.scaled(self, factor: F64) -> Vector {
   Vector { x: @x * factor, y: @y * factor, z: @z * factor }
 }
+
+pub fn Vector.plus(self, other: Vector) -> Vector {
+  Vector { x: @x + other.x, y: @y + other.y, z: @z + other.z }
+}
+
+pub fn Vector.length(self) -> F64 { @x.hypot(@y).hypot(@z) }
 
 pub fn Vector.turned(self, axis: Axis, quarters: F64) -> Vector {
   angle = quarters * pi / 2.0

@@ -1,0 +1,47 @@
+// A sphere to fire pulses at, where nothing is scored.
+import icons { Icon }
+import ../drawing/film { Film }
+import ../parts/pulses { Circuit, Rack }
+import ../parts/stage { Stage }
+import ../rules/bloch { Pulse, run }
+
+var fired = Film { start: :plus_z }
+
+fn fire(pulse: Pulse) {
+  @fired.seen = @fired.pulses.size
+  @fired.pulses.push(pulse)
+}
+
+fn undo() {
+  _ = @fired.pulses.pop()
+  @fired.seen = @fired.pulses.size
+}
+
+pub view Playground() {
+  live end = run(@fired.start, @fired.pulses)
+
+  <div class="bench">
+    <header class="prompt">
+      <p class="eyebrow">"Nothing here is scored"</p>
+      <h2>"Fire a pulse, and watch"</h2>
+      <p class="muted">"To start somewhere else, click a direction on the sphere."</p>
+    </header>
+    <Stage film={@fired} can_pick={true} on.pick={@fired = Film { start: value }}/>
+    <div class="details">
+      <Rack on.choose={fire(value)}/>
+      <div class="row">
+        <button disabled={@fired.pulses.is_empty()} on.click={undo()}>
+          <Icon name={icons.undo_2}/>"Undo"
+        </button>
+        <button
+          disabled={@fired.pulses.is_empty()}
+          on.click={@fired = Film { start: @fired.start }}
+        >
+          "Clear"
+        </button>
+        <p role="status">"The arrow is at {@end.label}, which is {@end.ket}."</p>
+      </div>
+      <Circuit start={@fired.start.label} pulses={@fired.pulses} end={@end.label}/>
+    </div>
+  </div>
+}
