@@ -1,10 +1,33 @@
+import widgets/tabs
+import ./screens/drill { Drill }
 import ./screens/playground { Playground }
+
+table Screen | title: Str {
+  drill      | "Drill"
+  playground | "Playground"
+}
+
+var screen = Screen.drill
 
 view Page() {
   <main class="page">
     <header class="masthead">
       <h1>"Where the Qubit Points"</h1>
+      <tabs.Tabs
+        id="screens"
+        aria-label="Screens"
+        items={Screen.all}
+        selected={@screen}
+        on.select={@screen = value}
+      >
+        view label(tab) { {tab.title} }
+      </tabs.Tabs>
     </header>
-    <Playground/>
+    <tabs.Panel id="screens">
+      match @screen {
+        :drill => <Drill/>
+        :playground => <Playground/>
+      }
+    </tabs.Panel>
   </main>
 }

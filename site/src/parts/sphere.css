@@ -35,3 +35,30 @@
 }
 
 .reset { position: absolute; top: 0; right: 11%; color: inherit }
+
+.tags {
+  position: absolute;
+  z-index: 3;
+  display: grid;
+  justify-items: center;
+  gap: 2px;
+  translate: -50% max(21px, 4.9cqw);
+  pointer-events: none;
+}
+.tags.above { translate: -50% calc(-100% - max(21px, 4.9cqw)) }
+
+/* At the top and the bottom there's room for only one line. */
+.tags.plus_z, .tags.minus_z { grid-auto-flow: column }
+
+.tag {
+  padding: .05em .55em;
+  border-radius: 1em;
+  background: #dfe8ff;
+  color: var(--cobalt);
+  font-size: max(11px, 2.2cqw);
+  font-weight: 700;
+  white-space: nowrap;
+}
+.tag.goal { background: #ffe27a }
+.tag.guess { background: var(--wrong) }
+.tag.finish { background: var(--right) }

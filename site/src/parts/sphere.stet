@@ -2,14 +2,15 @@
 import icons { Icon }
 import extra/gestures
 import ../drawing/film { Film }
-import ../drawing/space { Camera, picture_size }
+import ../drawing/space { Camera, middle, picture_size }
+import ../drawing/staging { Tag }
 import ../rules/bloch { Direction, run }
 import ./scene { Arrows, Globe }
 
 // Every sphere shares this, so the view stays put from one screen to the next.
 var camera = Camera {}
 
-pub view Sphere(film: Film, time: F64, can_pick: Bool, on.pick: Direction) {
+pub view Sphere(film: Film, time: F64, tags: List<Tag>, can_pick: Bool, on.pick: Direction) {
   var pointers = gestures.Pointers.new()
 
   fn drag(event: PointerEvent) {
@@ -44,6 +45,9 @@ pub view Sphere(film: Film, time: F64, can_pick: Bool, on.pick: Direction) {
     for end in Direction.all {
       <Pole end={end} disabled={not can_pick} on.click={on.pick(end)}/>
     }
+    for end in Direction.all {
+      <Tags end={end} tags={tags.filter(tag => tag.at == end)}/>
+    }
     if @camera != Camera {} {
       <button class="reset ghost small" on.click={@camera = Camera {}}>
         <Icon name={icons.rotate_3d}/>"Reset view"
@@ -72,4 +76,20 @@ view Pole(end: Direction, ...button) {
     <b>{end.label}</b>
     <span>{end.ket}</span>
   </button>
+}
+
+view Tags(end: Direction, tags: List<Tag>) {
+  live spot = @camera.label_spot(end)
+
+  <div
+    class="tags {end.name}"
+    class.above={@spot.y < middle}
+    style.left="{100.0 * @spot.x / picture_size}%"
+    style.top="{100.0 * @spot.y / picture_size}%"
+    aria-hidden="true"
+  >
+    for tag in tags key tag.mark {
+      <span class="tag {tag.mark.name}">{tag.mark.caption}</span>
+    }
+  </div>
 }

@@ -1,10 +1,11 @@
-import test_tabs { css, open_tab }
+import test_tabs { css }
+import ../pupil { open_playground }
 import ../reading { drawn }
 
 with test_tabs
 
 test "the arrow is drawn to the direction that's picked" {
-  tab = open_tab("/")
+  tab = open_playground()
   for label in ["+x", "−x", "+y", "−y", "−z", "+z"] {
     tab.click(label)
     expect drawn(tab) == label
@@ -12,7 +13,7 @@ test "the arrow is drawn to the direction that's picked" {
 }
 
 test "a tap on a dot picks it, but a drag from one only turns the view" {
-  tab = open_tab("/")
+  tab = open_playground()
   tab.point_at(css(".globe"), 454.0, 337.0)
   tab.pointer_down()
   tab.pointer_up()
@@ -28,7 +29,7 @@ test "a tap on a dot picks it, but a drag from one only turns the view" {
 }
 
 test "a touch that's interrupted picks nothing" {
-  tab = open_tab("/")
+  tab = open_playground()
   tab.finger_down(css(".globe"), 454.0, 337.0)
   tab.cancel_touch()
   expect drawn(tab) == "+z"

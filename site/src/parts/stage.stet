@@ -1,6 +1,7 @@
 // The tile that the sphere is painted on. It plays each film that it's given.
 import icons { Icon }
 import ../drawing/film { Film, sweeps }
+import ../drawing/staging { Tag }
 import ../rules/bloch { Direction }
 import ./pulses { Chip }
 import ./sphere { Sphere }
@@ -8,7 +9,7 @@ import ./sphere { Sphere }
 const seconds_per_pulse = 1.5
 const most_seconds = 8.0
 
-pub view Stage(film: Film, can_pick: Bool, on.pick: Direction) {
+pub view Stage(film: Film, can_pick: Bool, tags: List<Tag> = [], on.pick: Direction) {
   var time = 0.0
   live length = F64(film.pulses.size)
 
@@ -41,7 +42,7 @@ pub view Stage(film: Film, can_pick: Bool, on.pick: Direction) {
 
   <section class="tile dark" aria-label="The Bloch sphere">
     for corner in 0..4 { <Ornament corner={corner}/> }
-    <Sphere film={film} time={@time} can_pick={can_pick} on.pick={on.pick(value)}/>
+    <Sphere film={film} time={@time} tags={tags} can_pick={can_pick} on.pick={on.pick(value)}/>
     <div class="player">
       if film.pulses.first() is some(first) {
         <button class="ghost small" on.click={play(0.0, @length)}>

@@ -1,9 +1,8 @@
-import test_tabs { BrowserTab, css, open_tab, wait }
+import test_tabs { css, wait }
+import ../pupil { open_playground }
 import ../reading { drawn, tip_of }
 
 with test_tabs
-
-fn open_playground() -> BrowserTab { open_tab("/") }
 
 test "pulses turn the arrow in order, and can be undone and cleared" {
   tab = open_playground()

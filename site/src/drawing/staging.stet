@@ -1,0 +1,60 @@
+// What the sphere shows at each step of the drill.
+import ../rules/bloch { Direction, run }
+import ../rules/habits { Mind }
+import ../rules/session { Entry, Step }
+import ./film { Film }
+
+pub table Mark | caption: Str {
+  start        | "start"
+  goal         | "goal"
+  guess        | "your answer"
+  finish       | "ends here"
+}
+
+pub data Tag { at: Direction, mark: Mark }
+
+// While a question is open, its film has no pulses, so nothing on the sphere gives the answer away.
+pub fn film_of(step: Step) -> Film {
+  claim if step is :asking(_) { result.pulses.is_empty() and result.ghost.is_empty() }
+
+  match step {
+    :asking(:predict(probe)) => Film { start: probe.start }
+    :asking(:steer(target)) => Film { start: target.start }
+    :reviewing(entry) => replay_of(entry)
+    :teaching(_) | :finished(_) => Film { start: :plus_z }
+  }
+}
+
+fn replay_of(entry: Entry) -> Film {
+  pulses = entry.answer.pulses
+  ghost = entry.cause.map(habit => Mind.having(habit).misread(pulses)) else []
+  Film { start: entry.answer.start, pulses, ghost }
+}
+
+pub fn tags_of(step: Step) -> List<Tag> {
+  match step {
+    :asking(:predict(probe)) => [Tag { at: probe.start, mark: :start }]
+    :asking(:steer(target)) => [
+      Tag { at: target.start, mark: :start },
+      Tag { at: target.goal, mark: :goal },
+    ]
+    :reviewing(entry) => review_tags(entry)
+    :teaching(_) | :finished(_) => []
+  }
+}
+
+fn review_tags(entry: Entry) -> List<Tag> {
+  answer = entry.answer
+  var tags: List<Tag> = [
+    Tag { at: answer.start, mark: :start },
+    Tag { at: run(answer.start, answer.pulses), mark: :finish },
+  ]
+
+  if entry.question is :steer(_) {
+    tags.push(Tag { at: answer.end, mark: :goal })
+  } else if not answer.is_right() {
+    tags.push(Tag { at: answer.end, mark: :guess })
+  }
+
+  tags
+}

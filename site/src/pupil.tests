@@ -1,0 +1,79 @@
+// A pupil who reads the page and answers it. It shares no code with the page's rules.
+import test_tabs { BrowserTab, css, open_tab }
+
+pub type Quirk = no_quirk | flips(Text) | left_hand | swaps(Text, Text) | reads_backward
+
+// Where each +90° pulse sends the four directions that it moves.
+fn cycle(axis: Str) -> List<Text> {
+  match axis {
+    "X" => ["+y", "+z", "−y", "−z"]
+    "Y" => ["+z", "+x", "−z", "−x"]
+    else => ["+x", "+y", "−x", "−y"]
+  }
+}
+
+fn turn(arrow: Str, pulse: Str, quirk: Quirk) -> Text {
+  var axis: Text = pulse[..1]
+  var steps = if pulse.ends_with("+90°") { 1 } else if pulse.ends_with("180°") { 2 } else { 3 }
+  if quirk == :left_hand or quirk == :flips(pulse) { steps = 4 - steps }
+  if quirk is :swaps(a, b) {
+    axis = if axis == a { b } else if axis == b { a } else { axis }
+  }
+
+  at = cycle(axis).find(arrow) else return arrow
+  cycle(axis)[(at + steps) % 4]
+}
+
+pub fn work_out(start: Str, pulses: [Text], quirk: Quirk = :no_quirk) -> Text {
+  var arrow: Text = start
+  ordered: List<Text> = if quirk == :reads_backward { pulses.reversed() } else { pulses }
+  for pulse in ordered { arrow = turn(arrow, pulse, quirk) }
+  arrow
+}
+
+// The start and the pulses of the prediction that's on the screen.
+pub fn asked(tab: BrowserTab) -> (Text, List<Text>) {
+  (tab.texts(css(".prompt .state"))[0], tab.texts(css(".prompt .pulse")))
+}
+
+// The start and the goal, if the page is asking for pulses.
+pub fn journey(tab: BrowserTab) -> (Text, Text)? {
+  words = heading(tab).words().list().map(word => "{word}")
+  if words[0] == "Steer" { (words[2], words[4]) } else { none }
+}
+
+pub fn heading(tab: BrowserTab) -> Text { tab.texts(css(".prompt h2"))[0] }
+
+pub fn answer(tab: BrowserTab, quirk: Quirk = :no_quirk) {
+  if journey(tab) is some((start, goal)) {
+    rack = tab.texts(css(".rack button"))
+    routes = [1, 3].flat_map(times => rack.map(pulse => List.filled(times, pulse)))
+    fire(
+      tab,
+      routes.first_where(route => work_out(start, route, quirk) == goal) else panic("no route"),
+    )
+  } else {
+    (start, pulses) = asked(tab)
+    tab.click(work_out(start, pulses, quirk: quirk))
+  }
+}
+
+pub fn fire(tab: BrowserTab, pulses: [Text]) {
+  for pulse in pulses { tab.click(pulse) }
+  tab.click("Fire the pulses")
+}
+
+// Answers until the page stops asking, or until it has given `most` answers.
+pub fn keep_answering(tab: BrowserTab, quirk: Quirk = :no_quirk, most: Int = 30) {
+  for _ in 0..most {
+    if tab.count(css(".go-on")) > 0 { return }
+    answer(tab, quirk: quirk)
+    tab.click("Next")
+  }
+}
+
+pub fn open_playground() -> BrowserTab {
+  tab = open_tab("/")
+  tab.click("Playground")
+  tab
+}

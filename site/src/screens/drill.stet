@@ -1,0 +1,48 @@
+// The drill's screen. One sphere stays in place, and the words round it follow the session's step.
+import ../drawing/staging { film_of, tags_of }
+import ../parts/stage { Stage }
+import ../rules/session { Session }
+import ../student
+import ../words { habit_name }
+import ./question { GoOn, QuestionPrompt, Review, Steering }
+
+pub view Drill() {
+  live step = student.progress.step
+
+  <div class="bench">
+    <header class="prompt">
+      <p class="eyebrow">{place_in(student.progress)}</p>
+      match @step {
+        :asking(question) => <QuestionPrompt question={question} answer={none}/>
+        :reviewing(entry) => <QuestionPrompt question={entry.question} answer={entry.answer}/>
+        :teaching(habit) => <h2 id="prompt" tabindex="-1">"The suspect: {habit_name(habit)}"</h2>
+        :finished(_) => <h2 id="prompt" tabindex="-1">"The round is over"</h2>
+      }
+    </header>
+    <Stage
+      film={film_of(@step)}
+      tags={tags_of(@step)}
+      can_pick={@step is :asking(:predict(_))}
+      on.pick={student.play(:point(value))}
+    />
+    <div class="details">
+      match @step {
+        :asking(:predict(_)) => <p>"Click that direction on the sphere."</p>
+        :asking(:steer(target)) => <Steering target={target}/>
+        :reviewing(entry) => <Review entry={entry}/>
+        :teaching(_) | :finished(_) => <GoOn label="Go on"/>
+      }
+    </div>
+  </div>
+}
+
+fn place_in(progress: Session) -> Text {
+  round = "Round {progress.outcomes.size + 1}"
+  match (progress.step, progress.practice) {
+    (:finished(_), _) => "Round {progress.outcomes.size} · Result"
+    (:teaching(_), _) => "{round} · A closer look"
+    (_, some(_)) => "{round} · Practice"
+    (:asking(_), none) => "{round} · Question {progress.answers.size + 1}"
+    (:reviewing(_), none) => "{round} · Question {progress.answers.size}"
+  }
+}

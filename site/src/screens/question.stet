@@ -1,0 +1,103 @@
+// A question, the controls for answering it, and what's said about the answer.
+import icons { Icon }
+import ../parts/pulses { Circuit, Rack }
+import ../rules/bloch { run }
+import ../rules/habits { Answer }
+import ../rules/session { Entry }
+import ../rules/survey { Question }
+import ../rules/target { Target }
+import ../student
+import ../words { habit_name }
+
+pub view QuestionPrompt(question: Question, answer: Answer?) {
+  match question {
+    :predict(probe) => {
+      end = if answer is none { "?" } else { run(probe.start, probe.pulses).label }
+      <h2 id="prompt" tabindex="-1">"Where does the arrow end up?"</h2>
+      <Circuit start={probe.start.label} pulses={probe.pulses} end={end}/>
+    }
+    :steer(target) => {
+      <h2 id="prompt" tabindex="-1">"Steer from {target.start.label} to {target.goal.label}"</h2>
+      <p>
+        "Any pulses that get there count. "
+        "For a challenge, do it without {target.shortcut().axis.letter} pulses."
+      </p>
+    }
+  }
+}
+
+pub view Steering(target: Target) {
+  <Rack on.choose={student.choose(value)}/>
+  <Circuit start={target.start.label} pulses={student.chosen} end="?"/>
+  <div class="row">
+    <button disabled={student.chosen.is_empty()} on.click={student.unchoose()}>
+      <Icon name={icons.undo_2}/>"Undo"
+    </button>
+    <button
+      class="primary end"
+      disabled={student.chosen.is_empty()}
+      on.click={student.play(:fire(student.chosen))}
+    >
+      <Icon name={icons.zap}/>"Fire the pulses"
+    </button>
+  </div>
+}
+
+pub view Review(entry: Entry) {
+  live is_right = entry.answer.is_right()
+
+  <div class="verdict" class.right={@is_right}>
+    <div id="verdict">
+      <h3>
+        <Icon name={if @is_right { icons.check } else { icons.x }}/>{headline(entry.answer)}
+      </h3>
+      if remark(entry) is some(text) { <p>{text}</p> }
+    </div>
+    <GoOn label="Next" aria-describedby="verdict"/>
+  </div>
+}
+
+fn headline(answer: Answer) -> Text {
+  end = run(answer.start, answer.pulses).label
+  if answer.is_right() {
+    "Right, it ends at {end}."
+  } else {
+    "It ends at {end}, not {answer.end.label}."
+  }
+}
+
+fn remark(entry: Entry) -> Text? {
+  if entry.cause is some(habit) {
+    return "It would reach {entry.answer.end.label} with {habit_name(habit)}, as the orange arrow shows."
+  }
+
+  :steer(target) = entry.question else {
+    return if entry.answer.is_right() {
+      none
+    } else {
+      "No single habit leads there, so it may be a slip."
+    }
+  }
+
+  if entry.answer.is_right() and target.is_detour(entry.answer.pulses) {
+    "And you did it without {target.shortcut().axis.letter} pulses."
+  } else if entry.answer.pulses == [target.shortcut()] {
+    "That's the shortest way."
+  } else {
+    "The shortest way is {target.shortcut().label()}."
+  }
+}
+
+// This button takes the focus, and may appear under the pointer. So it ignores a held key and the
+// second half of a double click, which would skip a screen before it had been read.
+pub view GoOn(label: Str, ...button) {
+  <button
+    class="primary go-on"
+    autofocus
+    on.keydown={if event.repeat and event.key == "Enter" { event.prevent_default() }}
+    on.click={if event.click_count != 2 { student.go_on() }}
+    ...
+  >
+    {label}<Icon name={icons.arrow_right}/>
+  </button>
+}
