@@ -45,6 +45,15 @@ pub data Spot { x: F64, y: F64, nearness: F64 = 0.0 }
 
 pub data Camera { azimuth: F64 = 35.0 * degree, elevation: F64 = 20.0 * degree }
 
+// Looks straight down an axis, from its positive end.
+pub fn Camera.facing(axis: Axis) -> Camera {
+  match axis {
+    :x => Camera { azimuth: 0.0, elevation: 0.0 }
+    :y => Camera { azimuth: 90.0 * degree, elevation: 0.0 }
+    :z => Camera { azimuth: 0.0, elevation: 90.0 * degree }
+  }
+}
+
 pub fn Camera.project(self, point: Vector) -> Spot {
   right = point.y * @azimuth.cos() - point.x * @azimuth.sin()
   forward = point.x * @azimuth.cos() + point.y * @azimuth.sin()

@@ -28,7 +28,7 @@
 .pole span { font-size: .75em }
 .pole.behind { z-index: 0; border-style: dashed }
 .pole:enabled { box-shadow: 0 0 0 5px color-mix(in srgb, var(--axis) 22%, transparent) }
-.pole:disabled { border-color: transparent; background: #0d1d58d0; pointer-events: none }
+.pole:disabled { border-color: #ffffff24; pointer-events: none }
 .pole:focus-visible { outline: 3px solid #fff; outline-offset: 3px }
 @media (hover: hover) {
   .pole:enabled:hover { background: var(--axis); color: var(--cobalt) }

@@ -1,9 +1,12 @@
 // A sphere to fire pulses at, where nothing is scored.
 import icons { Icon }
 import ../drawing/film { Film }
+import ../parts/dials { Dials }
 import ../parts/pulses { Circuit, Rack }
 import ../parts/stage { Stage }
 import ../rules/bloch { Pulse, run }
+
+const most_dials = 4
 
 var fired = Film { start: :plus_z }
 
@@ -19,6 +22,7 @@ fn undo() {
 
 pub view Playground() {
   live end = run(@fired.start, @fired.pulses)
+  live older = max(@fired.pulses.size - most_dials, 0)
 
   <div class="bench">
     <header class="prompt">
@@ -42,6 +46,9 @@ pub view Playground() {
         <p role="status">"The arrow is at {@end.label}, which is {@end.ket}."</p>
       </div>
       <Circuit start={@fired.start.label} pulses={@fired.pulses} end={@end.label}/>
+      if not @fired.pulses.is_empty() {
+        <Dials start={run(@fired.start, @fired.pulses[..@older])} pulses={@fired.pulses[@older..]}/>
+      }
     </div>
   </div>
 }

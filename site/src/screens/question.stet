@@ -1,5 +1,6 @@
 // A question, the controls for answering it, and what's said about the answer.
 import icons { Icon }
+import ../parts/dials { Dials }
 import ../parts/pulses { Circuit, Rack }
 import ../rules/bloch { run }
 import ../rules/habits { Answer }
@@ -55,6 +56,7 @@ pub view Review(entry: Entry) {
     </div>
     <GoOn label="Next" aria-describedby="verdict"/>
   </div>
+  <Dials start={entry.answer.start} pulses={entry.answer.pulses}/>
 }
 
 fn headline(answer: Answer) -> Text {
