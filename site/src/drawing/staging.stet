@@ -1,6 +1,7 @@
 // What the sphere shows at each step of the drill.
-import ../rules/bloch { Direction, run }
-import ../rules/habits { Mind }
+import ../rules/bloch { Direction, Pulse, run }
+import ../rules/examples { example }
+import ../rules/habits { Habit, Mind }
 import ../rules/session { Entry, Step }
 import ./film { Film }
 
@@ -14,21 +15,23 @@ pub table Mark | caption: Str {
 pub data Tag { at: Direction, mark: Mark }
 
 // While a question is open, its film has no pulses, so nothing on the sphere gives the answer away.
-pub fn film_of(step: Step) -> Film {
+pub fn film_of(step: Step, example_number: Size) -> Film {
   claim if step is :asking(_) { result.pulses.is_empty() and result.ghost.is_empty() }
 
   match step {
     :asking(:predict(probe)) => Film { start: probe.start }
     :asking(:steer(target)) => Film { start: target.start }
-    :reviewing(entry) => replay_of(entry)
-    :teaching(_) | :finished(_) => Film { start: :plus_z }
+    :reviewing(entry) => acted_out(entry.answer.start, entry.answer.pulses, entry.cause)
+    :teaching(habit) => {
+      shown = example(habit, example_number)
+      acted_out(shown.start, shown.pulses, habit)
+    }
+    :finished(_) => Film { start: :plus_z }
   }
 }
 
-fn replay_of(entry: Entry) -> Film {
-  pulses = entry.answer.pulses
-  ghost = entry.cause.map(habit => Mind.having(habit).misread(pulses)) else []
-  Film { start: entry.answer.start, pulses, ghost }
+fn acted_out(start: Direction, pulses: [Pulse], cause: Habit?) -> Film {
+  Film { start, pulses, ghost: cause.map(habit => Mind.having(habit).misread(pulses)) else [] }
 }
 
 pub fn tags_of(step: Step) -> List<Tag> {

@@ -18,6 +18,10 @@ pub type Probe {
 
 // Returns none unless the pulses are a fair test of the habit.
 pub fn Probe.checked(aim: Habit, start: Direction, pulses: [Pulse]) -> Probe? {
+  claim if result is some(probe) {
+    probe.aim == aim and probe.start == start and probe.pulses == pulses
+  }
+
   if aim is :wrong_way(_) {
     for i, pulse in pulses {
       if run(start, pulses[..i]).axis == pulse.axis { return none }

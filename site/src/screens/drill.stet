@@ -1,9 +1,10 @@
 // The drill's screen. One sphere stays in place, and the words round it follow the session's step.
 import ../drawing/staging { film_of, tags_of }
 import ../parts/stage { Stage }
+import ../rules/examples { example }
 import ../rules/session { Session }
 import ../student
-import ../words { habit_name }
+import ./lesson { Ladder, Lesson, LessonPrompt }
 import ./question { GoOn, QuestionPrompt, Review, Steering }
 
 pub view Drill() {
@@ -15,12 +16,12 @@ pub view Drill() {
       match @step {
         :asking(question) => <QuestionPrompt question={question} answer={none}/>
         :reviewing(entry) => <QuestionPrompt question={entry.question} answer={entry.answer}/>
-        :teaching(habit) => <h2 id="prompt" tabindex="-1">"The suspect: {habit_name(habit)}"</h2>
+        :teaching(habit) => <LessonPrompt example={example(habit, student.example_number)}/>
         :finished(_) => <h2 id="prompt" tabindex="-1">"The round is over"</h2>
       }
     </header>
     <Stage
-      film={film_of(@step)}
+      film={film_of(@step, student.example_number)}
       tags={tags_of(@step)}
       can_pick={@step is :asking(:predict(_))}
       on.pick={student.play(:point(value))}
@@ -30,8 +31,10 @@ pub view Drill() {
         :asking(:predict(_)) => <p>"Click that direction on the sphere."</p>
         :asking(:steer(target)) => <Steering target={target}/>
         :reviewing(entry) => <Review entry={entry}/>
-        :teaching(_) | :finished(_) => <GoOn label="Go on"/>
+        :teaching(habit) => <Lesson example={example(habit, student.example_number)}/>
+        :finished(_) => <GoOn label="Go on"/>
       }
+      if student.progress.practice is some(practice) { <Ladder practice={practice}/> }
     </div>
   </div>
 }

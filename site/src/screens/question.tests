@@ -54,6 +54,7 @@ test "each other wrong answer to the first question has its own reading" {
 test "the shortest route is accepted, and so is a long one" {
   spins = each(0, 3)
   tab = open_tab("/")
+  tab.set_frame_rate(5)
   (_, goal, direct) = reach_target(tab)
   fire(tab, List.filled(1 + 4 * spins, direct))
   wait(9s)

@@ -1,0 +1,38 @@
+// The examples that a lesson animates. Each shows the suspected pulse with nothing round it.
+import ./bloch { Direction, Pulse }
+import ./habits { Habit }
+import ./probe { Probe, fewest_pulses }
+
+// Starts on the near side come first, since they're the easiest to follow.
+const starts: List<Direction> = [:plus_z, :plus_x, :plus_y, :minus_z, :minus_x, :minus_y]
+
+// The examples go round, so any number has one.
+pub fn example(habit: Habit, number: Size) -> Probe {
+  claim result.aim == habit and result.pulses.size == fewest_pulses(habit)
+  claim if habit is :wrong_way(pulse) { result.pulses == [pulse] }
+
+  var found = List<Probe>()
+  shown = demonstrations(habit)
+  for start in starts {
+    invariant every fair in found { fair.aim == habit and shown.has(fair.pulses) }
+
+    for pulses in shown {
+      invariant every fair in found { fair.aim == habit and shown.has(fair.pulses) }
+
+      if Probe.checked(habit, start, pulses) is some(fair) { found.push(fair) }
+    }
+  }
+
+  found[number % found.size]
+}
+
+fn demonstrations(habit: Habit) -> List<List<Pulse>> {
+  match habit {
+    :wrong_way(pulse) => [[pulse]]
+    :swapped(pair) => [
+      [Pulse { axis: pair.first, turn: :plus }],
+      [Pulse { axis: pair.second, turn: :plus }],
+    ]
+    :reversed_order => [[Pulse { axis: :y, turn: :plus }, Pulse { axis: :z, turn: :plus }]]
+  }
+}

@@ -1,0 +1,16 @@
+.lesson { display: flex; flex-wrap: wrap; align-items: center; justify-content: center; gap: .75rem }
+.advice { flex: 1 1 13rem; display: grid; gap: .6rem }
+.advice b { color: var(--wrong) }
+
+.ladder { display: grid; gap: .25rem; font-size: .8rem }
+.ladder ol { display: flex; gap: .35rem; margin: 0; padding: 0; list-style: none }
+.ladder li {
+  flex: 1;
+  margin: 0;
+  padding-top: .3rem;
+  border-top: 5px solid var(--border);
+  color: var(--muted-foreground);
+  white-space: nowrap;
+}
+.ladder li[aria-current="step"] { border-color: var(--primary); color: var(--primary-text); font-weight: 700 }
+.ladder li.done { border-color: var(--right); color: var(--right) }

@@ -1,0 +1,59 @@
+// The suspected pulse by itself, and the ladder of practice that follows.
+import icons { Icon }
+import ../parts/dials { Dial }
+import ../parts/pulses { Circuit }
+import ../rules/bloch { run }
+import ../rules/habits { Mind }
+import ../rules/probe { Probe, fewest_pulses }
+import ../rules/session { Practice, most_misses, rungs }
+import ../student
+import ../words { accusation, advice }
+import ./question { GoOn }
+
+pub view LessonPrompt(example: Probe) {
+  live end = run(example.start, example.pulses)
+
+  <h2 id="prompt" tabindex="-1">{accusation(example.aim)}</h2>
+  <Circuit start={example.start.label} pulses={example.pulses} end={@end.label}/>
+}
+
+pub view Lesson(example: Probe) {
+  live end = run(example.start, example.pulses)
+  live imagined = Mind.having(example.aim).predict(example.start, example.pulses)
+
+  <div class="lesson">
+    <div class="advice">
+      <p role="status">
+        "The white arrow goes to {@end.label}, as the qubit does. "
+        <b>"The orange one goes your way, to {@imagined.label}."</b>
+      </p>
+      <p>{advice(example.aim)}</p>
+    </div>
+    for i, pulse in example.pulses key i {
+      <Dial from={run(example.start, example.pulses[..i])} pulse={pulse}/>
+    }
+  </div>
+  <div class="row">
+    <GoOn label="Now I’ll try"/>
+    <button on.click={student.next_example()}>"Another example"</button>
+  </div>
+}
+
+pub view Ladder(practice: Practice) {
+  <section class="ladder" aria-label="Practice">
+    <ol>
+      for rung in 0..rungs {
+        <li
+          class.done={rung < practice.rung}
+          aria-current={if rung == practice.rung { "step" } else { "false" }}
+        >
+          if rung < practice.rung { <Icon name={icons.check}/> }
+          if rung == 0 { "Alone" } else { "Hidden in {fewest_pulses(practice.habit) + rung}" }
+        </li>
+      }
+    </ol>
+    if practice.misses > 0 {
+      <p class="muted">"Misses: {practice.misses} of {most_misses}"</p>
+    }
+  </section>
+}

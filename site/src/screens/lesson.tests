@@ -1,0 +1,72 @@
+import test_tabs { BrowserTab, css, open_tab }
+import ../pupil { Quirk, asked, heading, keep_answering, work_out }
+import ../reading { drawn }
+
+with test_tabs
+
+fn open_lesson(quirk: Quirk) -> BrowserTab {
+  tab = open_tab("/")
+  keep_answering(tab, quirk: quirk)
+  tab
+}
+
+test "each kind of habit is found, and gets its own advice" {
+  (quirk, title, advised) = each(
+    (
+      Quirk.flips("Y −90°"),
+      "turn Y −90° the wrong way",
+      "from +y, it goes clockwise. Point your right thumb along −y",
+    ),
+    (
+      Quirk.flips("Z +90°"),
+      "turn Z +90° the wrong way",
+      "goes counterclockwise. Point your right thumb along +z",
+    ),
+    (Quirk.swaps("Y", "Z"), "swap Y and Z", "Z pulses turn about the line from −z to +z"),
+    (Quirk.reads_backward, "apply the last pulse first", "from left to right"),
+  )
+
+  tab = open_lesson(quirk)
+  expect heading(tab) == "You seem to {title}" and tab.has_text(css(".advice"), advised)
+}
+
+test "the suspect is animated alone, beside the student's version, from each start in turn" {
+  tab = open_lesson(:flips("Y −90°"))
+  for (start, right, wrong) in [("+z", "−x", "+x"), ("+x", "+z", "−z"), ("−z", "+x", "−x")] {
+    expect tab.texts(css(".prompt li")) == [start, "Y −90°", right] and drawn(tab) == start
+    tab.type("Pulses played", "1")
+    expect drawn(tab) == right and drawn(tab, arrow: ".imagined") == wrong
+    expect tab.has_text(css(".advice"), "white arrow goes to {right},")
+    expect tab.has_text(css(".advice"), "your way, to {wrong}.")
+    tab.click("Another example")
+  }
+}
+
+test "the suspect is then hidden in longer sequences, and never meets its own axis" {
+  tab = open_lesson(:flips("Y −90°"))
+  tab.click("Now I’ll try")
+  for rung, name in ["Alone", "Hidden in 2", "Hidden in 3", "Hidden in 4"] {
+    (start, pulses) = asked(tab)
+    expect tab.texts(css(".ladder [aria-current=step]")) == [name]
+    expect tab.count(css(".ladder .done")) == rung
+    expect pulses.size == rung + 1 and pulses.has("Y −90°")
+    for i in 0..pulses.size {
+      expect work_out(start, pulses[..i]) != work_out(start, pulses[..i + 1])
+    }
+
+    keep_answering(tab, most: 1)
+  }
+
+  expect tab.is_visible("Round 1 · Result")
+}
+
+test "the same mistake in practice brings the lesson back" {
+  tab = open_lesson(:reads_backward)
+  tab.click("Now I’ll try")
+  keep_answering(tab, most: 1)
+  keep_answering(tab, quirk: :reads_backward)
+  expect heading(tab) == "You seem to apply the last pulse first"
+    and tab.is_visible("Misses: 1 of 3")
+  tab.click("Now I’ll try")
+  expect tab.texts(css(".ladder [aria-current=step]")) == ["Hidden in 3"] and asked(tab).1.size == 3
+}
