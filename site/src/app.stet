@@ -25,7 +25,7 @@ view Page() {
     </header>
     <tabs.Panel id="screens">
       match @screen {
-        :drill => <Drill/>
+        :drill => <Drill on.explore={@screen = :playground}/>
         :playground => <Playground/>
       }
     </tabs.Panel>

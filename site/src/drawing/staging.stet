@@ -26,8 +26,19 @@ pub fn film_of(step: Step, example_number: Size) -> Film {
       shown = example(habit, example_number)
       acted_out(shown.start, shown.pulses, habit)
     }
+    :finished(:clear | :mended(_)) => lap_of_honor()
     :finished(_) => Film { start: :plus_z }
   }
+}
+
+// The arrow visits all six directions, and comes home.
+fn lap_of_honor() -> Film {
+  half: List<Pulse> = [
+    Pulse { axis: :y, turn: :plus },
+    Pulse { axis: :z, turn: :plus },
+    Pulse { axis: :x, turn: :minus },
+  ]
+  Film { start: :plus_z, pulses: half + half }
 }
 
 fn acted_out(start: Direction, pulses: [Pulse], cause: Habit?) -> Film {

@@ -5,7 +5,7 @@ import ../drawing/space { Camera, Spot, Vector, middle, radius, vector_of }
 import ../rules/bloch { Axis, Direction, Pulse }
 
 const center = Spot { x: middle, y: middle }
-const most_trails = 5
+const most_trails = 6
 
 pub view Globe(film: Film, time: F64, camera: Camera) {
   live spin = sweeps(film.start, film.pulses, time).last()

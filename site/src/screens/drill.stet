@@ -5,9 +5,10 @@ import ../rules/examples { example }
 import ../rules/session { Session }
 import ../student
 import ./lesson { Ladder, Lesson, LessonPrompt }
-import ./question { GoOn, QuestionPrompt, Review, Steering }
+import ./outcome { OutcomePrompt, Summary }
+import ./question { QuestionPrompt, Review, Steering }
 
-pub view Drill() {
+pub view Drill(on.explore) {
   live step = student.progress.step
 
   <div class="bench">
@@ -17,7 +18,7 @@ pub view Drill() {
         :asking(question) => <QuestionPrompt question={question} answer={none}/>
         :reviewing(entry) => <QuestionPrompt question={entry.question} answer={entry.answer}/>
         :teaching(habit) => <LessonPrompt example={example(habit, student.example_number)}/>
-        :finished(_) => <h2 id="prompt" tabindex="-1">"The round is over"</h2>
+        :finished(outcome) => <OutcomePrompt outcome={outcome}/>
       }
     </header>
     <Stage
@@ -32,7 +33,11 @@ pub view Drill() {
         :asking(:steer(target)) => <Steering target={target}/>
         :reviewing(entry) => <Review entry={entry}/>
         :teaching(habit) => <Lesson example={example(habit, student.example_number)}/>
-        :finished(_) => <GoOn label="Go on"/>
+        :finished(outcome) => <Summary
+          outcome={outcome}
+          answers={student.progress.answers}
+          on.explore={on.explore()}
+        />
       }
       if student.progress.practice is some(practice) { <Ladder practice={practice}/> }
     </div>

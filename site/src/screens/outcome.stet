@@ -1,0 +1,44 @@
+// How a round ended.
+import ../rules/habits { Answer }
+import ../rules/probe { fewest_pulses }
+import ../rules/session { Outcome, most_misses, rungs }
+import ../words { habit_name }
+import ./question { GoOn }
+
+pub view OutcomePrompt(outcome: Outcome) {
+  <h2 id="prompt" tabindex="-1">
+    match outcome {
+      :clear => "No bad habits found"
+      :no_pattern => "No clear pattern yet"
+      :mended(_) => "That one’s mended"
+      :unmended(_) => "That one needs more time"
+    }
+  </h2>
+}
+
+pub view Summary(outcome: Outcome, answers: List<Answer>, on.explore) {
+  <p class="summary">{summary(outcome, answers)}</p>
+  <div class="row">
+    <GoOn label="Start a new round"/>
+    <button on.click={on.explore()}>"Open the playground"</button>
+  </div>
+}
+
+fn summary(outcome: Outcome, answers: [Answer]) -> Text {
+  score = "You got {answers.count(answer => answer.is_right())} of {answers.size} right"
+  match outcome {
+    :clear => "{score}, and your answers rule out every habit that this drill looks for."
+    :no_pattern => {
+      "{score}, and your answers don’t settle on any habit. "
+        + "It may help to watch single pulses in the playground first."
+    }
+    :mended(habit) => {
+      "The habit was {habit_name(habit)}. You now get it right alone, and hidden in "
+        + "{fewest_pulses(habit) + rungs - 1} pulses. A new round will look for any other."
+    }
+    :unmended(habit) => {
+      "The suspect was {habit_name(habit)}, and practice stops after {most_misses} misses. "
+        + "A second habit may be in the way, so a new round will look again."
+    }
+  }
+}

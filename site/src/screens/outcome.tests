@@ -1,0 +1,55 @@
+import test_tabs { css, open_tab }
+import ../pupil { fire, heading, journey, keep_answering }
+
+with test_tabs
+
+test "one slip is counted, and doesn't stop a student from being cleared" {
+  tab = open_tab("/")
+  tab.click("−z")
+  tab.click("Next")
+  var right = 0
+  while not tab.is_visible("Start a new round") {
+    keep_answering(tab, most: 1)
+    right += 1
+  }
+
+  expect heading(tab) == "No bad habits found"
+  expect tab.has_text(css(".summary"), "You got {right} of {right + 1} right,")
+  tab.click("Start a new round")
+  expect tab.is_visible("Round 2 · Question 1")
+}
+
+test "a student who learns the lesson is told that the habit is mended" {
+  tab = open_tab("/")
+  keep_answering(tab, quirk: :swaps("X", "Y"))
+  tab.click("Now I’ll try")
+  keep_answering(tab)
+  expect heading(tab) == "That one’s mended"
+  expect tab.has_text(
+    css(".summary"),
+    "X and Y swapped. You now get it right alone, and hidden in 4 pulses.",
+  )
+}
+
+test "a student who keeps the habit isn't kept in practice for ever" {
+  tab = open_tab("/")
+  keep_answering(tab, quirk: :flips("X +90°"))
+  for _ in 0..3 {
+    tab.click("Now I’ll try")
+    keep_answering(tab, quirk: :flips("X +90°"))
+  }
+
+  expect heading(tab) == "That one needs more time"
+  tab.click("Open the playground")
+  expect heading(tab) == "Fire a pulse, and watch"
+}
+
+test "a student who always clicks the same place is told that there's no pattern" {
+  tab = open_tab("/")
+  while not tab.is_visible("Start a new round") {
+    if journey(tab) is none { tab.click("−z") } else { fire(tab, ["X 180°"]) }
+    tab.click("Next")
+  }
+
+  expect heading(tab) == "No clear pattern yet"
+}
