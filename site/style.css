@@ -25,7 +25,7 @@
 /* On a phone the sphere comes between the question and its answer. With room, it's beside both. */
 .bench {
   display: grid;
-  grid-template: "prompt" "stage" "details" / minmax(0, 36rem);
+  grid-template: "prompt" "stage" "details" "board" / minmax(0, 36rem);
   justify-content: center;
   align-items: start;
   gap: 1rem 2.5rem;
@@ -35,6 +35,7 @@
     grid-template:
       "stage prompt" auto
       "stage details" 1fr
+      "stage board" auto
       / min(50%, max(24rem, 100dvh - 10rem)) minmax(0, 38rem);
   }
 }

@@ -36,6 +36,21 @@ pub fn Evidence.lead(self) -> Int { @innocent.cost - @guilty.cost }
 
 pub fn Evidence.is_ruled_out(self) -> Bool { @lead() <= ruled_out_lead }
 
+pub table Standing | label: Str {
+  ruled_out        | "Ruled out"
+  unlikely         | "Unlikely"
+  open             | "Open"
+  possible         | "Possible"
+  suspected        | "Suspected"
+}
+
+pub fn Evidence.standing(self) -> Standing {
+  if @lead() >= suspect_lead { return :suspected }
+  if @lead() > 0 { return :possible }
+  if @lead() >= -habit_cost { return :open }
+  if @is_ruled_out() { :ruled_out } else { :unlikely }
+}
+
 fn weigh(habit: Habit, stories: [Story]) -> Evidence {
   Evidence {
     habit,
@@ -105,6 +120,11 @@ pub fn diagnose(answers: [Answer]) -> Verdict? {
   best = if strongest.lead() > 0 { strongest.guilty } else { strongest.innocent }
   if slips(best.mind, answers) >= most_slips or answers.size >= most_answers { return :no_pattern }
   none
+}
+
+// Whether the simplest story that has this habit turns every pulse the wrong way.
+pub fn seems_left_handed(habit: Habit, answers: [Answer]) -> Bool {
+  weigh_all(answers).any(item => item.habit == habit and item.guilty.mind.is_left_handed())
 }
 
 // Of the habits that would give this wrong answer by themselves, the one with the most evidence.

@@ -4,12 +4,14 @@ import ../parts/stage { Stage }
 import ../rules/examples { example }
 import ../rules/session { Session }
 import ../student
+import ./board { Board }
 import ./lesson { Ladder, Lesson, LessonPrompt }
 import ./outcome { OutcomePrompt, Summary }
-import ./question { QuestionPrompt, Review, Steering }
+import ./question { Instructions, QuestionPrompt, Review, Steering }
 
 pub view Drill(on.explore) {
   live step = student.progress.step
+  live mended = if @step is :finished(:mended(habit)) { some(habit) } else { none }
 
   <div class="bench">
     <header class="prompt">
@@ -29,7 +31,7 @@ pub view Drill(on.explore) {
     />
     <div class="details">
       match @step {
-        :asking(:predict(_)) => <p>"Click that direction on the sphere."</p>
+        :asking(:predict(_)) => <Instructions is_new={student.progress.log.is_empty()}/>
         :asking(:steer(target)) => <Steering target={target}/>
         :reviewing(entry) => <Review entry={entry}/>
         :teaching(habit) => <Lesson example={example(habit, student.example_number)}/>
@@ -41,6 +43,7 @@ pub view Drill(on.explore) {
       }
       if student.progress.practice is some(practice) { <Ladder practice={practice}/> }
     </div>
+    <Board answers={student.progress.answers} mended={@mended}/>
   </div>
 }
 

@@ -3,6 +3,7 @@ import icons { Icon }
 import ../parts/dials { Dial }
 import ../parts/pulses { Circuit }
 import ../rules/bloch { run }
+import ../rules/diagnosis { seems_left_handed }
 import ../rules/habits { Mind }
 import ../rules/probe { Probe, fewest_pulses }
 import ../rules/session { Practice, most_misses, rungs }
@@ -28,6 +29,9 @@ pub view Lesson(example: Probe) {
         <b>"The orange one goes your way, to {@imagined.label}."</b>
       </p>
       <p>{advice(example.aim)}</p>
+      if seems_left_handed(example.aim, student.progress.answers) {
+        <p>"More than one of your pulses goes the wrong way. Are you using your left hand?"</p>
+      }
     </div>
     for i, pulse in example.pulses key i {
       <Dial from={run(example.start, example.pulses[..i])} pulse={pulse}/>

@@ -27,6 +27,20 @@ pub view QuestionPrompt(question: Question, answer: Answer?) {
   }
 }
 
+pub view Instructions(is_new: Bool) {
+  <p><b>"Click your answer on the sphere."</b>" Pulses act from left to right."</p>
+  if is_new {
+    <p class="muted">
+      "The arrow is a qubit’s state, and a pulse turns it about an axis. A positive angle goes "
+      "counterclockwise, seen from the + end of that axis."
+    </p>
+    <p class="muted">
+      "In about eight questions, this drill finds out whether there’s a pulse that you keep "
+      "turning the wrong way, and then helps you mend it."
+    </p>
+  }
+}
+
 pub view Steering(target: Target) {
   <Rack on.choose={student.choose(value)}/>
   <Circuit start={target.start.label} pulses={student.chosen} end="?"/>

@@ -1,0 +1,54 @@
+// What this round's answers say about each habit.
+import ../rules/diagnosis { Evidence, ruled_out_lead, suspect_lead, weigh_all }
+import ../rules/habits { Answer, Habit, swaps, wrong_ways }
+import ../words { both_axes }
+
+pub view Board(answers: List<Answer>, mended: Habit?) {
+  live evidence = weigh_all(answers)
+
+  <section class="board" aria-labelledby="board-title">
+    <h3 id="board-title" class="eyebrow">"What this round’s answers suggest"</h3>
+    <Family title="Turned the wrong way" habits={wrong_ways} evidence={@evidence} mended={mended}/>
+    <div class="others">
+      <Family title="Axes swapped" habits={swaps} evidence={@evidence} mended={mended}/>
+      <Family title="Order" habits={[:reversed_order]} evidence={@evidence} mended={mended}/>
+    </div>
+  </section>
+}
+
+view Family(title: Str, habits: List<Habit>, evidence: List<Evidence>, mended: Habit?) {
+  <div class="family" style.flex-grow={habits.size}>
+    <h4>{title}</h4>
+    <ul class.many={habits.size > 3}>
+      for i, item in evidence key i {
+        if habits.has(item.habit) { <Gauge item={item} is_mended={mended == item.habit}/> }
+      }
+    </ul>
+  </div>
+}
+
+view Gauge(item: Evidence, is_mended: Bool) {
+  live lead = if is_mended {
+    ruled_out_lead
+  } else {
+    item.lead().clamp(ruled_out_lead, suspect_lead)
+  }
+
+  live percent = 100 * (@lead - ruled_out_lead) / (suspect_lead - ruled_out_lead)
+
+  <li class="gauge {item.standing().name}" class.mended={is_mended}>
+    <b>{short_name(item.habit)}</b>
+    <div class="track"><div class="level" style.width="{@percent}%"></div></div>
+    <span>
+      if is_mended { "Mended" } else { {item.standing().label} }
+    </span>
+  </li>
+}
+
+fn short_name(habit: Habit) -> Text {
+  match habit {
+    :wrong_way(pulse) => pulse.label()
+    :swapped(pair) => both_axes(pair)
+    :reversed_order => "Reversed"
+  }
+}

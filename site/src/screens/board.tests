@@ -1,0 +1,44 @@
+import test_tabs { BrowserTab, css, open_tab }
+import ../pupil { keep_answering }
+
+with test_tabs
+
+fn standing(tab: BrowserTab, label: Str) -> List<Text> {
+  tab.texts(css(".gauge")).filter_map(text => text.strip_suffix(" {label}").map(name => "{name}"))
+}
+
+fn level_of_x90(tab: BrowserTab) -> Text? {
+  tab.attribute(css(".many .gauge:first-child .level"), "style")
+}
+
+// The scale runs from a lead of −8 to one of 7. It starts at −2, and an answer moves it by 3.
+test "a right answer counts against just the habits that would have got it wrong" {
+  tab = open_tab("/")
+  expect standing(tab, "Open").size == 10 and level_of_x90(tab) == "width: 40%;"
+  tab.click("−y")
+  expect standing(tab, "Unlikely") == ["X +90°", "X and Y", "X and Z"]
+  expect standing(tab, "Open").size == 7 and level_of_x90(tab) == "width: 20%;"
+  tab.click("Next")
+  keep_answering(tab)
+  expect standing(tab, "Ruled out").size == 10
+}
+
+test "a habit goes from possible to suspected to mended, and a new round opens it again" {
+  tab = open_tab("/")
+  keep_answering(tab, quirk: :flips("X +90°"), most: 1)
+  expect standing(tab, "Possible") == ["X +90°"] and level_of_x90(tab) == "width: 60%;"
+  keep_answering(tab, quirk: :flips("X +90°"))
+  expect standing(tab, "Suspected") == ["X +90°"] and level_of_x90(tab) == "width: 100%;"
+  expect not tab.has_text(css(".advice"), "left hand")
+  tab.click("Now I’ll try")
+  keep_answering(tab)
+  expect standing(tab, "Mended") == ["X +90°"] and level_of_x90(tab) == "width: 0%;"
+  tab.click("Start a new round")
+  expect standing(tab, "Open").size == 10
+}
+
+test "a student who turns every pulse the wrong way is asked which hand they use" {
+  tab = open_tab("/")
+  keep_answering(tab, quirk: :left_hand)
+  expect tab.has_text(css(".advice"), "left hand")
+}
