@@ -6,6 +6,7 @@
 :root {
   --cobalt: #0d1d58;
   --background: light-dark(#f9f7f1, #0b0f1e);
+  --card: light-dark(#fff, #131a33);
   --right: light-dark(#12703f, #7fe3a9);
   --wrong: light-dark(#a8440a, #ffab5e);
   --font-size: 1rem;
@@ -40,11 +41,16 @@
   }
 }
 
-.prompt { grid-area: prompt; display: grid; gap: .5rem }
+.prompt { grid-area: prompt; container-type: inline-size; display: grid; gap: .6rem }
 .prompt h2 { margin: 0; font: 700 clamp(1.5rem, 3vw, 2.2rem)/1.15 var(--font-heading); outline: none }
-.prompt .circuit { font-size: clamp(.9rem, 1.5vw, 1.15rem) }
 .details { grid-area: details; display: grid; grid-template-columns: minmax(0, 1fr); gap: 1rem }
+.details .row button { min-height: 2.75rem }
 .prompt p, .details p { margin: 0 }
+
+/* A question's pulses are as large as will fit on one line. */
+.prompt .circuit { font-size: clamp(.85rem, 4.2cqw, 1.4rem) }
+.prompt .circuit:has(li:nth-child(6)) { font-size: clamp(.8rem, 3.4cqw, 1.2rem) }
+.prompt .circuit:has(li:nth-child(7)) { font-size: clamp(.8rem, 2.85cqw, 1rem) }
 
 .eyebrow {
   color: var(--muted-foreground);

@@ -2,7 +2,17 @@
 .steps ol { display: flex; flex-wrap: wrap; gap: .5rem; margin: 0; padding: 0; list-style: none }
 .steps li { margin: 0 }
 
-.dial { flex: none; width: 6.4rem; margin: 0; font-size: .85rem; line-height: 1.3; text-align: center }
+.dial {
+  flex: none;
+  width: 6.45rem;
+  margin: 0;
+  padding: .2rem .2rem .35rem;
+  border-radius: 10px;
+  background: color-mix(in srgb, var(--axis) 7%, transparent);
+  font-size: .85rem;
+  line-height: 1.3;
+  text-align: center;
+}
 .dial svg { display: block; width: 100%; fill: var(--axis) }
 figcaption { display: grid; margin: 0; color: var(--foreground) }
 figcaption b { color: var(--axis) }

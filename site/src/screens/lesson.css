@@ -1,5 +1,6 @@
-.lesson { display: flex; flex-wrap: wrap; align-items: center; justify-content: center; gap: .75rem }
+.lesson { display: flex; flex-wrap: wrap; align-items: center; gap: .75rem }
 .advice { flex: 1 1 13rem; display: grid; gap: .6rem }
+.lesson .row { gap: .5rem }
 .advice b { color: var(--wrong) }
 
 .ladder { display: grid; gap: .25rem; font-size: .8rem }

@@ -33,9 +33,11 @@ pub view Lesson(example: Probe) {
         <p>"More than one of your pulses goes the wrong way. Are you using your left hand?"</p>
       }
     </div>
-    for i, pulse in example.pulses key i {
-      <Dial from={run(example.start, example.pulses[..i])} pulse={pulse}/>
-    }
+    <div class="row">
+      for i, pulse in example.pulses key i {
+        <Dial from={run(example.start, example.pulses[..i])} pulse={pulse}/>
+      }
+    </div>
   </div>
   <div class="row">
     <GoOn label="Now I’ll try"/>
