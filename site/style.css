@@ -20,6 +20,8 @@
 
 .page { max-width: 78rem; margin-inline: auto; padding: 1rem clamp(.75rem, 3vw, 2rem) 2rem }
 
+.page > .alert { margin-bottom: 1rem }
+
 .masthead { display: flex; flex-wrap: wrap; align-items: center; gap: .25rem 1.25rem; margin-bottom: 1rem }
 .masthead h1 { margin: 0 auto 0 0; color: var(--primary-text); font-size: clamp(1.3rem, 3vw, 1.8rem); font-style: italic }
 

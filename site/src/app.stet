@@ -1,6 +1,7 @@
 import widgets/tabs
 import ./screens/drill { Drill }
 import ./screens/playground { Playground }
+import ./student
 
 table Screen | title: Str {
   drill      | "Drill"
@@ -23,6 +24,11 @@ view Page() {
         view label(tab) { {tab.title} }
       </tabs.Tabs>
     </header>
+    if student.is_unreadable {
+      <p class="alert warning">
+        "Your saved progress couldn’t be read, so the drill has started over."
+      </p>
+    }
     <tabs.Panel id="screens">
       match @screen {
         :drill => <Drill on.explore={@screen = :playground}/>

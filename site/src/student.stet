@@ -1,8 +1,13 @@
-// The student's progress. Every change to it is a move in the session's rules.
+// The student's progress, which the browser keeps. Every change to it is a move in the session's
+// rules.
+import storage
 import ./rules/bloch { Pulse }
 import ./rules/session { Move, Session }
 
-pub var progress = Session()
+live saved = storage.slot("where-the-qubit-points", Session(), on.outside_change: leave_step())
+
+pub live progress = @saved.value
+pub live is_unreadable = @saved.is_unreadable
 
 // The pulses that have been lined up for a goal, and not yet fired.
 pub var chosen = List<Pulse>()
@@ -17,7 +22,13 @@ pub fn choose(pulse: Pulse) { @chosen.push(pulse) }
 pub fn unchoose() { _ = @chosen.pop() }
 
 pub fn play(move: Move) {
-  @progress.play(move)
+  // If another tab has moved on unheard, this move was meant for a step that's already over.
+  shown = @progress
+  @saved.change(it => if it == shown { it.play(move) })
+  leave_step()
+}
+
+fn leave_step() {
   @chosen.clear()
   @example_number = 0
 }

@@ -1,5 +1,6 @@
 // A qubit's state as one of the six axis directions of the Bloch sphere, and the pulses that turn
 // it. Nothing here is a float, so no state ever drifts.
+import json { Json }
 
 pub table Axis | letter: Str {
   x            | "X"
@@ -23,6 +24,11 @@ pub table Turn | quarters: Int | label: Str {
 }
 
 pub data Pulse { axis: Axis, turn: Turn }
+
+pub Axis is Json
+pub Direction is Json
+pub Turn is Json
+pub Pulse is Json
 
 pub const all_pulses: List<Pulse> =
   Axis.all.flat_map(axis => Turn.all.map(turn => Pulse { axis, turn }))

@@ -1,4 +1,5 @@
 // The ways in which a student may misread pulses, and what such a student would answer.
+import json { Json }
 import ./bloch { Axis, Direction, Pulse, all_pulses, run }
 
 // A half turn ends in the same place whichever way it goes, so only these have a wrong way.
@@ -24,6 +25,10 @@ pub const all_habits: List<Habit> = wrong_ways + swaps + [Habit.reversed_order]
 // A student's belief that these pulses take the arrow from `start` to `end`. Clicking where the
 // arrow ends gives one, and so does choosing pulses for a goal.
 pub data Answer { start: Direction, pulses: List<Pulse>, end: Direction }
+
+pub AxisPair is Json
+pub Habit is Json
+pub Answer is Json
 
 pub fn Answer.is_right(self) -> Bool { run(@start, @pulses) == @end }
 

@@ -1,4 +1,5 @@
 // A probe asks where the arrow ends, in order to test for one habit.
+import json { Json }
 import random { Rng }
 import ./bloch { Direction, Pulse, all_pulses, run }
 import ./habits { Answer, Habit, Mind }
@@ -15,6 +16,8 @@ pub type Probe {
   }
   // A student who has just the habit that's tested for can't be right by accident.
   claim Mind.having(@aim).predict(@start, @pulses) != run(@start, @pulses)
+
+pub Probe is Json
 
 // Returns none unless the pulses are a fair test of the habit.
 pub fn Probe.checked(aim: Habit, start: Direction, pulses: [Pulse]) -> Probe? {

@@ -1,5 +1,6 @@
 // The drill's course. A round asks questions until there's a verdict. If that names a habit, the
 // habit is taught alone, and then practiced in longer and longer sequences.
+import json { Json }
 import random { Rng }
 import ./bloch { Direction, Pulse, run }
 import ./diagnosis { diagnose, likeliest_cause, weigh_all }
@@ -36,6 +37,12 @@ pub type Session {
       and asked.aim == practice.habit
       and asked.pulses.size == fewest_pulses(practice.habit) + practice.rung
   }
+
+pub Practice is Json
+pub Entry is Json
+pub Outcome is Json
+pub Step is Json
+pub Session is Json
 
 // Everyone starts with the lab's most common pulse, on the ground state.
 pub fn Session.new() -> Session {

@@ -1,4 +1,5 @@
 // Chooses the questions that will tell the most about a student's habits.
+import json { Json }
 import random { Rng }
 import ./diagnosis { Evidence, weigh_all }
 import ./habits { Answer }
@@ -9,6 +10,8 @@ const questions_per_target = 4
 const probes_to_compare = 16
 
 pub type Question = predict(Probe) | steer(Target)
+
+pub Question is Json
 
 pub fn next_question(answers: [Answer], edit rng: Rng) -> Question {
   if answers.size % questions_per_target == 2 { return :steer(Target.draw(edit rng)) }

@@ -1,4 +1,5 @@
 // A target asks for pulses that take the arrow to a goal.
+import json { Json }
 import random { Rng }
 import ./bloch { Axis, Direction, Pulse, all_pulses, run }
 import ./habits { Answer }
@@ -6,6 +7,8 @@ import ./probe { pick }
 
 // The goal is a quarter turn away, since a half turn would be right whichever way it went.
 pub data Target { start: Direction, goal: Direction } where start.axis != goal.axis
+
+pub Target is Json
 
 pub fn Target.draw(edit rng: Rng) -> Target {
   start = pick(Direction.all, edit rng)

@@ -1,0 +1,63 @@
+import test_tabs { css, open_tab }
+import ./pupil { asked, heading, keep_answering }
+
+with test_tabs
+
+const storage_key = "where-the-qubit-points"
+
+test "a reload neither takes back an answer nor changes the question" {
+  tab = open_tab("/")
+  tab.click("+y")
+  tab.reload()
+  expect tab.is_visible("It ends at −y, not +y.")
+  tab.click("Next")
+  question = asked(tab)
+  tab.reload()
+  expect asked(tab) == question
+}
+
+test "a reload keeps the lesson and the place in practice" {
+  tab = open_tab("/")
+  keep_answering(tab, quirk: :flips("X +90°"))
+  tab.reload()
+  tab.click("Now I’ll try")
+  keep_answering(tab, most: 2)
+  tab.reload()
+  expect tab.texts(css(".ladder [aria-current=step]")) == ["Hidden in 3"]
+}
+
+test "two tabs share one drill, and pulses chosen in one go when the other answers" {
+  (first, second) = (open_tab("/"), open_tab("/"))
+  keep_answering(first, most: 2)
+  expect heading(second) == heading(first)
+  second.click("X 180°")
+  keep_answering(first, most: 4)
+  expect second.is_visible("Round 1 · Question 7") and second.is_disabled("Fire the pulses")
+}
+
+test "a tab that has fallen behind doesn't answer a question that it never showed" {
+  ahead = open_tab("/", browser: "other")
+  keep_answering(ahead, most: 1)
+  behind = open_tab("/")
+  behind.store(:local, storage_key, ahead.stored(:local, storage_key), is_heard: false)
+  behind.click("−y")
+  expect asked(behind) == asked(ahead) and behind.is_enabled("−y")
+}
+
+test "a saved question that has been made unfair is refused" {
+  tab = open_tab("/")
+  tab.click("−y")
+  text = tab.stored(:local, storage_key) else panic("nothing was saved")
+  tab.store(:local, storage_key, text.replace("plus_z", "plus_x"))
+  tab.reload()
+  expect tab.has_text(css(".alert"), "couldn’t be read") and asked(tab).0 == "+z"
+  tab.click("−y")
+  expect tab.count(css(".alert")) == 0
+}
+
+test "the drill goes on when storage is full" {
+  tab = open_tab("/")
+  tab.set_storage_full(true)
+  keep_answering(tab, most: 3)
+  expect tab.is_visible("Round 1 · Question 4")
+}
