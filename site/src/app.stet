@@ -1,11 +1,14 @@
+import widgets/dialog
 import widgets/tabs
 import ./screens/drill { Drill }
+import ./screens/logbook { Logbook }
 import ./screens/playground { Playground }
 import ./student
 
 table Screen | title: Str {
   drill      | "Drill"
   playground | "Playground"
+  logbook | "Logbook"
 }
 
 var screen = Screen.drill
@@ -33,7 +36,9 @@ view Page() {
       match @screen {
         :drill => <Drill on.explore={@screen = :playground}/>
         :playground => <Playground/>
+        :logbook => <Logbook on.watch={playground.replay(value); @screen = :playground}/>
       }
     </tabs.Panel>
+    <dialog.ConfirmDialog/>
   </main>
 }

@@ -28,6 +28,11 @@ pub fn play(move: Move) {
   leave_step()
 }
 
+pub fn erase() {
+  @saved.set(Session())
+  leave_step()
+}
+
 fn leave_step() {
   @chosen.clear()
   @example_number = 0

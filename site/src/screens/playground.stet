@@ -5,10 +5,13 @@ import ../parts/dials { Dials }
 import ../parts/pulses { Circuit, Rack }
 import ../parts/stage { Stage }
 import ../rules/bloch { Pulse, run }
+import ../rules/habits { Answer }
 
 const most_dials = 4
 
 var fired = Film { start: :plus_z }
+
+pub fn replay(answer: Answer) { @fired = Film { start: answer.start, pulses: answer.pulses } }
 
 fn fire(pulse: Pulse) {
   @fired.seen = @fired.pulses.size

@@ -1,0 +1,49 @@
+import test_tabs { css, open_tab, wait }
+import ../pupil { keep_answering }
+import ../reading { drawn }
+
+with test_tabs
+
+test "answers are listed newest first, and counted" {
+  tab = open_tab("/")
+  keep_answering(tab, quirk: :swaps("X", "Y"), most: 1)
+  keep_answering(tab, most: 2)
+  tab.click("Logbook")
+  expect tab.texts(css(".stats dd")) == ["3", "2", "0"]
+  rows = tab.texts(css("tbody tr"))
+  expect rows.size == 3 and rows[0].starts_with("3 Steer") and rows[0].ends_with("Right Watch")
+  expect rows[2] == "1 Predict +z X +90° −y +x Wrong, as if with X and Y swapped Watch"
+
+  tab.click("Watch answer 1")
+  wait(2s)
+  expect tab.texts(css(".circuit li")) == ["+z", "X +90°", "−y"] and drawn(tab) == "−y"
+}
+
+test "each round's finding is written down" {
+  tab = open_tab("/")
+  keep_answering(tab, quirk: :flips("X +90°"))
+  tab.click("Now I’ll try")
+  keep_answering(tab)
+  tab.click("Start a new round")
+  keep_answering(tab)
+  tab.click("Logbook")
+  expect tab.texts(css(".stats dd"))[2] == "2"
+  expect tab.texts(css(".rounds p")) == [
+    "Round 1 found X +90° turned the wrong way, and you mended it.",
+    "Round 2 found no bad habits.",
+  ]
+}
+
+test "progress is erased only once that's confirmed" {
+  tab = open_tab("/")
+  keep_answering(tab, most: 1)
+  tab.click("Logbook")
+  tab.click("Erase my progress")
+  tab.click("Cancel")
+  expect tab.count(css("tbody tr")) == 1
+  tab.click("Erase my progress")
+  tab.click("Erase")
+  expect tab.has_text(css(".logbook"), "Nothing here yet.")
+  tab.reload()
+  expect tab.is_visible("Round 1 · Question 1")
+}
