@@ -25,6 +25,11 @@
 .masthead { display: flex; flex-wrap: wrap; align-items: center; gap: .25rem 1.25rem; margin-bottom: 1rem }
 .masthead h1 { margin: 0 auto 0 0; color: var(--primary-text); font-size: clamp(1.3rem, 3vw, 1.8rem); font-style: italic }
 
+@media (max-width: 42rem) {
+  .masthead { gap: 0 .5rem }
+  .masthead [role="tablist"] { order: 1; width: 100% }
+}
+
 /* On a phone the sphere comes between the question and its answer. With room, it's beside both. */
 .bench {
   display: grid;

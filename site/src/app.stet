@@ -1,6 +1,10 @@
+import icons { Icon }
 import widgets/dialog
+import widgets/shortcuts
 import widgets/tabs
+import ./keyboard { Action }
 import ./screens/drill { Drill }
+import ./screens/help { Help }
 import ./screens/logbook { Logbook }
 import ./screens/playground { Playground }
 import ./student
@@ -8,13 +12,34 @@ import ./student
 table Screen | title: Str {
   drill      | "Drill"
   playground | "Playground"
-  logbook | "Logbook"
+  logbook    | "Logbook"
 }
 
 var screen = Screen.drill
+var shows_help = false
+var listener = shortcuts.Listener()
+
+live commands = match @screen {
+  :drill => keyboard.drill_commands(student.progress.step)
+  :playground => keyboard.pulse_commands()
+  :logbook => []
+}
+
+fn obey(pressed: Action) {
+  is_playing = @screen == :playground
+  match pressed {
+    :point(end) => student.play(:point(end))
+    :add(pulse) => if is_playing { playground.fire(pulse) } else { student.choose(pulse) }
+    :undo => if is_playing { playground.undo() } else { student.unchoose() }
+    :fire => student.fire()
+  }
+}
 
 view Page() {
-  <main class="page">
+  <main
+    class="page"
+    on.keydown={if @listener.press(event, @commands) is some(pressed) { obey(pressed) }}
+  >
     <header class="masthead">
       <h1>"Where the Qubit Points"</h1>
       <tabs.Tabs
@@ -26,6 +51,7 @@ view Page() {
       >
         view label(tab) { {tab.title} }
       </tabs.Tabs>
+      <button class="ghost" on.click={@shows_help = true}><Icon name={icons.hand}/>"Help"</button>
     </header>
     if student.is_unreadable {
       <p class="alert warning">
@@ -36,9 +62,17 @@ view Page() {
       match @screen {
         :drill => <Drill on.explore={@screen = :playground}/>
         :playground => <Playground/>
-        :logbook => <Logbook on.watch={playground.replay(value); @screen = :playground}/>
+        :logbook => <Logbook
+          on.watch={
+            playground.replay(value)
+            @screen = :playground
+          }
+        />
       }
     </tabs.Panel>
+    if @shows_help {
+      <Help commands={@commands} on.close={@shows_help = false}/>
+    }
     <dialog.ConfirmDialog/>
   </main>
 }

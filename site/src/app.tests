@@ -28,3 +28,25 @@ test "every step of a round fits a small phone" {
 
   expect_fit(tab)
 }
+
+test "a double click on a button that goes on moves only one step" {
+  tab = open_tab("/")
+  tab.click("−y")
+  tab.double_click("Next")
+  expect tab.is_visible("Round 1 · Question 2") and tab.is_enabled("−y")
+
+  // The rack of the third question appears where this button was.
+  answer(tab)
+  button = tab.bounding_box("Next")
+  tab.point_at("Next", button.width / 2.0, button.height / 2.0)
+  tab.double_click("Next")
+  expect tab.is_disabled("Fire the pulses")
+}
+
+test "clicking and typing at random breaks nothing" {
+  set_time_limit(120s)
+  tab = open_tab("/")
+  tab.set_frame_rate(4)
+  tab.run_random_steps(80)
+  expect tab.title() == "Where the Qubit Points"
+}

@@ -21,6 +21,10 @@ pub fn choose(pulse: Pulse) { @chosen.push(pulse) }
 
 pub fn unchoose() { _ = @chosen.pop() }
 
+pub fn fire() {
+  if not @chosen.is_empty() { play(:fire(@chosen)) }
+}
+
 pub fn play(move: Move) {
   // If another tab has moved on unheard, this move was meant for a step that's already over.
   shown = @progress

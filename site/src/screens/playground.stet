@@ -13,12 +13,12 @@ var fired = Film { start: :plus_z }
 
 pub fn replay(answer: Answer) { @fired = Film { start: answer.start, pulses: answer.pulses } }
 
-fn fire(pulse: Pulse) {
+pub fn fire(pulse: Pulse) {
   @fired.seen = @fired.pulses.size
   @fired.pulses.push(pulse)
 }
 
-fn undo() {
+pub fn undo() {
   _ = @fired.pulses.pop()
   @fired.seen = @fired.pulses.size
 }

@@ -48,11 +48,7 @@ pub view Steering(target: Target) {
     <button disabled={student.chosen.is_empty()} on.click={student.unchoose()}>
       <Icon name={icons.undo_2}/>"Undo"
     </button>
-    <button
-      class="primary end"
-      disabled={student.chosen.is_empty()}
-      on.click={student.play(:fire(student.chosen))}
-    >
+    <button class="primary end" disabled={student.chosen.is_empty()} on.click={student.fire()}>
       <Icon name={icons.zap}/>"Fire the pulses"
     </button>
   </div>
