@@ -25,9 +25,15 @@ pub fn next_question(answers: [Answer], edit rng: Rng) -> Question {
   length = if aim.lead() > 0 or answers.size < 4 { 2 } else { 3 }
   padding = length - probe.fewest_pulses(aim.habit)
   drawn = List.filled_by(probes_to_compare, _ => Probe.draw(aim.habit, padding, edit rng))
-  best = drawn.max_by(one => (separates(one, aim), doubts_tested(one, evidence)))
-    else panic("no probes were drawn")
+  best = drawn.max_by(
+    one => (is_new(one, answers), separates(one, aim), doubts_tested(one, evidence))
+  ) else panic("no probes were drawn")
   :predict(best)
+}
+
+// A question that has just been reviewed would only test the student's memory.
+fn is_new(question: Probe, answers: [Answer]) -> Bool {
+  not answers.any(answer => answer.start == question.start and answer.pulses == question.pulses)
 }
 
 // Whether the best stories for and against a habit would answer this probe differently.

@@ -4,12 +4,19 @@ import ./habits { Mind, all_habits, all_minds }
 import ./students { answer_of }
 
 // Plays a round, and returns its verdict and how many answers it took. At the positions in
-// `guesses`, the student clicks anywhere.
+// `guesses`, the student clicks anywhere. No round may ask for one prediction twice.
 fn play(mind: Mind, seed: Int, guesses: [Int] = []) -> (Verdict, Int) {
   var rng = random.new(seed), answers = List<Answer>()
   loop {
     if diagnose(answers) is some(verdict) { return (verdict, answers.size) }
-    var answer = answer_of(mind, next_question(answers, edit rng))
+    question = next_question(answers, edit rng)
+    var answer = answer_of(mind, question)
+    if question is :predict(_) {
+      expect answers.all(
+        earlier => (earlier.start, earlier.pulses) != (answer.start, answer.pulses)
+      )
+    }
+
     if guesses.has(answers.size) { answer.end = probe.pick(Direction.all, edit rng) }
     answers.push(answer)
   }
