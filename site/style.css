@@ -49,7 +49,7 @@
 }
 
 .prompt { grid-area: prompt; container-type: inline-size; display: grid; gap: .6rem }
-.prompt h2 { margin: 0; font: 700 clamp(1.5rem, 3vw, 2.2rem)/1.15 var(--font-heading); outline: none }
+.prompt h2 { margin: 0; font: 700 clamp(1.5rem, 2.4vw, 2rem)/1.15 var(--font-heading); outline: none }
 .details { grid-area: details; display: grid; grid-template-columns: minmax(0, 1fr); gap: 1rem }
 .details .row button { min-height: 2.75rem }
 .prompt p, .details p { margin: 0 }

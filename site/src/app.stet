@@ -1,4 +1,5 @@
 import icons { Icon }
+import site
 import widgets/dialog
 import widgets/shortcuts
 import widgets/tabs
@@ -8,6 +9,9 @@ import ./screens/help { Help }
 import ./screens/logbook { Logbook }
 import ./screens/playground { Playground }
 import ./student
+
+// The released page can be served from any folder.
+const config = site.Config { base: "./" }
 
 table Screen | title: Str {
   drill      | "Drill"
@@ -35,6 +39,11 @@ fn obey(pressed: Action) {
   }
 }
 
+fn go_to_playground() {
+  @screen = :playground
+  Window.focus("prompt")
+}
+
 view Page() {
   <main
     class="page"
@@ -60,12 +69,12 @@ view Page() {
     }
     <tabs.Panel id="screens">
       match @screen {
-        :drill => <Drill on.explore={@screen = :playground}/>
+        :drill => <Drill on.explore={go_to_playground()}/>
         :playground => <Playground/>
         :logbook => <Logbook
           on.watch={
             playground.replay(value)
-            @screen = :playground
+            go_to_playground()
           }
         />
       }

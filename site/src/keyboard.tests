@@ -34,3 +34,11 @@ test "keys in the playground, the logbook and the help leave the drill alone" {
   tab.press("escape")
   expect tab.texts(css(".circuit li")) == ["+z", "X +90°", "?"]
 }
+
+test "an open review doesn't pull the focus out of the row of tabs" {
+  tab = open_tab("/")
+  tab.press("y")
+  tab.click("Playground")
+  tab.press("left")
+  expect tab.is_visible("Next") and tab.is_focused("Drill")
+}

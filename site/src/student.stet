@@ -30,6 +30,7 @@ pub fn play(move: Move) {
   shown = @progress
   @saved.change(it => if it == shown { it.play(move) })
   leave_step()
+  Window.focus(if @progress.step is :reviewing(_) { "go-on" } else { "prompt" })
 }
 
 pub fn erase() {
@@ -42,7 +43,4 @@ fn leave_step() {
   @example_number = 0
 }
 
-pub fn go_on() {
-  play(:go_on(Random.below(Int.max_value())))
-  Window.focus("prompt")
-}
+pub fn go_on() { play(:go_on(Random.below(Int.max_value()))) }

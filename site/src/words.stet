@@ -4,9 +4,12 @@ import ./rules/habits { AxisPair, Habit }
 
 pub fn both_axes(pair: AxisPair) -> Text { "{pair.first.letter} and {pair.second.letter}" }
 
+// A pulse's name mustn't be split across two lines.
+fn unbroken(pulse: Pulse) -> Text { pulse.label().replace(" ", "\u{a0}") }
+
 pub fn habit_name(habit: Habit) -> Text {
   match habit {
-    :wrong_way(pulse) => "{pulse.label()} turned the wrong way"
+    :wrong_way(pulse) => "{unbroken(pulse)} turned the wrong way"
     :swapped(pair) => "{both_axes(pair)} swapped"
     :reversed_order => "pulses in reverse order"
   }
@@ -14,7 +17,7 @@ pub fn habit_name(habit: Habit) -> Text {
 
 pub fn accusation(habit: Habit) -> Text {
   match habit {
-    :wrong_way(pulse) => "You seem to turn {pulse.label()} the wrong way"
+    :wrong_way(pulse) => "You seem to turn {unbroken(pulse)} the wrong way"
     :swapped(pair) => "You seem to swap {both_axes(pair)}"
     :reversed_order => "You seem to apply the last pulse first"
   }

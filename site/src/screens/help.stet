@@ -17,7 +17,7 @@ pub view Help(commands: List<Command<Action>>, on.close) {
         "with your thumb toward the + end of that axis, your fingers curl the way the arrow goes. "
         "Seen from that end, it’s counterclockwise."
       </p>
-      <div class="row">
+      <div class="dials">
         <Dial from={:plus_y} pulse={Pulse { axis: :x, turn: :plus }}/>
         <Dial from={:plus_z} pulse={Pulse { axis: :y, turn: :plus }}/>
         <Dial from={:plus_x} pulse={Pulse { axis: :z, turn: :plus }}/>

@@ -25,7 +25,7 @@ pub view Logbook(on.watch: Answer) {
       <dl class="stats">
         <div><dt>"Answers"</dt><dd>"{@log.size}"</dd></div>
         <div><dt>"Right"</dt><dd>"{@log.count(entry => entry.answer.is_right())}"</dd></div>
-        <div><dt>"Rounds finished"</dt><dd>"{@outcomes.size}"</dd></div>
+        <div><dt>"Rounds"</dt><dd>"{@outcomes.size}"</dd></div>
       </dl>
       <div class="rounds">
         for i, outcome in @outcomes key i { <p><b>"Round {i + 1}"</b>" {finding(outcome)}."</p> }

@@ -15,6 +15,7 @@ test "answers are listed newest first, and counted" {
   expect rows[2] == "1 Predict +z X +90° −y +x Wrong, as if with X and Y swapped Watch"
 
   tab.click("Watch answer 1")
+  expect tab.is_focused(css("#prompt"))
   wait(2s)
   expect tab.texts(css(".circuit li")) == ["+z", "X +90°", "−y"] and drawn(tab) == "−y"
 }

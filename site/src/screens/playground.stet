@@ -30,7 +30,7 @@ pub view Playground() {
   <div class="bench">
     <header class="prompt">
       <p class="eyebrow">"Nothing here is scored"</p>
-      <h2>"Fire a pulse, and watch"</h2>
+      <h2 id="prompt" tabindex="-1">"Fire a pulse, and watch"</h2>
       <p class="muted">"To start somewhere else, click a direction on the sphere."</p>
     </header>
     <Stage film={@fired} can_pick={true} on.pick={@fired = Film { start: value }}/>

@@ -100,14 +100,13 @@ fn remark(entry: Entry) -> Text? {
   }
 }
 
-// This button takes the focus, and may appear under the pointer. So it ignores a held key and the
-// second half of a double click, which would skip a screen before it had been read.
+// An answer moves the focus here. A held Enter is ignored, or it would skip the review unread.
 pub view GoOn(label: Str, ...button) {
   <button
     class="primary go-on"
-    autofocus
+    id="go-on"
     on.keydown={if event.repeat and event.key == "Enter" { event.prevent_default() }}
-    on.click={if event.click_count != 2 { student.go_on() }}
+    on.click={student.go_on()}
     ...
   >
     {label}<Icon name={icons.arrow_right}/>
