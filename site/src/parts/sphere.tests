@@ -1,6 +1,6 @@
 import test_tabs { css }
 import ../pupil { open_playground }
-import ../reading { drawn }
+import ../reading { dots, drawn }
 
 with test_tabs
 
@@ -9,6 +9,17 @@ test "the arrow is drawn to the direction that's picked" {
   for label in ["+x", "−x", "+y", "−y", "−z", "+z"] {
     tab.click(label)
     expect drawn(tab) == label
+  }
+}
+
+test "each button lies just beyond its own dot" {
+  tab = open_playground()
+  picture = tab.bounding_box(css(".globe"))
+  for (label, dot_x, dot_y) in dots {
+    button = tab.bounding_box(label)
+    x = (button.x + button.width / 2.0 - picture.x) * 600.0 / picture.width
+    y = (button.y + button.height / 2.0 - picture.y) * 600.0 / picture.width
+    expect (x - 300.0 - 1.36 * (dot_x - 300.0)).hypot(y - 300.0 - 1.36 * (dot_y - 300.0)) < 1.0
   }
 }
 

@@ -1,6 +1,6 @@
 import test_tabs { css, wait }
 import ../pupil { open_playground }
-import ../reading { drawn, tip_of }
+import ../reading { drawn, points_of, tip_of }
 
 with test_tabs
 
@@ -27,6 +27,19 @@ test "halfway through X +90°, the arrow is between +z and −y, and scrubbing h
   tab.click("Replay")
   wait(2s)
   expect drawn(tab) == "−y"
+}
+
+test "the trail, the grid and the ring round the axis all go the way that the arrow does" {
+  (pulse, goes_left) = each(("X +90°", true), ("X −90°", false))
+  tab = open_playground()
+  tab.click(pulse)
+  tab.type("Pulses played", "0.2")
+  tip = tip_of(tab, ".arrow")
+  trail = points_of(tab, ".trail .near")
+  ring = points_of(tab, ".curl path:first-child")
+  expect (tip.0 < 300.0) == goes_left and (ring[1].0 < ring[0].0) == goes_left
+  expect trail.first() == (300.0, 123.3) and trail.last() == tip
+  expect points_of(tab, ".grid:nth-of-type(2) .near").has(tip)
 }
 
 test "a half turn goes the right-handed way, and the player names the pulse that's playing" {

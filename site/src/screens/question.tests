@@ -51,6 +51,18 @@ test "each other wrong answer to the first question has its own reading" {
   expect tab.count(css(".imagined")) == (if reading == "a slip" { 0 } else { 1 })
 }
 
+fn tags_at(tab: BrowserTab, label: Str) -> List<Text> {
+  tab.texts(css(".tags.{label.replace("+", "plus_").replace("−", "minus_")} .tag"))
+}
+
+test "the start and the goal are marked on the sphere, before and after a miss" {
+  tab = open_tab("/")
+  (start, goal, direct) = reach_target(tab)
+  expect tags_at(tab, start) == ["start"] and tags_at(tab, goal) == ["goal"]
+  fire(tab, List.filled(4, direct))
+  expect tags_at(tab, start) == ["start", "ends here"] and tags_at(tab, goal) == ["goal"]
+}
+
 test "the shortest route is accepted, and so is a long one" {
   spins = each(0, 3)
   tab = open_tab("/")
