@@ -34,7 +34,7 @@
   .pole:enabled:hover { background: var(--axis); color: var(--cobalt) }
 }
 
-.reset { position: absolute; top: 0; right: 11%; color: inherit }
+.reset { position: absolute; top: 10%; right: 2%; border: 1px solid #5877d6; color: inherit }
 
 .tags {
   position: absolute;

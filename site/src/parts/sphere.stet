@@ -49,8 +49,13 @@ pub view Sphere(film: Film, time: F64, tags: List<Tag>, can_pick: Bool, on.pick:
       <Tags end={end} tags={tags.filter(tag => tag.at == end)}/>
     }
     if @camera != Camera {} {
-      <button class="reset ghost small" on.click={@camera = Camera {}}>
-        <Icon name={icons.rotate_3d}/>"Reset view"
+      <button
+        class="reset ghost icon"
+        aria-label="Reset view"
+        title="Reset view"
+        on.click={@camera = Camera {}}
+      >
+        <Icon name={icons.locate_fixed}/>
       </button>
     }
   </div>
