@@ -145,6 +145,7 @@ proof fn lead_needs_mistakes(item: Evidence, answers: [Answer]) {
   claim item.innocent.cost - item.guilty.cost
     <= slip_cost * answers.count(answer => not answer.is_right()) - habit_cost
 
+  // The mind with no habits is among those that were weighed.
   habits.simple_minds_are_listed()
   prove every answer in answers { Mind {}.explains(answer) == answer.is_right() } by {
     habits.no_habits_means_right(answer)

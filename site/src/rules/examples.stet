@@ -17,8 +17,6 @@ pub fn example(habit: Habit, number: Size) -> Probe {
     invariant every fair in found { fair.aim == habit and shown.has(fair.pulses) }
 
     for pulses in shown {
-      invariant every fair in found { fair.aim == habit and shown.has(fair.pulses) }
-
       if Probe.checked(habit, start, pulses) is some(fair) { found.push(fair) }
     }
   }

@@ -107,6 +107,4 @@ pub proof fn simple_minds_are_listed() {
 
 pub proof fn no_habits_means_right(answer: Answer) {
   claim Mind {}.explains(answer) == answer.is_right()
-
-  prove Mind {}.misread(answer.pulses) == answer.pulses
 }
