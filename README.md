@@ -52,4 +52,4 @@ These are proved for every input, in site/src/rules unless another file is named
 | screens/ | the drill, the playground, the logbook and the help |
 | student.stet | the saved session |
 
-The page uses Stet's look, icons, tabs, dialog, shortcuts, extra/data_table and extra/gestures. It leaves extra/zoomable, which pans a flat picture where the sphere needs a camera to turn. It leaves toasts, since what's said about an answer has to stay until it's read, and tooltips, since the one button without words needs only a `title`.
+The page uses Stet's look, icons, tabs, dialog, shortcuts, tooltips, extra/data_table and extra/gestures. It leaves extra/zoomable, which pans a flat picture where the sphere needs a camera to turn. It leaves toasts, since what's said about an answer has to stay until it's read.

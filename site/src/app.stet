@@ -3,6 +3,7 @@ import site
 import widgets/dialog
 import widgets/shortcuts
 import widgets/tabs
+import widgets/tooltips
 import ./keyboard { Action }
 import ./screens/drill { Drill }
 import ./screens/help { Help }
@@ -83,5 +84,6 @@ view Page() {
       <Help commands={@commands} on.close={@shows_help = false}/>
     }
     <dialog.ConfirmDialog/>
+    <tooltips.Tooltips/>
   </main>
 }

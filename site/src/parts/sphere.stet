@@ -52,7 +52,7 @@ pub view Sphere(film: Film, time: F64, tags: List<Tag>, can_pick: Bool, on.pick:
       <button
         class="reset ghost icon"
         aria-label="Reset view"
-        title="Reset view"
+        data-tip="Reset view"
         on.click={@camera = Camera {}}
       >
         <Icon name={icons.locate_fixed}/>
