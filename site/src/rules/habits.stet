@@ -1,6 +1,6 @@
 // The ways in which a student may misread pulses, and what such a student would answer.
 import json { Json }
-import ./bloch { Axis, Direction, Pulse, all_pulses, run }
+import ./bloch { Axis, Direction, Pulse, Turn, all_pulses, opposite, run }
 
 // A half turn ends in the same place whichever way it goes, so only these have a wrong way.
 pub type QuarterTurn = Pulse where it.turn != :half
@@ -67,9 +67,32 @@ fn Mind.misread_pulse(self, pulse: Pulse) -> Pulse {
 
 // The pulses that this student really carries out when given these.
 pub fn Mind.misread(self, pulses: [Pulse]) -> List<Pulse> {
+  claim result.size == pulses.size
+  claim every i in 0..pulses.size {
+    is_read_as(self, pulses[if @has(:reversed_order) { pulses.size - 1 - i } else { i }], result[i])
+  }
+
   var imagined = pulses.map(pulse => @misread_pulse(pulse))
   if @is_reversed { imagined.reverse() }
   imagined
+}
+
+// What the habits mean for one pulse, spelled out with none of the code that carries them out.
+spec fn is_read_as(mind: Mind, written: Pulse, done: Pulse) -> Bool {
+  axis: Axis = match (mind.swap, written.axis) {
+    (some(:xy), :y) | (some(:xz), :z) => :x
+    (some(:xy), :x) | (some(:yz), :z) => :y
+    (some(:xz), :x) | (some(:yz), :y) => :z
+    else => written.axis
+  }
+
+  turn: Turn = match written.turn {
+    :plus if mind.has(:wrong_way(written)) => :minus
+    :minus if mind.has(:wrong_way(written)) => :plus
+    else => written.turn
+  }
+
+  done.axis == axis and done.turn == turn
 }
 
 pub fn Mind.predict(self, start: Direction, pulses: [Pulse]) -> Direction {
@@ -77,6 +100,8 @@ pub fn Mind.predict(self, start: Direction, pulses: [Pulse]) -> Direction {
 }
 
 pub fn Mind.explains(self, answer: Answer) -> Bool {
+  claim result == (run(answer.start, @misread(answer.pulses)) == answer.end)
+
   @predict(answer.start, answer.pulses) == answer.end
 }
 
@@ -107,4 +132,17 @@ pub proof fn simple_minds_are_listed() {
 
 pub proof fn no_habits_means_right(answer: Answer) {
   claim Mind {}.explains(answer) == answer.is_right()
+}
+
+pub proof fn every_habit_is_listed(habit: Habit) { claim all_habits.has(habit) }
+
+// On the sphere, a wrong way ends opposite the right answer, and spoils no other pulse.
+pub proof fn wrong_way_ends_opposite(flipped: QuarterTurn, pulse: Pulse, start: Direction) {
+  spec right = pulse.apply(start)
+  claim Mind.having(:wrong_way(flipped)).predict(start, [pulse])
+    == if pulse == flipped and start.axis != pulse.axis { opposite(right) } else { right }
+}
+
+pub proof fn reversal_changes_only_the_order(pulses: [Pulse]) {
+  claim Mind.having(:reversed_order).misread(pulses) == pulses.reversed()
 }

@@ -1,3 +1,4 @@
+import ../pupil { Quirk, work_out }
 import ./notation { mx90, my90, x180, x90, y180, y90, z90 }
 
 expect Mind.having(:wrong_way(x90)).misread([x90, mx90, y90, x180]) == [mx90, mx90, y90, x180]
@@ -20,4 +21,27 @@ test "each mix of the ten habits is there once" {
   mixes = Set.of(all_minds.map(mind => all_habits.map(habit => mind.has(habit))))
   expect all_minds.size == 64 * 4 * 2 and mixes.size == all_minds.size
   expect all_minds.all(mind => mind.habit_count() == all_habits.count(habit => mind.has(habit)))
+}
+
+fn quirk_of(habit: Habit) -> Quirk {
+  match habit {
+    :wrong_way(pulse) => :flips(pulse.label())
+    :swapped(pair) => :swaps(pair.first.letter, pair.second.letter)
+    :reversed_order => :reads_backward
+  }
+}
+
+test "each habit ends where the pupil with that quirk does" (
+  start: Direction,
+  pulses: List<Pulse>,
+) {
+  labels = pulses.map(pulse => pulse.label())
+  for habit in all_habits {
+    expect Mind.having(habit).predict(start, pulses).label
+      == work_out(start.label, labels, quirk: quirk_of(habit))
+  }
+
+  left_handed = Mind { flipped: all_pulses.filter(pulse => pulse.turn != :half) }
+  expect left_handed.predict(start, pulses).label
+    == work_out(start.label, labels, quirk: :left_hand)
 }
