@@ -20,6 +20,7 @@ Drag the sphere to look round it, and drag the slider to go through a turn slowl
 - Pulses act from left to right, and |0⟩ is +z. A positive angle follows the right hand, as exp(−iθσ/2) does. **A lab that uses the other sign would see its own convention marked as a habit.**
 - There are ten habits: each of the six quarter turns going the wrong way, each of the three pairs of axes swapped, and reversed order. A swap means that a pulse turns about the other axis of the pair.
 - Answers are weighed against all 512 mixes of those that have at most one swap. With no answers the other way, three telling ones name a habit, and two rule it out. A round gives up after five answers that its best explanation can't account for, or 24 in all.
+- If a pulse only meets arrows along its own axis in an answer, that answer is left out when the pulse's turning direction is weighed. It still counts for the other habits.
 - Practice takes four right answers. The same mistake brings the lesson back, and three misses end the round. For reversed order, "alone" means a pair of pulses.
 - Each round starts its evidence afresh, since a lesson changes the student.
 

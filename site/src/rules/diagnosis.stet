@@ -1,6 +1,6 @@
 // Finds the simplest story that fits a student's answers. A story is a mix of habits. It pays for
 // each habit that it assumes, and pays more for each answer that it has to call a slip.
-import ./habits { Answer, Habit, Mind, all_habits, all_minds }
+import ./habits { Answer, Habit, Mind, QuarterTurn, all_habits, all_minds, only_meets_own_axis }
 
 const habit_cost = 2
 const slip_cost = 3
@@ -51,7 +51,31 @@ pub fn Evidence.standing(self) -> Standing {
   if @is_ruled_out() { :ruled_out } else { :unlikely }
 }
 
-fn weigh(habit: Habit, stories: [Story]) -> Evidence {
+// A story with a swap or a reversal moves an arrow that really lies along a pulse's axis, and so
+// would read a turning direction into it. What such answers cost each story is given back.
+fn weigh(habit: Habit, stories: [Story], answers: [Answer]) -> Evidence {
+  proved require stories.size == all_minds.size
+  proved require every i, story in stories {
+    story.mind == all_minds[i] and story.cost == cost(story.mind, answers)
+  }
+
+  claim result.habit == habit and is_weighed(result, answers)
+
+  blind = answers.filter(answer => answer.is_blind_to(habit))
+  prove every mind in all_minds {
+    cost_for(habit, mind, answers) == cost(mind, answers) - slip_cost * slips(mind, blind)
+  } by {
+    slips_split(habit, mind, answers)
+  }
+
+  if blind.is_empty() { return compare(habit, stories) }
+  compare(habit, stories.map(story => Story {
+    ..story,
+    cost: story.cost - slip_cost * slips(story.mind, blind),
+  }))
+}
+
+fn compare(habit: Habit, stories: [Story]) -> Evidence {
   Evidence {
     habit,
     guilty: cheapest(stories, habit, true),
@@ -71,21 +95,61 @@ fn cheapest(stories: [Story], habit: Habit, has_it: Bool) -> Story {
 
 pub fn weigh_all(answers: [Answer]) -> List<Evidence> {
   claim result.map(item => item.habit) == all_habits
-  claim every item in result {
-    is_cheapest(item.guilty, item.habit, true, answers)
-      and is_cheapest(item.innocent, item.habit, false, answers)
-  }
+  claim every item in result { is_weighed(item, answers) }
 
   stories = all_minds.map(mind => Story { mind, cost: cost(mind, answers) })
-  all_habits.map(habit => weigh(habit, stories))
+  all_habits.map(habit => weigh(habit, stories, answers))
+}
+
+spec fn is_weighed(item: Evidence, answers: [Answer]) -> Bool {
+  is_cheapest(item.guilty, item.habit, true, answers)
+    and is_cheapest(item.innocent, item.habit, false, answers)
 }
 
 spec fn is_cheapest(story: Story, habit: Habit, has_it: Bool, answers: [Answer]) -> Bool {
   story.mind.has(habit) == has_it
-    and story.cost == cost(story.mind, answers)
+    and all_minds.has(story.mind)
+    and story.cost == cost_for(habit, story.mind, answers)
     and every mind in all_minds {
-      if mind.has(habit) == has_it { story.cost <= cost(mind, answers) }
+      if mind.has(habit) == has_it { story.cost <= cost_for(habit, mind, answers) }
     }
+}
+
+// What a story costs when this habit is the one that's being weighed.
+spec fn cost_for(habit: Habit, mind: Mind, answers: [Answer]) -> Int {
+  habit_cost * mind.habit_count()
+    - handedness_discount(mind)
+    + slip_cost * slips_for(habit, mind, answers)
+}
+
+spec fn slips_for(habit: Habit, mind: Mind, answers: [Answer]) -> Int {
+  answers.count(answer => not answer.is_blind_to(habit) and not mind.explains(answer))
+}
+
+// An answer in which a pulse only meets its own axis counts neither for nor against its turning
+// direction, whatever the student said in it or before it.
+pub proof fn own_axis_counts_for_nothing(
+  pulse: QuarterTurn,
+  answers: [Answer],
+  earlier: Evidence,
+  later: Evidence,
+) {
+  require answers.last() is some(last) and only_meets_own_axis(pulse, last)
+  require weigh_all(answers[..answers.size - 1]).has(earlier) and weigh_all(answers).has(later)
+  require earlier.habit == :wrong_way(pulse) and later.habit == :wrong_way(pulse)
+  claim later.lead() == earlier.lead()
+
+  spec before = answers[..answers.size - 1]
+  prove is_weighed(earlier, before) and is_weighed(later, answers)
+  prove every mind in all_minds {
+    cost_for(later.habit, mind, answers) == cost_for(later.habit, mind, before)
+  } by {
+    prove answers[answers.size - 1].is_blind_to(later.habit)
+    prove slips_for(later.habit, mind, answers) == slips_for(later.habit, mind, before)
+  }
+
+  prove later.guilty.cost == earlier.guilty.cost
+  prove later.innocent.cost == earlier.innocent.cost
 }
 
 pub type Verdict = suspect(Habit) | clear | no_pattern
@@ -117,7 +181,9 @@ pub fn diagnose(answers: [Answer]) -> Verdict? {
   if strongest.lead() >= suspect_lead { return :suspect(strongest.habit) }
   if strongest.is_ruled_out() { return :clear }
 
-  best = if strongest.lead() > 0 { strongest.guilty } else { strongest.innocent }
+  // No answer is blind to order, so one of its two stories is the best account of the whole round.
+  order = evidence.first_where(item => item.habit == :reversed_order) else panic("it's a habit")
+  best = if order.lead() > 0 { order.guilty } else { order.innocent }
   if slips(best.mind, answers) >= most_slips or answers.size >= most_answers { return :no_pattern }
   none
 }
@@ -140,8 +206,7 @@ pub fn likeliest_cause(answer: Answer, evidence: [Evidence]) -> Habit? {
 
 // One innocent story is that every mistake was a slip, and that limits any habit's lead.
 proof fn lead_needs_mistakes(item: Evidence, answers: [Answer]) {
-  require is_cheapest(item.guilty, item.habit, true, answers)
-  require is_cheapest(item.innocent, item.habit, false, answers)
+  require is_weighed(item, answers)
   claim item.innocent.cost - item.guilty.cost
     <= slip_cost * answers.count(answer => not answer.is_right()) - habit_cost
 
@@ -151,15 +216,14 @@ proof fn lead_needs_mistakes(item: Evidence, answers: [Answer]) {
     habits.no_habits_means_right(answer)
   }
 
-  prove slips(Mind {}, answers) == answers.count(answer => not answer.is_right())
+  prove slips_for(item.habit, Mind {}, answers) <= answers.count(answer => not answer.is_right())
   prove item.guilty.cost >= habit_cost
 }
 
 // If one habit explains every answer, no story that has any habit can be cheaper.
 proof fn steady_habit_leads(habit: Habit, item: Evidence, answers: [Answer]) {
   require all_habits.has(habit)
-  require is_cheapest(item.guilty, item.habit, true, answers)
-  require is_cheapest(item.innocent, item.habit, false, answers)
+  require is_weighed(item, answers)
   claim if answers.all(answer => Mind.having(habit).explains(answer)) {
     if item.habit == habit {
       item.guilty.cost <= item.innocent.cost + habit_cost
@@ -172,6 +236,12 @@ proof fn steady_habit_leads(habit: Habit, item: Evidence, answers: [Answer]) {
   prove all_minds.has(Mind.having(habit))
   prove item.guilty.cost >= habit_cost
   if answers.all(answer => Mind.having(habit).explains(answer)) {
-    prove cost(Mind.having(habit), answers) == habit_cost
+    prove cost_for(item.habit, Mind.having(habit), answers) == habit_cost
   }
+}
+
+proof fn slips_split(habit: Habit, mind: Mind, answers: [Answer]) {
+  claim slips(mind, answers)
+    == slips_for(habit, mind, answers)
+      + slips(mind, answers.filter(answer => answer.is_blind_to(habit)))
 }

@@ -1,3 +1,4 @@
+import ./bloch { Direction }
 import ./notation { x180, x90, y90, z90 }
 
 const flipped_from_top = Answer { start: :plus_z, pulses: [x90], end: :plus_y }
@@ -27,6 +28,28 @@ test "an arrow along the pulse's axis says nothing about which way it turns" {
   expect lead_of(:wrong_way(x90), []) == -2
   expect lead_of(:wrong_way(x90), [along_the_axis, along_the_axis]) == -2
   expect lead_of(:wrong_way(x90), [right_from_top, right_from_top]) == -8
+}
+
+test "nor does it when a swap would move that arrow" {
+  // Turning X +90° about y takes +x to −z, or to +z if it also goes the wrong way.
+  for end in Direction.all {
+    answers = List.filled(4, Answer { ..along_the_axis, end })
+    expect lead_of(:wrong_way(x90), answers) == -2
+    if end.axis == :z { expect diagnose(answers) == :suspect(:swapped(:xy)) }
+  }
+}
+
+test "nor when reversed order would bring the pulse to another arrow" {
+  for end in Direction.all {
+    answers = List.filled(4, Answer { start: :plus_z, pulses: [y90, x90], end })
+    expect lead_of(:wrong_way(x90), answers) == -2
+  }
+}
+
+test "a pulse that meets its own axis counts if it later turns the arrow" {
+  answer = Answer { start: :plus_x, pulses: [x90, z90, x90], end: :plus_z }
+  expect not answer.is_blind_to(:wrong_way(x90))
+  expect lead_of(:wrong_way(x90), [answer]) == -3
 }
 
 test "swapped axes are found" {

@@ -32,6 +32,25 @@ pub Answer is Json
 
 pub fn Answer.is_right(self) -> Bool { run(@start, @pulses) == @end }
 
+// An answer can't show which way a pulse is turned, if the arrow lies along that pulse's own axis
+// each time that it comes.
+pub fn Answer.is_blind_to(self, habit: Habit) -> Bool {
+  claim result == (habit is :wrong_way(pulse) and only_meets_own_axis(pulse, self))
+
+  :wrong_way(tested) = habit else return false
+  for i, pulse in @pulses {
+    if pulse == tested and run(@start, @pulses[..i]).axis != pulse.axis { return false }
+  }
+
+  @pulses.has(tested)
+}
+
+pub spec fn only_meets_own_axis(pulse: Pulse, answer: Answer) -> Bool {
+  answer.pulses.has(pulse) and every i in 0..answer.pulses.size {
+    if answer.pulses[i] == pulse { run(answer.start, answer.pulses[..i]).axis == pulse.axis }
+  }
+}
+
 // All the habits that one student has. With the defaults, it has none.
 pub data Mind { flipped: List<Pulse> = [], swap: AxisPair? = none, is_reversed: Bool = false }
 

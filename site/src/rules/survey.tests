@@ -1,14 +1,14 @@
-import ./bloch { Direction }
+import ./bloch { Direction, Pulse, run }
 import ./diagnosis { Verdict, diagnose }
 import ./habits { Mind, all_habits, all_minds }
 import ./students { answer_of }
 
-// Plays a round, and returns its verdict and how many answers it took. At the positions in
+// Plays a round, and returns its verdict and the answers that it took. At the positions in
 // `guesses`, the student clicks anywhere. No round may ask for one prediction twice.
-fn play(mind: Mind, seed: Int, guesses: [Int] = []) -> (Verdict, Int) {
+fn play(mind: Mind, seed: Int, guesses: [Int] = []) -> (Verdict, List<Answer>) {
   var rng = random.new(seed), answers = List<Answer>()
   loop {
-    if diagnose(answers) is some(verdict) { return (verdict, answers.size) }
+    if diagnose(answers) is some(verdict) { return (verdict, answers) }
     question = next_question(answers, edit rng)
     var answer = answer_of(mind, question)
     if question is :predict(_) {
@@ -25,7 +25,7 @@ fn play(mind: Mind, seed: Int, guesses: [Int] = []) -> (Verdict, Int) {
 test "a student with no habits is cleared within ten questions" {
   for seed in 0..30 {
     (verdict, asked) = play(Mind {}, seed)
-    expect verdict == :clear and asked <= 10
+    expect verdict == :clear and asked.size <= 10
   }
 }
 
@@ -37,15 +37,30 @@ test "each habit is named within twelve questions" {
   habit = all_habits[each(0..10)]
   for seed in 0..10 {
     (verdict, asked) = play(Mind.having(habit), seed)
-    expect verdict == :suspect(habit) and asked <= 12
+    expect verdict == :suspect(habit) and asked.size <= 12
   }
+}
+
+fn is_turned_by(pulse: Pulse, answer: Answer) -> Bool {
+  for i, fired in answer.pulses {
+    before = run(answer.start, answer.pulses[..i])
+    if fired == pulse and pulse.apply(before) != before { return true }
+  }
+
+  false
 }
 
 test "a student with any mix of habits is told of one that they have" {
   set_time_limit(120s)
   for seed, mind in all_minds {
     if mind.habit_count() > 0 {
-      expect play(mind, seed).0 is :suspect(habit) and mind.has(habit)
+      (verdict, answers) = play(mind, seed)
+      expect verdict is :suspect(habit) and mind.has(habit)
+
+      // Mind 139 was once accused over Z +90°, which had only met arrows along z.
+      if verdict is :suspect(:wrong_way(pulse)) {
+        expect answers.any(answer => is_turned_by(pulse, answer))
+      }
     }
   }
 }

@@ -1,5 +1,5 @@
 import test_tabs { BrowserTab, css, open_tab }
-import ../pupil { keep_answering }
+import ../pupil { fire, journey, keep_answering }
 
 with test_tabs
 
@@ -41,4 +41,17 @@ test "a student who turns every pulse the wrong way is asked which hand they use
   tab = open_tab("/")
   keep_answering(tab, quirk: :left_hand)
   expect tab.has_text(css(".advice"), "left hand")
+}
+
+test "a pulse that's fired along the arrow doesn't move its own gauge" {
+  angle = each("+90°", "−90°")
+  tab = open_tab("/")
+  keep_answering(tab, quirk: :swaps(each("X", "Y"), "Z"), most: 2)
+  (start, _) = journey(tab) else panic("the third question isn't a target")
+  pulse = "{start[start.size - 1..].upper_ascii()} {angle}"
+  place = tab.texts(css(".many .gauge b")).find(pulse) else panic("it has no gauge")
+  level = css(".many .gauge:nth-child({place + 1}) .level")
+  before = tab.attribute(level, "style") else panic("it has no level")
+  fire(tab, [pulse])
+  expect tab.is_visible("Next") and tab.attribute(level, "style") == before
 }
