@@ -1,13 +1,16 @@
 // Finds the simplest story that fits a student's answers. A story is a mix of habits. It pays for
 // each habit that it assumes, and pays more for each answer that it has to call a slip.
+import ./bloch { run }
 import ./habits { Answer, Habit, Mind, QuarterTurn, all_habits, all_minds, only_meets_own_axis }
 
 const habit_cost = 2
 const slip_cost = 3
 
 // With no answers the other way, it takes three to suspect a habit and two to rule it out.
-pub const suspect_lead = 3 * slip_cost - habit_cost
-pub const ruled_out_lead = -2 * slip_cost - habit_cost
+const answers_to_suspect = 3
+const answers_to_rule_out = 2
+pub const suspect_lead = answers_to_suspect * slip_cost - habit_cost
+pub const ruled_out_lead = -answers_to_rule_out * slip_cost - habit_cost
 
 // A round gives up after this many slips, or this many answers.
 const most_slips = 5
@@ -152,12 +155,50 @@ pub proof fn own_axis_counts_for_nothing(
   prove later.innocent.cost == earlier.innocent.cost
 }
 
+// A gauge says "Ruled out" only after two answers that count for it, and that a student with just
+// that habit wouldn't have given.
+pub proof fn ruling_out_takes_two(item: Evidence, answers: [Answer]) {
+  require weigh_all(answers).has(item)
+  claim if item.standing() == :ruled_out {
+    slips_for(item.habit, Mind.having(item.habit), answers) >= 2
+  }
+
+  habits.simple_minds_are_listed()
+  habits.every_habit_is_listed(item.habit)
+  prove is_weighed(item, answers)
+  prove all_minds.has(Mind.having(item.habit))
+  prove item.innocent.cost >= 0
+}
+
 pub type Verdict = suspect(Habit) | clear | no_pattern
 
 // Returns none while more answers are needed.
 pub fn diagnose(answers: [Answer]) -> Verdict? {
   // Nobody is accused with fewer than three mistakes.
   claim if result is some(:suspect(_)) { answers.count(answer => not answer.is_right()) >= 3 }
+
+  // A habit is named just when a gauge says "Suspected", and it's the one with the most evidence.
+  claim (result is some(:suspect(_)))
+    == any item in weigh_all(answers) { item.standing() == :suspected }
+  claim if result is some(:suspect(named)) {
+    any item in weigh_all(answers) {
+      item.habit == named and every other in weigh_all(answers) { other.lead() <= item.lead() }
+    }
+  }
+
+  // A student is cleared just when every gauge says "Ruled out", and for each habit they got two
+  // answers right that it would have got wrong.
+  claim (result == :clear) == every item in weigh_all(answers) {
+    item.standing() == :ruled_out and telling_against(item.habit, answers) >= 2
+  }
+
+  claim if result == :clear {
+    every habit: Habit { telling_against(habit, answers) >= 2 }
+  }
+
+  // A round takes at most 24 answers, and doesn't give up before it has five.
+  claim if result is none { answers.size < 24 }
+  claim if result == :no_pattern { answers.size >= 5 }
 
   // If one habit explains every answer, the student is neither cleared nor accused of another.
   claim every habit in all_habits {
@@ -179,13 +220,32 @@ pub fn diagnose(answers: [Answer]) -> Verdict? {
   }
 
   if strongest.lead() >= suspect_lead { return :suspect(strongest.habit) }
-  if strongest.is_ruled_out() { return :clear }
+  if strongest.is_ruled_out() and all_habits.all(habit => is_refuted(habit, answers)) {
+    return :clear
+  }
 
   // No answer is blind to order, so one of its two stories is the best account of the whole round.
   order = evidence.first_where(item => item.habit == :reversed_order) else panic("it's a habit")
   best = if order.lead() > 0 { order.guilty } else { order.innocent }
   if slips(best.mind, answers) >= most_slips or answers.size >= most_answers { return :no_pattern }
   none
+}
+
+// Gauges alone can't clear a student. A pulse's gauge may blame its mistakes on a swap, while the
+// answers that rule out that swap are among those that it leaves out.
+fn is_refuted(habit: Habit, answers: [Answer]) -> Bool {
+  claim result == (telling_against(habit, answers) >= 2)
+
+  mind = Mind.having(habit)
+  answers.count(answer => answer.is_right() and not mind.explains(answer)) >= answers_to_rule_out
+}
+
+// How many answers are right, and would have been wrong with this habit.
+pub spec fn telling_against(habit: Habit, answers: [Answer]) -> Int {
+  answers.count(answer => {
+    answer.end == run(answer.start, answer.pulses)
+      and answer.end != Mind.having(habit).predict(answer.start, answer.pulses)
+  })
 }
 
 // Whether the simplest story that has this habit turns every pulse the wrong way.

@@ -1,10 +1,12 @@
 import ./bloch { Direction }
+import ./examples { example }
 import ./notation { x180, x90, y90, z90 }
 
 const flipped_from_top = Answer { start: :plus_z, pulses: [x90], end: :plus_y }
 const flipped_from_side = Answer { start: :plus_y, pulses: [x90], end: :minus_z }
 const right_from_top = Answer { start: :plus_z, pulses: [x90], end: :minus_y }
 const along_the_axis = Answer { start: :plus_x, pulses: [x90], end: :plus_x }
+const right_in_order = Answer { start: :plus_z, pulses: [x180, y90], end: :minus_x }
 const wild_guess = Answer { start: :plus_z, pulses: [x180], end: :plus_y }
 
 fn lead_of(habit: Habit, answers: [Answer]) -> Int? {
@@ -23,6 +25,28 @@ expect diagnose(List.filled(4, wild_guess)) is none
 expect diagnose(List.filled(5, wild_guess)) == :no_pattern
 expect diagnose(List.filled(23, right_from_top)) is none
 expect diagnose(List.filled(24, right_from_top)) == :no_pattern
+
+// Two right answers against each of these habits.
+fn refutations(refuted: [Habit]) -> List<Answer> {
+  probes = refuted.flat_map(habit => List.filled_by(2, number => example(habit, number)))
+  probes.map(probe => probe.answer(run(probe.start, probe.pulses)))
+}
+
+test "a student isn't cleared while any habit has only one answer against it" {
+  // The answers against the wrong ways tell against the swaps too.
+  answers = refutations(habits.wrong_ways) + List.filled(2, right_in_order)
+  expect diagnose(answers) == :clear
+  for i in 0..answers.size { expect diagnose(answers[..i] + answers[i + 1..]) is none }
+}
+
+test "right answers along a pulse's axis don't clear someone who gets it wrong everywhere else" {
+  answers = refutations(habits.wrong_ways.filter(habit => habit != :wrong_way(x90)))
+    + List.filled(20, right_in_order)
+    + List.filled(30, Answer { ..right_from_top, end: :plus_x })
+    + List.filled(40, along_the_axis)
+  expect weigh_all(answers).all(item => item.is_ruled_out())
+  expect diagnose(answers) == :no_pattern
+}
 
 test "an arrow along the pulse's axis says nothing about which way it turns" {
   expect lead_of(:wrong_way(x90), []) == -2

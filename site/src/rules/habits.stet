@@ -165,3 +165,31 @@ pub proof fn wrong_way_ends_opposite(flipped: QuarterTurn, pulse: Pulse, start: 
 pub proof fn reversal_changes_only_the_order(pulses: [Pulse]) {
   claim Mind.having(:reversed_order).misread(pulses) == pulses.reversed()
 }
+
+// Unless the pulse turns the arrow somewhere, its wrong way gives the right answer. So such an
+// answer is never blamed on that habit, and never helps to clear a student of it.
+pub proof fn wrong_way_needs_a_turn(flipped: QuarterTurn, start: Direction, pulses: [Pulse]) {
+  require every i in 0..pulses.size {
+    if pulses[i] == flipped { run(start, pulses[..i]).axis == flipped.axis }
+  }
+
+  claim Mind.having(:wrong_way(flipped)).predict(start, pulses) == run(start, pulses)
+
+  spec imagined = Mind.having(:wrong_way(flipped)).misread(pulses)
+  prove every i in 0..pulses.size {
+    imagined[i].apply(run(start, pulses[..i])) == pulses[i].apply(run(start, pulses[..i]))
+  }
+
+  same_turns_same_end(start, pulses, imagined, pulses.size)
+}
+
+proof fn same_turns_same_end(start: Direction, pulses: [Pulse], others: [Pulse], done: Size) {
+  require others.size == pulses.size and done <= pulses.size
+  require every i in 0..pulses.size {
+    others[i].apply(run(start, pulses[..i])) == pulses[i].apply(run(start, pulses[..i]))
+  }
+
+  claim run(start, others[..done]) == run(start, pulses[..done])
+
+  if done > 0 { same_turns_same_end(start, pulses, others, done - 1) }
+}
