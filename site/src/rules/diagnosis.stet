@@ -259,6 +259,10 @@ pub fn likeliest_cause(answer: Answer, evidence: [Evidence]) -> Habit? {
     Mind.having(habit).explains(answer) and not answer.is_right()
   }
 
+  claim if result is none and not answer.is_right() {
+    every item in evidence { not Mind.having(item.habit).explains(answer) }
+  }
+
   if answer.is_right() { return none }
   causes = evidence.filter(item => Mind.having(item.habit).explains(answer))
   causes.max_by(item => item.lead())?.habit

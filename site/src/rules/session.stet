@@ -4,7 +4,7 @@ import json { Json }
 import random { Rng }
 import ./bloch { Direction, Pulse, run }
 import ./diagnosis { diagnose, likeliest_cause, weigh_all }
-import ./habits { Answer, Habit, Mind }
+import ./habits { Answer, Habit, Mind, all_habits }
 import ./probe { Probe, fewest_pulses }
 import ./survey { Question, next_question }
 
@@ -37,6 +37,14 @@ pub type Session {
       and asked.aim == practice.habit
       and asked.pulses.size == fewest_pulses(practice.habit) + practice.rung
   }
+  // Nothing that's in the logbook is ever changed or dropped.
+  claim every method {
+    is_prefix(old @log, @log) and is_prefix(old @outcomes, @outcomes)
+  }
+
+spec fn is_prefix<T: Equal>(earlier: [T], later: [T]) -> Bool {
+  earlier.size <= later.size and later[..earlier.size] == earlier
+}
 
 pub Practice is Json
 pub Entry is Json
@@ -55,21 +63,58 @@ pub fn Session.new() -> Session {
 pub fn Session.play(edit self, move: Move) {
   claim if old @step is :asking(:predict(asked)) and move is :point(end) {
     @step is :reviewing(entry)
+      and entry.question == :predict(asked)
+      and entry.answer == Answer { start: asked.start, pulses: asked.pulses, end }
       and entry.answer.is_right() == (run(asked.start, asked.pulses) == end)
   }
 
   claim if old @step is :asking(:steer(target)) and move is :fire(pulses) {
     @step is :reviewing(entry)
+      and entry.question == :steer(target)
+      and entry.answer == Answer { start: target.start, pulses, end: target.goal }
       and entry.answer.is_right() == (run(target.start, pulses) == target.goal)
   }
 
-  claim if old @step is not :asking(_) { @log == old @log }
+  // That entry is logged, and outside practice its answer is weighed. Nothing else is.
+  claim if is_answer(old @step, move) {
+    @step is :reviewing(entry)
+      and is_blamed_fairly(entry)
+      and @log == old @log + [entry]
+      and @answers
+        == if old @practice is none { old @answers + [entry.answer] } else { old @answers }
+  } else {
+    @log == old @log
+      and if old @step is :finished(_) and move is :go_on(_) {
+        @answers.is_empty()
+      } else {
+        @answers == old @answers
+      }
+  }
+
+  claim if not is_answer(old @step, move) and not is_going_on(old @step, move) {
+    identical(self, old self)
+  }
 
   match (@step, move) {
     (:asking(:predict(asked)), :point(end)) => @record(:predict(asked), asked.answer(end))
     (:asking(:steer(target)), :fire(pulses)) => @record(:steer(target), target.answer(pulses))
     (_, :go_on(seed)) => @go_on(seed)
     else => {}
+  }
+}
+
+spec fn is_answer(step: Step, move: Move) -> Bool {
+  (step, move) is (:asking(:predict(_)), :point(_)) | (:asking(:steer(_)), :fire(_))
+}
+
+spec fn is_going_on(step: Step, move: Move) -> Bool { step is not :asking(_) and move is :go_on(_) }
+
+// A mistake is blamed on a habit that would give it, and is called a slip only if none would.
+spec fn is_blamed_fairly(entry: Entry) -> Bool {
+  match entry.cause {
+    some(habit) => not entry.answer.is_right() and Mind.having(habit).explains(entry.answer)
+    none => entry.answer.is_right()
+      or every habit in all_habits { not Mind.having(habit).explains(entry.answer) }
   }
 }
 

@@ -1,5 +1,5 @@
 import test_tabs { css, open_tab, wait }
-import ../pupil { keep_answering }
+import ../pupil { asked, fire, journey, keep_answering, work_out }
 import ../reading { drawn }
 
 with test_tabs
@@ -18,6 +18,31 @@ test "answers are listed newest first, and counted" {
   expect tab.is_focused(css("#prompt"))
   wait(2s)
   expect tab.texts(css(".circuit li")) == ["+z", "X +90°", "−y"] and drawn(tab) == "−y"
+}
+
+test "each answer is listed as it was given, after later ones and a reload" {
+  tab = open_tab("/")
+  route: List<Text> = ["X +90°", "Y 180°", "Z −90°", "Z −90°"]
+  var given = List<Text>()
+  for guess in ["−z", "+x", "−y", "−x"] {
+    var start = "", pulses = copy route, expected: Text = guess
+    if journey(tab) is some((from, goal)) {
+      (start, expected) = (from, goal)
+      fire(tab, route)
+    } else {
+      (start, pulses) = asked(tab)
+      tab.click(guess)
+    }
+
+    given.push("{start} {pulses.join(" ")} {work_out(start, pulses)} {expected} ")
+    tab.click("Next")
+  }
+
+  tab.reload()
+  tab.click("Logbook")
+  rows = tab.texts(css("tbody tr")).reversed()
+  expect rows.size == 4 and rows[2].starts_with("3 Steer")
+  for i, row in rows { expect row.contains(given[i]) }
 }
 
 test "each round's finding is written down" {
