@@ -55,6 +55,16 @@ test "a saved question that has been made unfair is refused" {
   expect tab.count(css(".alert")) == 0
 }
 
+test "a saved lesson whose practice is already over is refused" {
+  tab = open_tab("/")
+  keep_answering(tab, quirk: :flips("X +90°"))
+  text = tab.stored(:local, storage_key) else panic("nothing was saved")
+  (before, after) = each((`"rung":0`, `"rung":4`), (`"misses":0`, `"misses":3`))
+  tab.store(:local, storage_key, text.replace(before, after))
+  tab.reload()
+  expect tab.has_text(css(".alert"), "couldn’t be read") and tab.is_visible("Round 1 · Question 1")
+}
+
 test "the drill goes on when storage is full" {
   tab = open_tab("/")
   tab.set_storage_full(true)

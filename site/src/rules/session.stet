@@ -37,10 +37,29 @@ pub type Session {
       and asked.aim == practice.habit
       and asked.pulses.size == fewest_pulses(practice.habit) + practice.rung
   }
+  claim fits(@step, @practice)
   // Nothing that's in the logbook is ever changed or dropped.
   claim every method {
     is_prefix(old @log, @log) and is_prefix(old @outcomes, @outcomes)
   }
+
+// The habit that's taught, practiced and called mended is the same one. Practice goes on until
+// the fourth right answer or the third miss, and no longer.
+spec fn fits(step: Step, underway: Practice?) -> Bool {
+  match (step, underway) {
+    (:asking(_) | :reviewing(_) | :finished(:clear | :no_pattern), none) => true
+    (:asking(_), some(practice)) => practice.rung < 4 and practice.misses < 3
+    (:reviewing(_), some(practice)) =>
+      (practice.rung <= 4 and practice.misses < 3) or (practice.rung < 4 and practice.misses == 3)
+    (:teaching(habit), some(practice)) =>
+      habit == practice.habit and practice.rung < 4 and practice.misses < 3
+    (:finished(:mended(habit)), some(practice)) =>
+      habit == practice.habit and practice.rung == 4 and practice.misses < 3
+    (:finished(:unmended(habit)), some(practice)) =>
+      habit == practice.habit and practice.rung < 4 and practice.misses == 3
+    else => false
+  }
+}
 
 spec fn is_prefix<T: Equal>(earlier: [T], later: [T]) -> Bool {
   earlier.size <= later.size and later[..earlier.size] == earlier
@@ -95,6 +114,55 @@ pub fn Session.play(edit self, move: Move) {
     identical(self, old self)
   }
 
+  // After each review in the survey, the verdict on this round's answers decides what comes next.
+  claim if old @step is :reviewing(_) and old @practice is none and move is :go_on(_) {
+    match diagnose(@answers) {
+      none => @step is :asking(_) and @practice is none
+      some(:clear) => @step == :finished(:clear)
+      some(:no_pattern) => @step == :finished(:no_pattern)
+      some(:suspect(habit)) => @step == :teaching(habit)
+        and @practice == Practice { habit, rung: 0, misses: 0 }
+    }
+  }
+
+  // In practice, a right answer climbs one rung, a wrong one is one miss, and nothing else counts.
+  claim if old @practice is some(before) and old @step is not :finished(_) {
+    @practice is some(now)
+      and now.habit == before.habit
+      and (now.rung - before.rung, now.misses - before.misses)
+        == if is_answer(old @step, move) and @step is :reviewing(entry) {
+          if entry.answer.is_right() { (1, 0) } else { (0, 1) }
+        } else {
+          (0, 0)
+        }
+  }
+
+  // A lesson leads to a question, and comes back when the same mistake does.
+  claim if old @step is :teaching(_) and move is :go_on(_) { @step is :asking(_) }
+  claim if old @step is :reviewing(last) and old @practice is some(practice) and move is :go_on(_) {
+    if practice.rung == 4 {
+      @step == :finished(:mended(practice.habit))
+    } else if practice.misses == 3 {
+      @step == :finished(:unmended(practice.habit))
+    } else if last.cause == practice.habit {
+      @step == :teaching(practice.habit)
+    } else {
+      @step is :asking(_)
+    }
+  }
+
+  // A round's outcome is written down once, and the next round starts with a survey.
+  claim @outcomes
+    == if old @step is not :finished(_) and @step is :finished(outcome) {
+      old @outcomes + [outcome]
+    } else {
+      old @outcomes
+    }
+
+  claim if old @step is :finished(_) and move is :go_on(_) {
+    @step is :asking(_) and @practice is none
+  }
+
   match (@step, move) {
     (:asking(:predict(asked)), :point(end)) => @record(:predict(asked), asked.answer(end))
     (:asking(:steer(target)), :fire(pulses)) => @record(:steer(target), target.answer(pulses))
@@ -119,6 +187,8 @@ spec fn is_blamed_fairly(entry: Entry) -> Bool {
 }
 
 fn Session.record(edit self, question: Question, answer: Answer) {
+  proved require @step is :asking(_)
+
   if @practice is none { @answers.push(answer) }
   entry = Entry { question, answer, cause: @cause_of(answer) }
   @log.push(entry)
@@ -183,11 +253,14 @@ fn Session.go_on_practicing(edit self, practice: Practice, last: Entry, edit rng
 
 fn Session.ask_practice(edit self, practice: Practice, edit rng: Rng) {
   require @practice == practice
+  proved require practice.rung < rungs and practice.misses < most_misses
 
   @step = :asking(:predict(Probe.draw(practice.habit, practice.rung, edit rng)))
 }
 
 fn Session.finish(edit self, outcome: Outcome) {
+  proved require fits(:finished(outcome), @practice)
+
   @outcomes.push(outcome)
   @step = :finished(outcome)
 }

@@ -62,6 +62,23 @@ test "some other mistake repeats the rung without the lesson" {
   expect length_asked(session) == 1 and session.practice?.misses == 1
 }
 
+test "practice ends at the fourth right answer or the third miss, in whatever order they come" {
+  habit = Habit.wrong_way(x90)
+  lesson = taught(habit)
+  for pattern in 0..64 {
+    var session = copy lesson, right = 0, wrong = 0
+    while right < 4 and wrong < 3 {
+      if session.step == :teaching(habit) { session.play(:go_on(pattern)) }
+      expect session.step is :asking(_)
+      is_right = ((pattern >> (right + wrong)) & 1) == 1
+      answer_as(edit session, if is_right { Mind {} } else { Mind.having(habit) })
+      if is_right { right += 1 } else { wrong += 1 }
+    }
+
+    expect session.outcomes == [if right == 4 { :mended(habit) } else { :unmended(habit) }]
+  }
+}
+
 test "a question can't be skipped, answered in the wrong form or answered twice" {
   var session = Session()
   session.play(:go_on(0))
