@@ -3,7 +3,7 @@
 import json { Json }
 import random { Rng }
 import ./bloch { Direction, Pulse, run }
-import ./diagnosis { diagnose, likeliest_cause, weigh_all }
+import ./diagnosis { diagnose, likeliest_cause, telling_against, weigh_all }
 import ./habits { Answer, Habit, Mind, all_habits }
 import ./probe { Probe, fewest_pulses }
 import ./survey { Question, next_question }
@@ -38,6 +38,11 @@ pub type Session {
       and asked.pulses.size == fewest_pulses(practice.habit) + practice.rung
   }
   claim fits(@step, @practice)
+  // This isn't asked of saved progress, or retuning the diagnosis would cost students their
+  // logbooks.
+  claim every pub method {
+    if is_earned(old self) { is_earned(self) }
+  }
   // Nothing that's in the logbook is ever changed or dropped.
   claim every method {
     is_prefix(old @log, @log) and is_prefix(old @outcomes, @outcomes)
@@ -61,6 +66,34 @@ spec fn fits(step: Step, underway: Practice?) -> Bool {
   }
 }
 
+// What a student is told follows from the answers at the end of their logbook.
+spec fn is_earned(session: Session) -> Bool { follows_verdict(session) and follows_log(session) }
+
+spec fn follows_verdict(session: Session) -> Bool {
+  match (session.step, session.practice) {
+    (_, some(practice)) => diagnose(session.answers) == :suspect(practice.habit)
+    (:finished(:clear), none) => diagnose(session.answers) == :clear
+    (:finished(_), none) => diagnose(session.answers) == :no_pattern
+    else => true
+  }
+}
+
+// The log ends with the answers that are weighed, and then those that the ladder counts.
+spec fn follows_log(session: Session) -> Bool {
+  log = session.log
+  practice_start = log.size
+    - if session.practice is some(practice) { practice.rung + practice.misses } else { 0 }
+  round_start = practice_start - session.answers.size
+  round_start >= 0
+    and every i in 0..session.answers.size { log[round_start + i].answer == session.answers[i] }
+    and if session.practice is some(practice) {
+      log[practice_start..].count(entry => entry.answer.is_right()) == practice.rung
+        and every i in practice_start..log.size {
+          log[i].question is :predict(asked) and asked.aim == practice.habit
+        }
+    }
+}
+
 spec fn is_prefix<T: Equal>(earlier: [T], later: [T]) -> Bool {
   earlier.size <= later.size and later[..earlier.size] == earlier
 }
@@ -73,6 +106,8 @@ pub Session is Json
 
 // Everyone starts with the lab's most common pulse, on the ground state.
 pub fn Session.new() -> Session {
+  claim is_earned(result) and result.log.is_empty() and result.outcomes.is_empty()
+
   pulse = Pulse { axis: :x, turn: :plus }
   opener = Probe.checked(:wrong_way(pulse), :plus_z, [pulse]) else panic("the opener is fair")
   Session { step: :asking(:predict(opener)) }
@@ -263,4 +298,21 @@ fn Session.finish(edit self, outcome: Outcome) {
 
   @outcomes.push(outcome)
   @step = :finished(outcome)
+}
+
+// Nobody is accused, cleared or called mended without the answers to show for it.
+pub proof fn findings_have_grounds(session: Session, habit: Habit) {
+  require is_earned(session)
+
+  claim if session.step is :teaching(_) | :finished(:mended(_) | :unmended(_)) {
+    session.answers.count(answer => not answer.is_right()) >= 3
+  }
+
+  claim if session.step == :finished(:clear) { telling_against(habit, session.answers) >= 2 }
+  claim if session.step == :finished(:mended(habit)) {
+    session.practice is some(practice)
+      and session.log[session.log.size - 4 - practice.misses..].count(
+        entry => entry.answer.is_right()
+      ) == 4
+  }
 }
