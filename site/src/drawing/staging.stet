@@ -18,6 +18,25 @@ pub data Tag { at: Direction, mark: Mark }
 pub fn film_of(step: Step, example_number: Size) -> Film {
   claim if step is :asking(_) { result.pulses.is_empty() and result.ghost.is_empty() }
 
+  // A review plays the answer's own pulses, and its orange arrow has the habit that was blamed.
+  claim if step is :reviewing(entry) {
+    result.start == entry.answer.start
+      and result.pulses == entry.answer.pulses
+      and if entry.cause is some(habit) {
+        result.ghost == Mind.having(habit).misread(result.pulses)
+      } else {
+        result.ghost.is_empty()
+      }
+  }
+
+  // A lesson's orange arrow has the habit that's taught, and ends apart from the true one. A pulse
+  // that's turned the wrong way is played alone.
+  claim if step is :teaching(habit) {
+    result.ghost == Mind.having(habit).misread(result.pulses)
+      and run(result.start, result.ghost) != run(result.start, result.pulses)
+      and if habit is :wrong_way(pulse) { result.pulses == [pulse] }
+  }
+
   match step {
     :asking(:predict(probe)) => Film { start: probe.start }
     :asking(:steer(target)) => Film { start: target.start }

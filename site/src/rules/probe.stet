@@ -25,6 +25,13 @@ pub fn Probe.checked(aim: Habit, start: Direction, pulses: [Pulse]) -> Probe? {
     probe.aim == aim and probe.start == start and probe.pulses == pulses
   }
 
+  // No fair test is turned down.
+  claim if result is none {
+    Mind.having(aim).predict(start, pulses) == run(start, pulses)
+      or (aim is :wrong_way(_)
+        and any i in 0..pulses.size { run(start, pulses[..i]).axis == pulses[i].axis })
+  }
+
   if aim is :wrong_way(_) {
     for i, pulse in pulses {
       if run(start, pulses[..i]).axis == pulse.axis { return none }
@@ -39,6 +46,15 @@ pub fn Probe.answer(self, end: Direction) -> Answer {
   claim result.is_right() == (end == run(@start, @pulses))
 
   Answer { start: @start, pulses: @pulses, end }
+}
+
+// However well it's hidden, the pulse under test is among those that are asked.
+pub proof fn probe_has_its_pulse(asked: Probe) {
+  claim if asked.aim is :wrong_way(pulse) { asked.pulses.has(pulse) }
+
+  if asked.aim is :wrong_way(pulse) and not asked.pulses.has(pulse) {
+    habits.wrong_way_needs_a_turn(pulse, asked.start, asked.pulses)
+  }
 }
 
 // It takes two pulses to have an order.
