@@ -14,6 +14,9 @@ import ./student
 // The released page can be served from any folder.
 const config = site.Config { base: "./" }
 
+// Erasing is the one change to the logbook that isn't a move, and no handler does it unasked.
+claim before student.erase() { dialog.confirm returned true }
+
 table Screen | title: Str {
   drill      | "Drill"
   playground | "Playground"
