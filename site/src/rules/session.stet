@@ -38,8 +38,8 @@ pub type Session {
       and asked.pulses.size == fewest_pulses(practice.habit) + practice.rung
   }
   claim fits(@step, @practice)
-  // This isn't asked of saved progress, or retuning the diagnosis would cost students their
-  // logbooks.
+  // A new session is earned, and stays so. Saved progress isn't checked for that, since retuning
+  // the diagnosis would then cost students their logbooks.
   claim every pub method {
     if is_earned(old self) { is_earned(self) }
   }
@@ -172,7 +172,12 @@ pub fn Session.play(edit self, move: Move) {
         }
   }
 
-  // A lesson leads to a question, and comes back when the same mistake does.
+  // In practice, a mistake that the suspected habit would make is blamed on it before any other.
+  claim if is_answer(old @step, move) and @step is :reviewing(entry) and @practice is some(now) {
+    (entry.cause == now.habit) == Mind.having(now.habit).explains(entry.answer)
+  }
+
+  // A lesson leads to a question, and comes back when that mistake does.
   claim if old @step is :teaching(_) and move is :go_on(_) { @step is :asking(_) }
   claim if old @step is :reviewing(last) and old @practice is some(practice) and move is :go_on(_) {
     if practice.rung == 4 {
