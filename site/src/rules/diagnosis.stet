@@ -146,9 +146,6 @@ pub proof fn own_axis_counts_for_nothing(
   prove is_weighed(earlier, before) and is_weighed(later, answers)
   prove every mind in all_minds {
     cost_for(later.habit, mind, answers) == cost_for(later.habit, mind, before)
-  } by {
-    prove answers[answers.size - 1].is_blind_to(later.habit)
-    prove slips_for(later.habit, mind, answers) == slips_for(later.habit, mind, before)
   }
 
   prove later.guilty.cost == earlier.guilty.cost
@@ -164,7 +161,6 @@ pub proof fn ruling_out_takes_two(item: Evidence, answers: [Answer]) {
   }
 
   habits.simple_minds_are_listed()
-  habits.every_habit_is_listed(item.habit)
   prove is_weighed(item, answers)
   prove all_minds.has(Mind.having(item.habit))
   prove item.innocent.cost >= 0

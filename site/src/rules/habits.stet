@@ -179,17 +179,4 @@ pub proof fn wrong_way_needs_a_turn(flipped: QuarterTurn, start: Direction, puls
   prove every i in 0..pulses.size {
     imagined[i].apply(run(start, pulses[..i])) == pulses[i].apply(run(start, pulses[..i]))
   }
-
-  same_turns_same_end(start, pulses, imagined, pulses.size)
-}
-
-proof fn same_turns_same_end(start: Direction, pulses: [Pulse], others: [Pulse], done: Size) {
-  require others.size == pulses.size and done <= pulses.size
-  require every i in 0..pulses.size {
-    others[i].apply(run(start, pulses[..i])) == pulses[i].apply(run(start, pulses[..i]))
-  }
-
-  claim run(start, others[..done]) == run(start, pulses[..done])
-
-  if done > 0 { same_turns_same_end(start, pulses, others, done - 1) }
 }

@@ -53,6 +53,7 @@ pub proof fn probe_has_its_pulse(asked: Probe) {
   claim if asked.aim is :wrong_way(pulse) { asked.pulses.has(pulse) }
 
   if asked.aim is :wrong_way(pulse) and not asked.pulses.has(pulse) {
+    // Without it, a student with the habit would be right, and no probe allows that.
     habits.wrong_way_needs_a_turn(pulse, asked.start, asked.pulses)
   }
 }
