@@ -26,22 +26,54 @@ Drag the sphere to look round it, and drag the slider to go through a turn slowl
 
 ## The rules, and what's proved
 
-These are proved for every input, in site/src/rules unless another file is named.
+These are proved for every input. The files are in site/src/rules, apart from the page's.
+
+**Pulses and habits** (bloch.stet, habits.stet)
 
 - **States are exact.** The arrow is always one of the six axis directions, and any sequence leaves it where the right-handed rotation matrices do.
+- Each habit does what its name says, in any mix and on any sequence. A wrong way changes the sign of that one pulse, a swap exchanges two axes and keeps the angle, and reversed order changes only the order.
+
+**Questions** (probe.stet, target.stet, examples.stet)
+
 - **Any pulses that reach the goal are accepted,** however many there are, and no others. A prediction is right just when it's where the arrow ends.
-- **In a question that tests turning direction, no pulse meets an arrow along its own axis.** And whichever habit a prediction is aimed at, a student with just that habit would get it wrong. Both are checked on every question as it's made, and it's proved that none gets past the check. A question about order or axes may have such a pulse on purpose.
-- A lesson's example of a wrong way is that pulse alone. Each practice question is aimed at the suspected habit, and has one more pulse for each rung of the ladder.
-- No round names a habit on fewer than three wrong answers. If one habit explains every answer, the verdict neither clears the student nor names another.
-- While a question is open, the sphere is given no pulses to play (site/src/drawing/staging.stet).
+- **In a question that tests turning direction, no pulse meets an arrow along its own axis,** and the pulse under test is there. Whichever habit a prediction is aimed at, a student with just that habit would get it wrong. Each question is checked as it's made, and it's proved that the check passes just the fair ones. A question about order or axes may have a pulse on its own axis on purpose.
+- A lesson's example of a wrong way is that pulse alone.
+
+**Verdicts** (diagnosis.stet)
+
+- A habit is named just when a gauge reaches "Suspected", and it's the one with the most evidence. That takes at least three wrong answers in the round, though they needn't all be that habit's doing.
+- "No bad habits found" comes just when every gauge says "Ruled out" and, for each habit, the student got two answers right that it would have got wrong. One gauge says "Ruled out" only after two answers that a student with just that habit wouldn't give.
+- An answer in which a pulse only meets its own axis doesn't move that pulse's gauge either way, is never blamed on its turning direction, and isn't one of the two that clear it. If the same pulse also turns the arrow somewhere in that answer, the whole answer counts.
+- If one habit explains every answer, the verdict neither clears the student nor names another.
+- There's always a verdict on 24 answers, and "No clear pattern" takes at least five.
+
+**The round** (session.stet)
+
+- An answer is logged with the start, the pulses and the end that the student was shown or gave. Outside practice that same answer is weighed, and each round starts with none. No move changes an earlier entry or outcome, and a move that doesn't fit the step changes nothing.
+- A mistake is blamed only on a habit that would give it, and is called a slip only if no single habit would.
+- A lesson, "No bad habits found" and "No clear pattern" each follow the verdict on this round's answers, which are the last ones logged before practice.
+- The habit that's named is the one that's taught, practiced, and called mended or not. Each practice question is aimed at it, and has one more pulse for each right answer. The same mistake brings the lesson back, unless it's the third miss.
+- "Mended" takes exactly four right answers in practice, and the third miss ends the round.
+
+**The page** (site/src/drawing/staging.stet, site/src/app.stet)
+
+- While a question is open, the sphere is given no pulses to play. A review gives it the answer's own pulses, and the orange arrow gets those of the habit that's blamed or taught.
+- No handler calls `student.erase` without a yes in a dialog. This rests on Stet's experimental model of pages.
+
+## Where the proofs stop
+
+- They cover calls that return. None says that a move can't panic, or that the search for a fair question ends.
+- They start at `Session.play`, and end at the values that the views are given. Turning a click into a move, and a step into words and pictures, is only tested.
+- Saved progress is checked at run time, as it's read. It's refused if a question is unfair, or if the step, the habit and the counts of practice don't agree. Its answers and its verdict are believed, so progress that was edited by hand, or saved under an older diagnosis, may have a lesson or an outcome that today's verdict wouldn't give.
 
 ## What's only tested
 
-- What each habit does to a sequence. The proofs above take that as given.
-- That a fair question is always found, and that a round ends and takes its steps in order.
-- That habits are found. Simulated students with each of the 511 mixes are told of a habit that they have, on one seed each. One slip doesn't stop a student from being cleared. Someone who clicks at random is now and then suspected, in at most 10 of the test's 100 rounds.
+- That a fair question is always found, and that a whole round comes to an end.
+- That the 512 mixes are all listed, once each.
+- That habits are found. Simulated students with each of the 511 mixes are told of a habit that they have, on one seed each. A student with none is cleared, even after one slip. Someone who clicks at random is now and then suspected, in at most 10 of the test's 100 rounds.
+- That a round gives up at the fifth answer that can't be explained, and which of several possible habits a mistake in the survey is blamed on.
 - That the kets are right, against the gates acting on two complex amplitudes.
-- All that the page shows and does. The page tests use a pupil that reads the screen and shares no code with the rules. They read back the arrows, trails, dials, gauges and logbook, and try reloads, two tabs, damaged or full storage, the keyboard and a small phone.
+- All that the page shows, and all else that it does. The page tests use a pupil that reads the screen and shares no code with the rules. They read back the arrows, trails, dials, gauges and logbook, and try reloads, two tabs, damaged or full storage, the keyboard and a small phone.
 
 ## The code
 
