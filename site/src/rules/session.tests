@@ -1,5 +1,5 @@
 import ./habits { all_habits }
-import ./notation { x90 }
+import ./notation { my90, x90, z90 }
 import ./students { move_of }
 
 // Answers the question that's open, and goes on from its review.
@@ -53,6 +53,16 @@ test "a relapse brings the lesson back, and the third ends the round" {
 
   answer_as(edit session, Mind.having(habit))
   expect session.step == :finished(:unmended(habit))
+}
+
+test "a student who goes on reading backward isn't mended because wrong ways hide it" {
+  mind = Mind { flipped: [my90, z90], is_reversed: true }
+  var session = Session()
+  while session.outcomes.is_empty() {
+    session.play(move_of(mind, session.step, 600 + session.log.size))
+  }
+
+  expect session.outcomes == [:unmended(:reversed_order)]
 }
 
 test "some other mistake repeats the rung without the lesson" {
