@@ -4,7 +4,7 @@ import json { Json }
 import random { Rng }
 import ./bloch { Direction, Pulse, run }
 import ./diagnosis { diagnose, likeliest_cause, telling_against, weigh_all }
-import ./habits { Answer, Habit, Mind, all_habits }
+import ./habits { Answer, Habit, Mind, all_habits, all_minds }
 import ./probe { Probe, fewest_pulses }
 import ./survey { Question, next_question }
 
@@ -320,4 +320,15 @@ pub proof fn findings_have_grounds(session: Session, habit: Habit) {
         entry => entry.answer.is_right()
       ) == 4
   }
+}
+
+// Whatever other habits a student has, they can't be called mended without giving an answer in
+// practice that they wouldn't have given before.
+pub proof fn mending_takes_a_change(session: Session, habit: Habit, mind: Mind) {
+  require is_earned(session) and session.step == :finished(:mended(habit))
+  require all_minds.has(mind) and mind.has(habit)
+  claim session.practice is some(practice)
+    and any i in session.log.size - 4 - practice.misses..session.log.size {
+      not mind.explains(session.log[i].answer)
+    }
 }
