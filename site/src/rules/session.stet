@@ -5,6 +5,7 @@ import random { Rng }
 import ./bloch { Direction, Pulse, run }
 import ./diagnosis { diagnose, likeliest_cause, telling_against, weigh_all }
 import ./habits { Answer, Habit, Mind, all_habits, all_minds }
+import ./ladder { catches, draw_rung, stopping_rung }
 import ./probe { Probe, fewest_pulses }
 import ./survey { Question, next_question }
 
@@ -67,7 +68,9 @@ spec fn fits(step: Step, underway: Practice?) -> Bool {
 }
 
 // What a student is told follows from the answers at the end of their logbook.
-spec fn is_earned(session: Session) -> Bool { follows_verdict(session) and follows_log(session) }
+spec fn is_earned(session: Session) -> Bool {
+  follows_verdict(session) and follows_log(session) and follows_ladder(session)
+}
 
 spec fn follows_verdict(session: Session) -> Bool {
   match (session.step, session.practice) {
@@ -92,6 +95,25 @@ spec fn follows_log(session: Session) -> Bool {
           log[i].question is :predict(asked) and asked.aim == practice.habit
         }
     }
+}
+
+// Each mix that has the habit is caught at its own rung, so a student who has passed that rung has
+// given an answer that the mix wouldn't.
+spec fn follows_ladder(session: Session) -> Bool {
+  practice = session.practice else return true
+  log = session.log
+  every mind in all_minds {
+    if mind.has(practice.habit) {
+      stop = stopping_rung(practice.habit, mind)
+      if stop < practice.rung {
+        any i in log.size - practice.rung - practice.misses..log.size {
+          i >= 0 and not mind.explains(log[i].answer)
+        }
+      } else if stop == practice.rung and session.step is :asking(:predict(asked)) {
+        catches(asked, mind)
+      }
+    }
+  }
 }
 
 spec fn is_prefix<T: Equal>(earlier: [T], later: [T]) -> Bool {
@@ -295,7 +317,7 @@ fn Session.ask_practice(edit self, practice: Practice, edit rng: Rng) {
   require @practice == practice
   proved require practice.rung < rungs and practice.misses < most_misses
 
-  @step = :asking(:predict(Probe.draw(practice.habit, practice.rung, edit rng)))
+  @step = :asking(:predict(draw_rung(practice.habit, practice.rung, edit rng)))
 }
 
 fn Session.finish(edit self, outcome: Outcome) {
