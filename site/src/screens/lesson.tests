@@ -1,5 +1,5 @@
-import test_tabs { BrowserTab, css, open_tab }
-import ../pupil { Quirk, asked, heading, keep_answering, work_out }
+import test_tabs { BrowserTab, css, open_tab, wait }
+import ../pupil { Quirk, answer, asked, heading, keep_answering, work_out }
 import ../reading { drawn }
 
 with test_tabs
@@ -69,4 +69,22 @@ test "the same mistake in practice brings the lesson back" {
     and tab.is_visible("Misses: 1 of 3")
   tab.click("Now I’ll try")
   expect tab.texts(css(".ladder [aria-current=step]")) == ["Hidden in 3"] and asked(tab).1.size == 3
+}
+
+test "a lesson is animated even if the review before it showed the same turn" {
+  tab = open_lesson(:flips("Y +90°"))
+  shown = asked(tab)
+  tab.click("Now I’ll try")
+  if asked(tab) != shown {
+    keep_answering(tab, quirk: :flips("Y +90°"))
+    tab.click("Now I’ll try")
+  }
+
+  expect asked(tab) == shown
+  answer(tab, quirk: :flips("Y +90°"))
+  wait(2s)
+  tab.click("Next")
+  expect drawn(tab) == "+z"
+  wait(2s)
+  expect drawn(tab) == "+x"
 }
