@@ -23,7 +23,9 @@ pub view Drill(on.explore) {
         :finished(outcome) => <OutcomePrompt outcome={outcome}/>
       }
     </header>
+    // Two steps in a row can have the same film. With a key, each still plays it.
     <Stage
+      key={@step}
       film={film_of(@step, student.example_number)}
       tags={tags_of(@step)}
       can_pick={@step is :asking(:predict(_))}
