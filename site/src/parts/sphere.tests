@@ -1,4 +1,4 @@
-import test_tabs { css }
+import test_tabs { css, open_tab, wait }
 import ../pupil { open_playground }
 import ../reading { dots, drawn }
 
@@ -44,4 +44,29 @@ test "a touch that's interrupted picks nothing" {
   tab.finger_down(css(".globe"), 454.0, 337.0)
   tab.cancel_touch()
   expect drawn(tab) == "+z"
+}
+
+test "a right click on a dot isn't an answer" {
+  tab = open_tab("/")
+  tab.point_at(css(".globe"), 454.0, 337.0)
+  tab.right_click(css(".globe"))
+  expect not tab.is_visible("Next")
+  tab.pointer_down()
+  tab.pointer_up()
+  expect tab.is_visible("Next") and tab.is_visible("It ends at −y, not +y.")
+}
+
+test "nor is the second half of a double click, when a dot has scrolled under it" {
+  tab = open_tab("/")
+  tab.resize(390, 664)
+  dot = tab.bounding_box(css(".spoke.axis-y:not(.behind) circle"))
+  tab.click("−y")
+  wait(1s)
+  button = tab.bounding_box("Next")
+  tab.scroll_by("Next", 0.0, button.y + 20.0 - dot.y)
+  wait(1s)
+  tab.point_at("Next", dot.x - button.x, 20.0)
+  tab.double_click("Next")
+  expect tab.is_visible("Round 1 · Question 2") and tab.is_enabled("+y")
+  expect tab.bounding_box(css(".spoke.axis-y:not(.behind) circle")) == dot
 }
