@@ -1,4 +1,4 @@
-import test_tabs { BrowserTab, css, open_tab }
+import test_tabs { BrowserTab, css, open_tab, wait }
 import ./pupil { answer }
 
 with test_tabs
@@ -41,6 +41,22 @@ test "a double click on a button that goes on moves only one step" {
   tab.point_at("Next", button.width / 2.0, button.height / 2.0)
   tab.double_click("Next")
   expect tab.is_disabled("Fire the pulses")
+}
+
+test "a double click on Next answers nothing, whichever part of the sphere scrolls under it" {
+  set_time_limit(120s)
+  tab = open_tab("/")
+  tab.resize(390, 664)
+  tab.set_frame_rate(4)
+  tab.click("−y")
+  wait(1s)
+
+  // A dot reaches across 29 pixels here, so these steps can't miss one.
+  tab.scroll_by("Next", 0.0, 160.0 + 25.0 * F64(each(0..8)))
+  wait(1s)
+  tab.point_at("Next", 6.0, 20.0)
+  tab.double_click("Next")
+  expect tab.is_visible("Round 1 · Question 2") and tab.is_enabled("+y")
 }
 
 test "clicking and typing at random breaks nothing" {
