@@ -12,6 +12,7 @@ var camera = Camera {}
 
 pub view Sphere(film: Film, time: F64, tags: List<Tag>, can_pick: Bool, on.pick: Direction) {
   var pointers = gestures.Pointers.new()
+  var was_tap = false
 
   fn drag(event: PointerEvent) {
     motion = @pointers.move(event) else return
@@ -19,26 +20,29 @@ pub view Sphere(film: Film, time: F64, tags: List<Tag>, can_pick: Bool, on.pick:
     @camera.follow(motion.dx * scale, motion.dy * scale)
   }
 
-  fn lift(event: PointerEvent) {
-    is_tap = @pointers.lift(event)
+  // A dot waits for a click, as a button does, since Stet drops one that was meant for a control
+  // that has gone. But a drag ends in a click too.
+  fn pick_dot(event: PointerEvent) {
+    if not can_pick or not @was_tap { return }
     scale = picture_size / event.width
-    tapped = @camera.direction_at(event.x * scale, event.y * scale) else return
-    if is_tap and can_pick { on.pick(tapped) }
+    if @camera.direction_at(event.x * scale, event.y * scale) is some(tapped) { on.pick(tapped) }
   }
 
   <div class="sphere">
-    <svg
-      class="globe"
-      viewBox="0 0 {picture_size} {picture_size}"
-      role="img"
-      aria-label={describe(film)}
-      on.pointerdown={@pointers.press(event)}
-      on.pointermove={drag(event)}
-      on.pointerup={lift(event)}
-      on.pointercancel={@pointers.cancel(event)}
-    >
-      <Globe film={film} time={time} camera={@camera}/>
-    </svg>
+    <div class="picture" role="img" aria-label={describe(film)}>
+      <svg
+        class="globe"
+        viewBox="0 0 {picture_size} {picture_size}"
+        role="presentation"
+        on.pointerdown={if event.button == 0 { @pointers.press(event) }}
+        on.pointermove={drag(event)}
+        on.pointerup={@was_tap = @pointers.lift(event)}
+        on.pointercancel={@pointers.cancel(event)}
+        on.click={pick_dot(event)}
+      >
+        <Globe film={film} time={time} camera={@camera}/>
+      </svg>
+    </div>
     <svg class="arrows" viewBox="0 0 {picture_size} {picture_size}" aria-hidden="true">
       <Arrows film={film} time={time} camera={@camera}/>
     </svg>
