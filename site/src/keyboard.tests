@@ -42,3 +42,11 @@ test "an open review doesn't pull the focus out of the row of tabs" {
   tab.press("left")
   expect tab.is_visible("Next") and tab.is_focused("Drill")
 }
+
+test "a letter that's still held doesn't answer the next question" {
+  tab = open_tab("/")
+  tab.key_down("x")
+  tab.click("Next")
+  tab.key_repeat("x")
+  expect tab.is_visible("Round 1 · Question 2") and tab.is_enabled("+x")
+}
