@@ -50,3 +50,16 @@ test "a letter that's still held doesn't answer the next question" {
   tab.key_repeat("x")
   expect tab.is_visible("Round 1 · Question 2") and tab.is_enabled("+x")
 }
+
+test "holding a letter does no more than pressing it, in either kind of question" {
+  (letter, answered) = (each("x", "y", "z"), each(1, 2))
+  tab = open_tab("/")
+  keep_answering(tab, most: answered)
+  tab.key_down(letter)
+  for button in ["Fire the pulses", "Next", "Playground"] {
+    if tab.is_visible(button) { tab.click(button) }
+    shown = tab.screen()
+    tab.key_repeat(letter)
+    expect tab.screen() == shown
+  }
+}
