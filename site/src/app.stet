@@ -4,7 +4,7 @@ import widgets/dialog
 import widgets/shortcuts
 import widgets/tabs
 import widgets/tooltips
-import ./keyboard { Action }
+import ./keyboard
 import ./screens/drill { Drill }
 import ./screens/help { Help }
 import ./screens/logbook { Logbook }
@@ -33,7 +33,11 @@ live commands = match @screen {
   :logbook => []
 }
 
-fn obey(pressed: Action) {
+fn obey(event: KeyEvent) {
+  pressed = @listener.press(event, @commands) else return
+
+  // A letter that's still held would answer the next question before it had been read.
+  if event.repeat and pressed != :undo { return }
   is_playing = @screen == :playground
   match pressed {
     :point(end) => student.play(:point(end))
@@ -49,10 +53,7 @@ fn go_to_playground() {
 }
 
 view Page() {
-  <main
-    class="page"
-    on.keydown={if @listener.press(event, @commands) is some(pressed) { obey(pressed) }}
-  >
+  <main class="page" on.keydown={obey(event)}>
     <header class="masthead">
       <h1>"Where the Qubit Points"</h1>
       <tabs.Tabs
