@@ -70,3 +70,10 @@ test "nor is the second half of a double click, when a dot has scrolled under it
   expect tab.is_visible("Round 1 · Question 2") and tab.is_enabled("+y")
   expect tab.bounding_box(css(".spoke.axis-y:not(.behind) circle")) == dot
 }
+
+test "the sphere can be looked round with only a keyboard" {
+  tab = open_tab("/")
+  tab.press_in(css("[role=tabpanel]"), "tab")
+  tab.press("left")
+  expect tab.is_visible("Reset view")
+}
