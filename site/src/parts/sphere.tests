@@ -1,6 +1,6 @@
 import test_tabs { css, open_tab, wait }
 import ../pupil { open_playground }
-import ../reading { dots, drawn }
+import ../reading { dots, drawn, tip_of }
 
 with test_tabs
 
@@ -76,4 +76,22 @@ test "the sphere can be looked round with only a keyboard" {
   tab.press_in(css("[role=tabpanel]"), "tab")
   tab.press("left")
   expect tab.is_visible("Reset view")
+}
+
+test "each arrow key turns the view as a drag that way does" {
+  (key, right, down) =
+    each(("left", -60.0, 0.0), ("right", 60.0, 0.0), ("up", 0.0, -60.0), ("down", 0.0, 60.0))
+  tab = open_playground()
+  tab.click("+y")
+  tab.point_at(css(".globe"), 300.0, 300.0)
+  tab.pointer_down()
+  tab.point_at(css(".globe"), 300.0 + right, 300.0 + down)
+  tab.pointer_up()
+  (x, y) = tip_of(tab, ".arrow")
+
+  tab.press_in("Reset view", "enter")
+  tab.press_in(css("[role=tabpanel]"), "tab")
+  tab.press(key)
+  tip = tip_of(tab, ".arrow")
+  expect (tip.0 - x).hypot(tip.1 - y) < 1.0
 }
