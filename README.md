@@ -13,7 +13,7 @@ A drill in predicting a single qubit's turns on the Bloch sphere. It finds the p
 - **Playground.** Fire any pulses and watch, with nothing scored.
 - **Logbook.** See and replay every answer. Progress is kept in your browser, and can be erased here.
 
-Drag the sphere to look round it, and drag the slider to go through a turn slowly. Help lists the keys.
+To look round the sphere, drag it, or tab to it and use the arrow keys. Move the slider to go through a turn slowly. Help lists the keys.
 
 ## Choices that the brief left open
 

@@ -1,5 +1,7 @@
 .sphere { position: relative; container-type: inline-size; user-select: none }
 
+.picture:focus-visible { border-radius: 50%; outline: 3px solid #fff; outline-offset: -3px }
+
 /* A finger that moves up or down still scrolls the page. */
 .globe { display: block; width: 100%; cursor: grab; touch-action: pan-y pinch-zoom }
 .globe:active { cursor: grabbing }

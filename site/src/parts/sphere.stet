@@ -1,4 +1,5 @@
-// The Bloch sphere, with a button at each of its six directions. A drag turns the camera.
+// The Bloch sphere, with a button at each of its six directions. A drag or an arrow key turns the
+// camera.
 import icons { Icon }
 import extra/gestures
 import ../drawing/film { Film }
@@ -20,6 +21,13 @@ pub view Sphere(film: Film, time: F64, tags: List<Tag>, can_pick: Bool, on.pick:
     @camera.follow(motion.dx * scale, motion.dy * scale)
   }
 
+  // A key's motion would scroll a picture. This turns the sphere's near side toward the arrow.
+  fn nudge(event: KeyEvent) {
+    motion = gestures.key(event, picture_size, picture_size) else return
+    event.prevent_default()
+    @camera.follow(-motion.dx, -motion.dy)
+  }
+
   // A dot waits for a click, as a button does, since Stet drops one that was meant for a control
   // that has gone. But a drag ends in a click too.
   fn pick_dot(event: PointerEvent) {
@@ -29,7 +37,13 @@ pub view Sphere(film: Film, time: F64, tags: List<Tag>, can_pick: Bool, on.pick:
   }
 
   <div class="sphere">
-    <div class="picture" role="img" aria-label={describe(film)}>
+    <div
+      class="picture"
+      role="img"
+      aria-label={describe(film)}
+      tabindex="0"
+      on.keydown={nudge(event)}
+    >
       <svg
         class="globe"
         viewBox="0 0 {picture_size} {picture_size}"

@@ -24,7 +24,8 @@ pub view Help(commands: List<Command<Action>>, on.close) {
       </div>
       <p>
         "Pulses act from left to right. An arrow along a pulse’s own axis doesn’t move. "
-        "A dashed axis points away from you."
+        "A dashed axis points away from you. To look round the sphere, drag it, or tab to it and "
+        "use the arrow keys."
       </p>
       if not commands.is_empty() {
         <h3 class="eyebrow">"Keys for this screen"</h3>
