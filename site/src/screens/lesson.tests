@@ -88,3 +88,11 @@ test "a lesson is animated even if the review before it showed the same turn" {
   wait(2s)
   expect drawn(tab) == "+x"
 }
+
+test "on a phone, another example plays where it can be seen" {
+  tab = open_lesson(:reads_backward)
+  tab.resize(390, 664)
+  tab.focus("Another example")
+  tab.press("enter")
+  expect tab.bounding_box(css(".ball")).y >= 0.0
+}
