@@ -6,6 +6,11 @@ with test_tabs
 fn expect_fit(tab: BrowserTab) {
   expect not tab.overflows_horizontally(css("html"))
   expect not tab.overflows_horizontally(css(".gauge"))
+
+  // Whatever was pressed, the sphere is in sight when its arrow turns.
+  ball = tab.bounding_box(css(".ball"))
+  expect ball.y >= 0.0 and ball.y + ball.height <= 640.0
+
   poles = tab.bounding_boxes(css(".pole"))
   for i, pole in poles {
     expect pole.width >= 43.9 and not poles[..i].any(other => other.overlaps(pole))
@@ -19,6 +24,11 @@ test "every step of a round fits a small phone" {
   tab.set_frame_rate(4)
   while not tab.is_visible("Start a new round") {
     expect_fit(tab)
+    if tab.is_visible("Another example") {
+      tab.click("Another example")
+      expect_fit(tab)
+    }
+
     if tab.count(css(".go-on")) > 0 {
       tab.click(css(".go-on"))
     } else {
