@@ -40,7 +40,7 @@ pub view Stage(film: Film, can_pick: Bool, tags: List<Tag> = [], on.pick: Direct
     @time = to
   }
 
-  <section class="tile dark" aria-label="The Bloch sphere">
+  <section id="stage" class="tile dark" aria-label="The Bloch sphere">
     for corner in 0..4 { <Ornament corner={corner}/> }
     <Sphere film={film} time={@time} tags={tags} can_pick={can_pick} on.pick={on.pick(value)}/>
     <div class="player">
