@@ -17,6 +17,8 @@ pub data Tag { at: Direction, mark: Mark }
 // While a question is open, its film has no pulses, so nothing on the sphere gives the answer away.
 pub fn film_of(step: Step, example_number: Size) -> Film {
   claim if step is :asking(_) { result.pulses.is_empty() and result.ghost.is_empty() }
+  claim if step is :asking(:predict(probe)) { result.start == probe.start }
+  claim if step is :asking(:steer(target)) { result.start == target.start }
 
   // A review plays the answer's own pulses, and its orange arrow has the habit that was blamed.
   claim if step is :reviewing(entry) {
@@ -65,6 +67,11 @@ fn acted_out(start: Direction, pulses: [Pulse], cause: Habit?) -> Film {
 }
 
 pub fn tags_of(step: Step) -> List<Tag> {
+  // No tag gives a prediction away.
+  claim if step is :asking(:predict(probe)) {
+    every tag in result { tag.at == probe.start and tag.mark == :start }
+  }
+
   match step {
     :asking(:predict(probe)) => [Tag { at: probe.start, mark: :start }]
     :asking(:steer(target)) => [
