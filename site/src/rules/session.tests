@@ -109,3 +109,26 @@ test "whatever a student does, a round ends" (moves: List<Move>, end: Direction)
 
   expect not session.outcomes.is_empty()
 }
+
+test "saved progress that's believed, whatever it says, can be played to a round's end" (
+  answers: List<Answer>,
+  log: List<Answer>,
+  outcomes: List<Outcome>,
+  last: Answer,
+  habit: Habit,
+  end: Direction,
+) {
+  :asking(question) = Session().step else panic("a session opens with a question")
+  review = Step.reviewing(Entry { question, answer: last, cause: habit })
+  underway = Practice { habit, rung: 3 }
+  (step, practice) =
+    each<(Step, Practice?)>((review, underway), (review, none), (:teaching(habit), underway))
+  entries = log.map(answer => Entry { question, answer, cause: none })
+  var session = Session { step, answers, practice, log: entries, outcomes }
+  for seed in 0..40 {
+    if session.outcomes.size > outcomes.size { break }
+    for move in [Move.point(end), Move.fire([x90]), Move.go_on(seed)] { session.play(move) }
+  }
+
+  expect session.outcomes.size == outcomes.size + 1
+}
