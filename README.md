@@ -24,6 +24,12 @@ To look round the sphere, drag it, or tab to it and use the arrow keys. Move the
 - Practice takes four right answers. The same mistake brings the lesson back, and three misses end the round. For reversed order, "alone" means a pair of pulses.
 - Each round starts its evidence afresh, since a lesson changes the student.
 
+## Questions for the owner
+
+- **Should a pulse be named only after the student has got that pulse wrong?** Today the whole round's evidence counts, so where two habits cancel, a pulse can be named though every answer in which it turned the arrow was right. That's about one simulated round in 5,000, and each of those students did have the habit. The alternative is to ask for the pulse alone first.
+- **Are short rounds worth an occasional wrong verdict?** Someone who clicks at random is told of a habit in about 6% of rounds. Many habits at once can also cancel in every answer and be cleared, for about one in 57,000 pairs of a mix and a round. More questions would make both rarer.
+- **Should more be saved?** A reload drops pulses that are lined up but not fired, and the playground's, which "Watch" also replaces. A browser that's killed can lose the last minute of answers. Storage fills at about 19,000 answers, and the page then says that it can't save.
+
 ## The rules, and what's proved
 
 These are proved for every input. The files are in site/src/rules, apart from the page's.
@@ -47,17 +53,18 @@ These are proved for every input. The files are in site/src/rules, apart from th
 - If one habit explains every answer, the verdict neither clears the student nor names another.
 - There's always a verdict on 24 answers, and "No clear pattern" takes at least five.
 
-**The round** (session.stet)
+**The round** (session.stet, ladder.stet)
 
 - An answer is logged with the start, the pulses and the end that the student was shown or gave. Outside practice that same answer is weighed, and each round starts with none. No move changes an earlier entry or outcome, and a move that doesn't fit the step changes nothing.
 - A mistake is blamed only on a habit that would give it, and is called a slip only if no single habit would.
 - A lesson, "No bad habits found" and "No clear pattern" each follow the verdict on this round's answers, which are the last ones logged before practice.
 - The habit that's named is the one that's taught, practiced, and called mended or not. Each practice question is aimed at it, and has one more pulse for each right answer. The same mistake brings the lesson back, unless it's the third miss.
 - "Mended" takes exactly four right answers in practice, and the third miss ends the round.
+- A student who answers as any of the 512 mixes would is never told that a habit of that mix is mended, even where two habits cancel.
 
 **The page** (site/src/drawing/staging.stet, site/src/app.stet)
 
-- While a question is open, the sphere is given no pulses to play. A review gives it the answer's own pulses, and the orange arrow gets those of the habit that's blamed or taught.
+- While a question is open, the sphere is given its start and no pulses to play, and a prediction has no tag but the start. A review gives it the answer's own pulses, and the orange arrow gets those of the habit that's blamed or taught.
 - No handler calls `student.erase` without a yes in a dialog. This rests on Stet's experimental model of pages.
 
 ## Where the proofs stop
@@ -68,12 +75,12 @@ These are proved for every input. The files are in site/src/rules, apart from th
 
 ## What's only tested
 
-- That a fair question is always found, and that a whole round comes to an end.
+- That a fair question is always found, and that a whole round comes to an end, even from saved answers that were made up.
 - That the 512 mixes are all listed, once each.
 - That habits are found. Simulated students with each of the 511 mixes are told of a habit that they have, on one seed each. A student with none is cleared, even after one slip. Someone who clicks at random is now and then suspected, in at most 10 of the test's 100 rounds.
 - That a round gives up at the fifth answer that can't be explained, and which of several possible habits a mistake in the survey is blamed on.
 - That the kets are right, against the gates acting on two complex amplitudes.
-- All that the page shows, and all else that it does. The page tests use a pupil that reads the screen and shares no code with the rules. They read back the arrows, trails, dials, gauges and logbook, and try reloads, two tabs, damaged or full storage, the keyboard and a small phone.
+- All that the page shows, and all else that it does. The page tests use a pupil that reads the screen and shares no code with the rules. They read back the arrows, trails, dials, gauges and logbook, and try reloads, two tabs, damaged or full storage, the keyboard, held keys, double clicks and a small phone.
 
 ## The code
 
