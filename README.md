@@ -15,20 +15,43 @@ A drill in predicting a single qubit's turns on the Bloch sphere. It finds the p
 
 To look round the sphere, drag it, or tab to it and use the arrow keys. Move the slider to go through a turn slowly. Help lists the keys.
 
-## Choices that the brief left open
+## Rules
 
-- Pulses act from left to right, and |0⟩ is +z. A positive angle follows the right hand, as exp(−iθσ/2) does. **A lab that uses the other sign would see its own convention marked as a habit.**
-- There are ten habits: each of the six quarter turns going the wrong way, each of the three pairs of axes swapped, and reversed order. A swap means that a pulse turns about the other axis of the pair.
-- Answers are weighed against all 512 mixes of those that have at most one swap. With no answers the other way, three telling ones name a habit, and two rule it out. A round gives up after five answers that its best explanation can't account for, or 24 in all.
-- If a pulse only meets arrows along its own axis in an answer, that answer is left out when the pulse's turning direction is weighed. It still counts for the other habits.
-- Practice takes four right answers. The same mistake brings the lesson back, and three misses end the round. For reversed order, "alone" means a pair of pulses.
+**Habits**
+
+- Pulses act from left to right, and |0⟩ is +z. A positive angle follows the right hand, as exp(−iθσ/2) does.
+- There are fourteen habits:
+  - each of the six quarter turns going the **wrong way**
+  - **left hand,** where all six do, and **minus ignored,** where the three −90° pulses do
+  - each of the three pairs of **axes swapped,** so that a pulse turns about the other axis of the pair
+  - **reversed order**
+  - **always flips,** where 180° sends the arrow to its opposite even along the pulse's own axis
+  - **stops short,** where 180° is read as +90° before any other habit acts
+- The wrong ways, left hand and minus ignored are about turning direction, so no question on them has a pulse that meets an arrow along its own axis. Always flips is tested there on purpose.
+
+**Finding them**
+
+- Answers are weighed against all 1,536 mixes that have at most one swap, and at most one of always flips and stops short.
+- With no answers the other way, three telling ones name a habit, and two rule it out. "No bad habits found" needs all fourteen ruled out. A round gives up after five answers that its best explanation can't account for, or 24 in all.
+- The whole mistake is named. A pulse, or minus ignored, isn't named until the answers also tell it from each wider habit that covers it. Nobody whose only fault is some wrong quarter turns is told of a habit that covers a pulse they turn correctly.
+- A single pulse may be named on the whole round's evidence, even if another habit cancelled it in each answer where it turned the arrow.
+- If a habit of turning direction has pulses in an answer, and they only meet arrows along their own axes, that answer is left out when that habit is weighed. It still counts for the others.
+- A faultless student is cleared in at most 12 answers on average, and one slip is forgiven.
 - Each round starts its evidence afresh, since a lesson changes the student.
 
-## Questions for the owner
+**Lessons and practice**
 
-- **Should a pulse be named only after the student has got that pulse wrong?** Today the whole round's evidence counts, so where two habits cancel, a pulse can be named though every answer in which it turned the arrow was right. That's about one simulated round in 5,000, and each of those students did have the habit. The alternative is to ask for the pulse alone first.
-- **Are short rounds worth an occasional wrong verdict?** Someone who clicks at random is told of a habit in about 6% of rounds. Many habits at once can also cancel in every answer and be cleared, for about one in 57,000 pairs of a mix and a round. More questions would make both rarer.
-- **Should more be saved?** A reload drops pulses that are lined up but not fired, and the playground's, which "Watch" also replaces. A browser that's killed can lose the last minute of answers. Storage fills at about 19,000 answers, and the page then says that it can't save.
+- A lesson animates one pulse alone, or for reversed order a pair. For left hand, minus ignored, always flips and stops short, any three examples in a row have all three axes, and so do the questions of practice between them.
+- Practice takes four right answers, of 1 to 4 pulses, or 2 to 5 for reversed order. Left hand takes six, of 1, 2, 3, 3, 4 and 4 pulses. A student with just that habit would get every question wrong.
+- The same mistake brings the lesson back, and three misses end the round.
+- No habit is called mended for a student who still answers as a mix with that habit would. Nor is left hand or minus ignored, if the student's only fault is that some of its pulses still go the wrong way.
+
+## Limits
+
+- A lab that uses the other sign would see its own convention named as the left hand.
+- Rounds are short, at the price of an occasional wrong verdict. Someone who clicks at random is told of a habit in at most one round in ten. Very rarely, many habits at once cancel in every answer and are cleared.
+- A reload drops pulses that are lined up but not fired, and the playground's, which "Watch" also replaces. A browser that's killed can lose the last minute of answers. Storage fills at about 19,000 answers, and the page then says that it can't save.
+- Saved progress that contradicts itself is refused, and a saved verdict is believed. So progress from the page that knew ten habits keeps every entry and outcome, and a round that's underway plays to an end.
 
 ## The rules, and what's proved
 
