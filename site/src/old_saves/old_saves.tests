@@ -1,0 +1,90 @@
+// The JSON files here were written by the rules that knew ten habits. Don't make them again.
+import test_tabs { BrowserTab, css, open_tab }
+import ../pupil { heading, keep_answering }
+
+with test_tabs
+
+// A round that was cleared with no half turn along its own axis, saved on its result screen.
+const cleared: [u8] = embed "cleared.json"
+
+// That round, and a second with two right answers in practice of Y +90°.
+const practicing: [u8] = embed "practicing.json"
+
+// A left-handed student's lesson on X +90°.
+const left_handed: [u8] = embed "left_handed.json"
+
+// Five right answers, and an open question.
+const surveying: [u8] = embed "surveying.json"
+
+fn load(saved: [u8]) -> BrowserTab {
+  tab = open_tab("/")
+  tab.store(:local, "where-the-qubit-points", saved.utf8_lossy())
+  tab.reload()
+  expect tab.count(css(".alert")) == 0
+  tab
+}
+
+test "an old logbook reads as it did on the old page" {
+  tab = load(practicing)
+  tab.click("Logbook")
+  expect tab.texts(css(".stats dd")) == ["20", "15", "1"]
+  expect tab.texts(css(".rounds p")) == ["Round 1 found no bad habits."]
+  expect tab.texts(css("tbody tr")).reversed() == [
+    "1 Predict +z X +90° −y −y Right Watch",
+    "2 Predict +y X +90° Y −90° −x −x Right Watch",
+    "3 Steer +x Y −90° +z +z Right Watch",
+    "4 Predict +z Y +90° Z +90° +y +y Right Watch",
+    "5 Predict −z X −90° Z −90° Y +90° +z +z Right Watch",
+    "6 Predict +y Z 180° X −90° Y −90° −x −x Right Watch",
+    "7 Steer +z X +90° −y −y Right Watch",
+    "8 Predict +z X −90° Z +90° Y −90° −z −z Right Watch",
+    "9 Predict +z Y −90° Z −90° X −90° −z −z Right Watch",
+    "10 Predict −z Y −90° Z +90° +y +y Right Watch",
+    "11 Predict +y X 180° Z −90° −x −x Right Watch",
+    "12 Steer −x Z −90° +y +y Right Watch",
+    "13 Predict +x Y −90° X +90° −y −y Right Watch",
+    "14 Predict +x Z +90° X −90° Y +90° −x +x Wrong, as if with X −90° turned the wrong way Watch",
+    "15 Predict −y Z −90° Y +90° X +90° −y +y Wrong, as if with Y +90° turned the wrong way Watch",
+    "16 Steer +z Y +90° +x −x Wrong, as if with Y +90° turned the wrong way Watch",
+    "17 Predict +x Y +90° X −90° −y +y Wrong, as if with Y +90° turned the wrong way Watch",
+    "18 Predict −z Y +90° Z +90° −y +y Wrong, as if with Y +90° turned the wrong way Watch",
+    "19 Predict +x Y +90° −z −z Right Watch",
+    "20 Predict +x Y +90° X 180° +z +z Right Watch",
+  ]
+}
+
+test "old practice is mended by the two right answers that it had left" {
+  tab = load(practicing)
+  keep_answering(tab, most: 1)
+  expect tab.is_visible("Round 2 · Practice")
+  keep_answering(tab, most: 1)
+  tab.click("Logbook")
+  expect tab.texts(css(".rounds p")) == [
+    "Round 1 found no bad habits.",
+    "Round 2 found Y +90° turned the wrong way, and you mended it.",
+  ]
+}
+
+test "an old result stands" {
+  tab = load(cleared)
+  expect heading(tab) == "No bad habits found"
+  expect tab.has_text(css(".summary"), "You got 9 of 9 right,")
+  tab.click("Start a new round")
+  expect tab.is_visible("Round 2 · Question 1")
+}
+
+test "an old lesson on one of a left-handed student's pulses plays to an end" {
+  tab = load(left_handed)
+  expect heading(tab) == "You seem to turn X +90° the wrong way"
+  expect tab.has_text(css(".advice"), "Are you using your left hand?")
+  tab.click("Now I’ll try")
+  keep_answering(tab, most: 4)
+  expect heading(tab) == "That one’s mended"
+}
+
+test "an old survey plays to an end" {
+  tab = load(surveying)
+  expect tab.is_visible("Round 1 · Question 6")
+  keep_answering(tab)
+  expect heading(tab) == "No bad habits found"
+}
