@@ -1,7 +1,14 @@
 // A pupil who reads the page and answers it. It shares no code with the page's rules.
 import test_tabs { BrowserTab, css, open_tab }
 
-pub type Quirk = no_quirk | flips(Text) | left_hand | swaps(Text, Text) | reads_backward
+pub type Quirk =
+  | no_quirk
+  | flips(Text)
+  | left_hand
+  | swaps(Text, Text)
+  | reads_backward
+  | always_flips
+  | stops_short
 
 // Where each +90° pulse sends the four directions that it moves.
 fn cycle(axis: Str) -> List<Text> {
@@ -15,6 +22,11 @@ fn cycle(axis: Str) -> List<Text> {
 fn turn(arrow: Str, pulse: Str, quirk: Quirk) -> Text {
   var axis: Text = pulse[..1]
   var steps = if pulse.ends_with("+90°") { 1 } else if pulse.ends_with("180°") { 2 } else { 3 }
+  if steps == 2 and quirk == :stops_short { steps = 1 }
+  if steps == 2 and quirk == :always_flips {
+    return if arrow.starts_with("+") { arrow.replace("+", "−") } else { arrow.replace("−", "+") }
+  }
+
   if quirk == :left_hand or quirk == :flips(pulse) { steps = 4 - steps }
   if quirk is :swaps(a, b) {
     axis = if axis == a { b } else if axis == b { a } else { axis }

@@ -12,6 +12,8 @@ pub fn habit_name(habit: Habit) -> Text {
     :wrong_way(pulse) => "{unbroken(pulse)} turned the wrong way"
     :swapped(pair) => "{both_axes(pair)} swapped"
     :reversed_order => "pulses in reverse order"
+    :always_flips => "a half turn that always flips"
+    :stops_short => "a half turn that stops short"
   }
 }
 
@@ -20,6 +22,8 @@ pub fn accusation(habit: Habit) -> Text {
     :wrong_way(pulse) => "You seem to turn {unbroken(pulse)} the wrong way"
     :swapped(pair) => "You seem to swap {both_axes(pair)}"
     :reversed_order => "You seem to apply the last pulse first"
+    :always_flips => "You seem to think that 180° always flips"
+    :stops_short => "You seem to stop short on 180°"
   }
 }
 
@@ -32,6 +36,15 @@ pub fn advice(habit: Habit) -> Text {
     :reversed_order => {
       "Pulses act in time order, from left to right, as in a circuit. "
         + "It’s a product of matrices that’s read from the right."
+    }
+    :always_flips => {
+      "You send the arrow to its opposite on every 180° pulse. "
+        + "But a pulse turns the sphere about its axis, so an arrow along that axis stays put. "
+        + "Only an arrow across the axis is flipped."
+    }
+    :stops_short => {
+      "You take 180° for +90°, so your arrow stops short. A half turn is two quarter turns: "
+        + "an arrow across the pulse’s axis goes on to the opposite side."
     }
   }
 }

@@ -25,7 +25,7 @@ pub fn film_of(step: Step, example_number: Size) -> Film {
     result.start == entry.answer.start
       and result.pulses == entry.answer.pulses
       and if entry.cause is some(habit) {
-        result.ghost == Mind.having(habit).misread(result.pulses)
+        result.ghost == Mind.having(habit).misread(result.start, result.pulses)
       } else {
         result.ghost.is_empty()
       }
@@ -34,7 +34,7 @@ pub fn film_of(step: Step, example_number: Size) -> Film {
   // A lesson's orange arrow has the habit that's taught, and ends apart from the true one. A pulse
   // that's turned the wrong way is played alone.
   claim if step is :teaching(habit) {
-    result.ghost == Mind.having(habit).misread(result.pulses)
+    result.ghost == Mind.having(habit).misread(result.start, result.pulses)
       and run(result.start, result.ghost) != run(result.start, result.pulses)
       and if habit is :wrong_way(pulse) { result.pulses == [pulse] }
   }
@@ -63,7 +63,11 @@ fn lap_of_honor() -> Film {
 }
 
 fn acted_out(start: Direction, pulses: [Pulse], cause: Habit?) -> Film {
-  Film { start, pulses, ghost: cause.map(habit => Mind.having(habit).misread(pulses)) else [] }
+  Film {
+    start,
+    pulses,
+    ghost: cause.map(habit => Mind.having(habit).misread(start, pulses)) else [],
+  }
 }
 
 pub fn tags_of(step: Step) -> List<Tag> {

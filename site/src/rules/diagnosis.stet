@@ -92,8 +92,13 @@ fn cheapest(stories: [Story], habit: Habit, has_it: Bool) -> Story {
     if story.mind.has(habit) == has_it { result.cost <= story.cost }
   }
 
-  fitting = stories.filter(story => story.mind.has(habit) == has_it)
-  fitting.min_by(story => story.cost) else panic("some minds have each habit, and some don't")
+  var best: Story? = none
+  for story in stories {
+    if best is some(found) and found.cost <= story.cost { continue }
+    if story.mind.has(habit) == has_it { best = story }
+  }
+
+  best else panic("some minds have each habit, and some don't")
 }
 
 pub fn weigh_all(answers: [Answer]) -> List<Evidence> {

@@ -7,7 +7,7 @@ const flipped_from_side = Answer { start: :plus_y, pulses: [x90], end: :minus_z 
 const right_from_top = Answer { start: :plus_z, pulses: [x90], end: :minus_y }
 const along_the_axis = Answer { start: :plus_x, pulses: [x90], end: :plus_x }
 const right_in_order = Answer { start: :plus_z, pulses: [x180, y90], end: :minus_x }
-const wild_guess = Answer { start: :plus_z, pulses: [x180], end: :plus_y }
+const wild_guess = Answer { start: :plus_z, pulses: [x90], end: :minus_z }
 
 fn lead_of(habit: Habit, answers: [Answer]) -> Int? {
   weigh_all(answers).first_where(item => item.habit == habit)?.lead()
@@ -33,8 +33,9 @@ fn refutations(refuted: [Habit]) -> List<Answer> {
 }
 
 test "a student isn't cleared while any habit has only one answer against it" {
-  // The answers against the wrong ways tell against the swaps too.
-  answers = refutations(habits.wrong_ways) + List.filled(2, right_in_order)
+  // The answers against the wrong ways tell against the swaps too, and those against reversed order
+  // tell against stopping short.
+  answers = refutations(habits.wrong_ways + [Habit.always_flips]) + List.filled(2, right_in_order)
   expect diagnose(answers) == :clear
   for i in 0..answers.size { expect diagnose(answers[..i] + answers[i + 1..]) is none }
 }
@@ -42,7 +43,8 @@ test "a student isn't cleared while any habit has only one answer against it" {
 test "right answers along a pulse's axis don't clear someone who gets it wrong everywhere else" {
   answers = refutations(habits.wrong_ways.filter(habit => habit != :wrong_way(x90)))
     + List.filled(20, right_in_order)
-    + List.filled(30, Answer { ..right_from_top, end: :plus_x })
+    + refutations([:always_flips])
+    + List.filled(31, Answer { ..right_from_top, end: :plus_x })
     + List.filled(40, along_the_axis)
   expect weigh_all(answers).all(item => item.is_ruled_out())
   expect diagnose(answers) == :no_pattern

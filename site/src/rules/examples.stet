@@ -1,6 +1,6 @@
 // The examples that a lesson animates. Each shows the suspected pulse with nothing round it.
 import ./bloch { Direction, Pulse }
-import ./habits { Habit }
+import ./habits { Habit, half_turns }
 import ./probe { Probe, fewest_pulses }
 
 // Starts on the near side come first, since they're the easiest to follow.
@@ -11,17 +11,11 @@ pub fn example(habit: Habit, number: Size) -> Probe {
   claim result.aim == habit and result.pulses.size == fewest_pulses(habit)
   claim if habit is :wrong_way(pulse) { result.pulses == [pulse] }
 
-  var found = List<Probe>()
+  // The pulses change before the start does, so a habit's three axes come one after another.
   shown = demonstrations(habit)
-  for start in starts {
-    invariant every fair in found { fair.aim == habit and shown.has(fair.pulses) }
-
-    for pulses in shown {
-      if Probe.checked(habit, start, pulses) is some(fair) { found.push(fair) }
-    }
-  }
-
-  found[number % found.size]
+  pulses = shown[number % shown.size]
+  found = starts.filter_map(start => Probe.checked(habit, start, pulses))
+  found[number / shown.size % found.size]
 }
 
 fn demonstrations(habit: Habit) -> List<List<Pulse>> {
@@ -32,5 +26,6 @@ fn demonstrations(habit: Habit) -> List<List<Pulse>> {
       [Pulse { axis: pair.second, turn: :plus }],
     ]
     :reversed_order => [[Pulse { axis: :y, turn: :plus }, Pulse { axis: :z, turn: :plus }]]
+    :always_flips | :stops_short => half_turns.map(pulse => [pulse])
   }
 }

@@ -15,12 +15,19 @@ fn AxisPair.exchange(self, axis: Axis) -> Axis {
   if axis == @first { @second } else if axis == @second { @first } else { axis }
 }
 
-pub type Habit = wrong_way(QuarterTurn) | swapped(AxisPair) | reversed_order
+pub type Habit =
+  | wrong_way(QuarterTurn)
+  | swapped(AxisPair)
+  | reversed_order
+  | always_flips
+  | stops_short
 
 pub const quarter_turns: List<QuarterTurn> = all_pulses.filter_map(pulse => QuarterTurn.of(pulse))
+pub const half_turns: List<Pulse> = Axis.all.map(axis => Pulse { axis, turn: :half })
 pub const wrong_ways: List<Habit> = quarter_turns.map(pulse => Habit.wrong_way(pulse))
 pub const swaps: List<Habit> = AxisPair.all.map(pair => Habit.swapped(pair))
-pub const all_habits: List<Habit> = wrong_ways + swaps + [Habit.reversed_order]
+pub const half_turn_habits: List<Habit> = [:always_flips, :stops_short]
+pub const all_habits: List<Habit> = wrong_ways + swaps + [Habit.reversed_order] + half_turn_habits
 
 // A student's belief that these pulses take the arrow from `start` to `end`. Clicking where the
 // arrow ends gives one, and so does choosing pulses for a goal.
@@ -51,8 +58,15 @@ pub spec fn only_meets_own_axis(pulse: Pulse, answer: Answer) -> Bool {
   }
 }
 
+pub type HalfTurn = right | always_flips | stops_short
+
 // All the habits that one student has. With the defaults, it has none.
-pub data Mind { flipped: List<Pulse> = [], swap: AxisPair? = none, is_reversed: Bool = false }
+pub data Mind {
+  flipped: List<Pulse> = [],
+  swap: AxisPair? = none,
+  is_reversed: Bool = false,
+  half_turn: HalfTurn = :right,
+}
 
 pub fn Mind.having(habit: Habit) -> Mind {
   claim every other: Habit { result.has(other) == (other == habit) }
@@ -61,6 +75,8 @@ pub fn Mind.having(habit: Habit) -> Mind {
     :wrong_way(pulse) => Mind { flipped: [pulse] }
     :swapped(pair) => Mind { swap: pair }
     :reversed_order => Mind { is_reversed: true }
+    :always_flips => Mind { half_turn: :always_flips }
+    :stops_short => Mind { half_turn: :stops_short }
   }
 }
 
@@ -69,35 +85,56 @@ pub fn Mind.has(self, habit: Habit) -> Bool {
     :wrong_way(pulse) => @flipped.has(pulse)
     :swapped(pair) => @swap == pair
     :reversed_order => @is_reversed
+    :always_flips => @half_turn == :always_flips
+    :stops_short => @half_turn == :stops_short
   }
 }
 
 pub fn Mind.habit_count(self) -> Int {
-  @flipped.size + (if @swap is none { 0 } else { 1 }) + (if @is_reversed { 1 } else { 0 })
+  @flipped.size
+    + (if @swap is none { 0 } else { 1 })
+    + (if @is_reversed { 1 } else { 0 })
+    + (if @half_turn == :right { 0 } else { 1 })
 }
 
 pub fn Mind.is_left_handed(self) -> Bool { @flipped.size == quarter_turns.size }
 
-fn Mind.misread_pulse(self, pulse: Pulse) -> Pulse {
-  turned = if @flipped.has(pulse) { pulse.inverse() } else { pulse }
-  pair = @swap else return turned
-  Pulse { ..turned, axis: pair.exchange(pulse.axis) }
+fn Mind.misread_pulse(self, pulse: Pulse, arrow: Direction) -> Pulse {
+  axis = if @swap is some(pair) { pair.exchange(pulse.axis) } else { pulse.axis }
+  if pulse.turn == :half and @half_turn != :stops_short {
+    // To flip an arrow that lies along the axis is to turn it about another. So this habit's arrow
+    // follows real pulses too, and stays on the sphere when it's drawn.
+    is_forced = @half_turn == :always_flips and axis == arrow.axis
+    return Pulse {
+      axis: if not is_forced { axis } else if axis == :x { :z } else { :x },
+      turn: :half,
+    }
+  }
+
+  seen = if pulse.turn == :half { Pulse { ..pulse, turn: :plus } } else { pulse }
+  Pulse { axis, turn: if @flipped.has(seen) { seen.inverse().turn } else { seen.turn } }
 }
 
 // The pulses that this student really carries out when given these.
-pub fn Mind.misread(self, pulses: [Pulse]) -> List<Pulse> {
+pub fn Mind.misread(self, start: Direction, pulses: [Pulse]) -> List<Pulse> {
   claim result.size == pulses.size
   claim every i in 0..pulses.size {
-    is_read_as(self, pulses[if @has(:reversed_order) { pulses.size - 1 - i } else { i }], result[i])
+    written = pulses[if @has(:reversed_order) { pulses.size - 1 - i } else { i }]
+    is_read_as(self, written, result[i], run(start, result[..i]))
   }
 
-  var imagined = pulses.map(pulse => @misread_pulse(pulse))
-  if @is_reversed { imagined.reverse() }
+  var imagined = List<Pulse>(), arrow = start
+  for i in 0..pulses.size {
+    done = @misread_pulse(pulses[if @is_reversed { pulses.size - 1 - i } else { i }], arrow)
+    imagined.push(done)
+    arrow = done.apply(arrow)
+  }
+
   imagined
 }
 
 // What the habits mean for one pulse, spelled out with none of the code that carries them out.
-spec fn is_read_as(mind: Mind, written: Pulse, done: Pulse) -> Bool {
+spec fn is_read_as(mind: Mind, written: Pulse, done: Pulse, arrow: Direction) -> Bool {
   axis: Axis = match (mind.swap, written.axis) {
     (some(:xy), :y) | (some(:xz), :z) => :x
     (some(:xy), :x) | (some(:yz), :z) => :y
@@ -108,24 +145,45 @@ spec fn is_read_as(mind: Mind, written: Pulse, done: Pulse) -> Bool {
   turn: Turn = match written.turn {
     :plus if mind.has(:wrong_way(written)) => :minus
     :minus if mind.has(:wrong_way(written)) => :plus
+    :half if mind.has(:stops_short) => if mind.flipped.has(Pulse {
+      axis: written.axis,
+      turn: :plus,
+    }) {
+      :minus
+    } else {
+      :plus
+    }
     else => written.turn
+  }
+
+  if written.turn == :half and mind.has(:always_flips) {
+    return done.apply(arrow) == opposite(arrow) and (done.axis == axis or arrow.axis == axis)
   }
 
   done.axis == axis and done.turn == turn
 }
 
+// This runs for every mix on every answer, so it builds no list.
 pub fn Mind.predict(self, start: Direction, pulses: [Pulse]) -> Direction {
-  run(start, @misread(pulses))
+  claim result == run(start, @misread(start, pulses))
+
+  var arrow = start
+  for i in 0..pulses.size {
+    arrow =
+      @misread_pulse(pulses[if @is_reversed { pulses.size - 1 - i } else { i }], arrow).apply(arrow)
+  }
+
+  arrow
 }
 
 pub fn Mind.explains(self, answer: Answer) -> Bool {
-  claim result == (run(answer.start, @misread(answer.pulses)) == answer.end)
+  claim result == (run(answer.start, @misread(answer.start, answer.pulses)) == answer.end)
 
   @predict(answer.start, answer.pulses) == answer.end
 }
 
-// Every mix of habits that has at most one swap. A student who has two habits gives answers that
-// neither would explain alone, so answers are tested against all of these.
+// Every mix that has at most one swap and one habit of half turns. A student who has two habits
+// gives answers that neither would explain alone, so answers are tested against all of these.
 pub const all_minds: List<Mind> = mix_habits()
 
 fn mix_habits() -> List<Mind> {
@@ -135,10 +193,10 @@ fn mix_habits() -> List<Mind> {
     minds += minds.map(mind => Mind { ..mind, flipped: mind.flipped + [pulse] })
   }
 
-  minds
+  HalfTurn.all.flat_map(half_turn => minds.map(mind => Mind { ..mind, half_turn }))
 }
 
-// The prover can't unroll 512 minds, so the build works this out for it.
+// The prover can't unroll 1,536 minds, so the build works this out for it.
 const has_simple_minds: Bool =
   all_minds.has(Mind {}) and all_habits.all(habit => all_minds.has(Mind.having(habit)))
 
@@ -162,8 +220,8 @@ pub proof fn wrong_way_ends_opposite(flipped: QuarterTurn, pulse: Pulse, start: 
     == if pulse == flipped and start.axis != pulse.axis { opposite(right) } else { right }
 }
 
-pub proof fn reversal_changes_only_the_order(pulses: [Pulse]) {
-  claim Mind.having(:reversed_order).misread(pulses) == pulses.reversed()
+pub proof fn reversal_changes_only_the_order(start: Direction, pulses: [Pulse]) {
+  claim Mind.having(:reversed_order).misread(start, pulses) == pulses.reversed()
 }
 
 // Unless the pulse turns the arrow somewhere, its wrong way gives the right answer. So such an
@@ -175,7 +233,7 @@ pub proof fn wrong_way_needs_a_turn(flipped: QuarterTurn, start: Direction, puls
 
   claim Mind.having(:wrong_way(flipped)).predict(start, pulses) == run(start, pulses)
 
-  spec imagined = Mind.having(:wrong_way(flipped)).misread(pulses)
+  spec imagined = Mind.having(:wrong_way(flipped)).misread(start, pulses)
   prove every i in 0..pulses.size {
     imagined[i].apply(run(start, pulses[..i])) == pulses[i].apply(run(start, pulses[..i]))
   }

@@ -1,25 +1,40 @@
 import ../pupil { Quirk, work_out }
 import ./notation { mx90, my90, x180, x90, y180, y90, z90 }
 
-expect Mind.having(:wrong_way(x90)).misread([x90, mx90, y90, x180]) == [mx90, mx90, y90, x180]
-expect Mind.having(:swapped(:xy)).misread([x90, my90, z90, x180]) == [y90, mx90, z90, y180]
-expect Mind.having(:swapped(:yz)).misread([x90, y90, z90]) == [x90, z90, y90]
-expect Mind.having(:swapped(:xz)).misread([x90, y90, z90]) == [z90, y90, x90]
-expect Mind.having(:reversed_order).misread([x90, y90, z90]) == [z90, y90, x90]
+expect Mind.having(:wrong_way(x90)).misread(:plus_z, [x90, mx90, y90, x180])
+  == [mx90, mx90, y90, x180]
+
+expect Mind.having(:swapped(:xy)).misread(:plus_z, [x90, my90, z90, x180]) == [y90, mx90, z90, y180]
+expect Mind.having(:swapped(:yz)).misread(:plus_z, [x90, y90, z90]) == [x90, z90, y90]
+expect Mind.having(:swapped(:xz)).misread(:plus_z, [x90, y90, z90]) == [z90, y90, x90]
+expect Mind.having(:reversed_order).misread(:plus_z, [x90, y90, z90]) == [z90, y90, x90]
 
 test "a wrong way belongs to the pulse as it's written, even if its axis is swapped" {
   mind = Mind { flipped: [x90], swap: :xy, is_reversed: true }
-  expect mind.misread([x90, y90]) == [x90, my90]
+  expect mind.misread(:plus_z, [x90, y90]) == [x90, my90]
+}
+
+test "a student who always flips does so even along the pulse's own axis" {
+  mind = Mind.having(:always_flips)
+  expect run(:plus_x, [x180]) == :plus_x and mind.predict(:plus_x, [x180]) == :minus_x
+  expect run(:plus_z, [y90, x180]) == :plus_x and mind.predict(:plus_z, [y90, x180]) == :minus_x
+}
+
+test "180° is read as +90° before a wrong way or a swap acts" {
+  mind = Mind.having(:stops_short)
+  expect run(:plus_z, [x180]) == :minus_z and mind.predict(:plus_z, [x180]) == :minus_y
+  expect Mind { ..mind, flipped: [x90] }.predict(:plus_z, [x180]) == :plus_y
+  expect Mind { ..mind, flipped: [x90], swap: :xy }.misread(:plus_z, [x180, y180]) == [my90, x90]
 }
 
 test "a student with no habits is always right" (answer: Answer) {
   expect Mind {}.explains(answer) == answer.is_right()
 }
 
-test "each mix of the ten habits is there once" {
-  expect all_habits.size == 10
+test "each mix of the twelve habits is there once" {
+  expect all_habits.size == 12
   mixes = Set.of(all_minds.map(mind => all_habits.map(habit => mind.has(habit))))
-  expect all_minds.size == 64 * 4 * 2 and mixes.size == all_minds.size
+  expect all_minds.size == 64 * 4 * 2 * 3 and mixes.size == all_minds.size
   expect all_minds.all(mind => mind.habit_count() == all_habits.count(habit => mind.has(habit)))
 }
 
@@ -28,6 +43,8 @@ fn quirk_of(habit: Habit) -> Quirk {
     :wrong_way(pulse) => :flips(pulse.label())
     :swapped(pair) => :swaps(pair.first.letter, pair.second.letter)
     :reversed_order => :reads_backward
+    :always_flips => :always_flips
+    :stops_short => :stops_short
   }
 }
 

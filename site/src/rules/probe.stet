@@ -2,7 +2,7 @@
 import json { Json }
 import random { Rng }
 import ./bloch { Direction, Pulse, all_pulses, run }
-import ./habits { Answer, Habit, Mind }
+import ./habits { Answer, Habit, Mind, half_turns }
 
 // No other file can build or change one, so these hold for every probe that the page asks.
 pub type Probe {
@@ -89,6 +89,7 @@ fn draw_core(aim: Habit, edit rng: Rng) -> List<Pulse> {
       first = pick(all_pulses, edit rng)
       [first, draw_neighbor(first, edit rng)]
     }
+    :always_flips | :stops_short => [pick(half_turns, edit rng)]
   }
 }
 

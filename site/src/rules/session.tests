@@ -20,7 +20,7 @@ fn length_asked(session: Session) -> Int? {
 }
 
 test "a habit is taught, hidden in longer and longer sequences, and mended" {
-  habit = all_habits[each(0..10)]
+  habit = all_habits[each(0..all_habits.size)]
   var session = taught(habit), lengths = List<Int>()
   surveyed = session.answers.size
   while length_asked(session) is some(length) {
@@ -55,14 +55,37 @@ test "a relapse brings the lesson back, and the third ends the round" {
   expect session.step == :finished(:unmended(habit))
 }
 
-test "a student who goes on reading backward isn't mended because wrong ways hide it" {
-  mind = Mind { flipped: [my90, z90], is_reversed: true }
+// How the first round ends for a student who learns nothing from it.
+fn unchanged_outcome(mind: Mind, seed: Int) -> Outcome {
   var session = Session()
   while session.outcomes.is_empty() {
-    session.play(move_of(mind, session.step, 600 + session.log.size))
+    session.play(move_of(mind, session.step, seed + session.log.size))
   }
 
-  expect session.outcomes == [:unmended(:reversed_order)]
+  session.outcomes[0]
+}
+
+test "a student who goes on reading backward isn't mended because wrong ways hide it" {
+  mind = Mind { flipped: [my90, z90], is_reversed: true }
+  outcomes = List.filled_by(20, round => unchanged_outcome(mind, 100 * round))
+  expect outcomes.all(outcome => outcome is :unmended(_))
+    and outcomes.has(:unmended(:reversed_order))
+}
+
+test "a student who goes on stopping short and turning X +90° the wrong way mends neither" {
+  mind = Mind { flipped: [x90], half_turn: :stops_short }
+  for round in 0..20 {
+    expect unchanged_outcome(mind, 100 * round) is :unmended(habit) and mind.has(habit)
+  }
+
+  for habit in [Habit.stops_short, Habit.wrong_way(x90)] {
+    var session = taught(habit)
+    while session.outcomes.is_empty() {
+      session.play(move_of(mind, session.step, session.log.size))
+    }
+
+    expect session.outcomes == [:unmended(habit)]
+  }
 }
 
 test "some other mistake repeats the rung without the lesson" {

@@ -26,7 +26,12 @@ pub fn next_question(answers: [Answer], edit rng: Rng) -> Question {
   padding = length - probe.fewest_pulses(aim.habit)
   drawn = List.filled_by(probes_to_compare, _ => Probe.draw(aim.habit, padding, edit rng))
   best = drawn.max_by(
-    one => (is_new(one, answers), separates(one, aim), doubts_tested(one, evidence))
+    one => (
+      is_new(one, answers),
+      separates(one, aim),
+      -loopholes(one, answers),
+      doubts_tested(one, evidence),
+    )
   ) else panic("no probes were drawn")
   :predict(best)
 }
@@ -40,6 +45,13 @@ fn is_new(question: Probe, answers: [Answer]) -> Bool {
 fn separates(question: Probe, evidence: Evidence) -> Bool {
   guilty_end = evidence.guilty.mind.predict(question.start, question.pulses)
   guilty_end != evidence.innocent.mind.predict(question.start, question.pulses)
+}
+
+// A half turn can be misread in so many ways that a guess is likely to fit one. So after a mistake
+// a question has as few as it can, or random clicking would be accused twice as often.
+fn loopholes(question: Probe, answers: [Answer]) -> Int {
+  if answers.all(answer => answer.is_right()) { return 0 }
+  question.pulses.count(pulse => pulse.turn == :half)
 }
 
 fn doubts_tested(question: Probe, evidence: [Evidence]) -> Int {

@@ -22,10 +22,10 @@ fn play(mind: Mind, seed: Int, guesses: [Int] = []) -> (Verdict, List<Answer>) {
   }
 }
 
-test "a student with no habits is cleared within ten questions" {
+test "a student with no habits is cleared within twelve questions" {
   for seed in 0..30 {
     (verdict, asked) = play(Mind {}, seed)
-    expect verdict == :clear and asked.size <= 10
+    expect verdict == :clear and asked.size <= 12
   }
 }
 
@@ -34,7 +34,7 @@ test "a student who slips once is still cleared" {
 }
 
 test "each habit is named within twelve questions" {
-  habit = all_habits[each(0..10)]
+  habit = all_habits[each(0..all_habits.size)]
   for seed in 0..10 {
     (verdict, asked) = play(Mind.having(habit), seed)
     expect verdict == :suspect(habit) and asked.size <= 12
@@ -52,8 +52,9 @@ fn is_turned_by(pulse: Pulse, answer: Answer) -> Bool {
 
 test "a student with any mix of habits is told of one that they have" {
   set_time_limit(120s)
+  half_turn = each(habits.HalfTurn.all)
   for seed, mind in all_minds {
-    if mind.habit_count() > 0 {
+    if mind.half_turn == half_turn and mind.habit_count() > 0 {
       (verdict, answers) = play(mind, seed)
       expect verdict is :suspect(habit) and mind.has(habit)
 

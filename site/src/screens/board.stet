@@ -1,6 +1,6 @@
 // What this round's answers say about each habit.
 import ../rules/diagnosis { Evidence, ruled_out_lead, suspect_lead, weigh_all }
-import ../rules/habits { Answer, Habit, swaps, wrong_ways }
+import ../rules/habits { Answer, Habit, half_turn_habits, swaps, wrong_ways }
 import ../words { both_axes }
 
 pub view Board(answers: List<Answer>, mended: Habit?) {
@@ -9,6 +9,7 @@ pub view Board(answers: List<Answer>, mended: Habit?) {
   <section class="board" aria-labelledby="board-title">
     <h3 id="board-title" class="eyebrow">"What this round’s answers suggest"</h3>
     <Family title="Turned the wrong way" habits={wrong_ways} evidence={@evidence} mended={mended}/>
+    <Family title="Half turns" habits={half_turn_habits} evidence={@evidence} mended={mended}/>
     <div class="others">
       <Family title="Axes swapped" habits={swaps} evidence={@evidence} mended={mended}/>
       <Family title="Order" habits={[:reversed_order]} evidence={@evidence} mended={mended}/>
@@ -50,5 +51,7 @@ fn short_name(habit: Habit) -> Text {
     :wrong_way(pulse) => pulse.label()
     :swapped(pair) => both_axes(pair)
     :reversed_order => "Reversed"
+    :always_flips => "Always flips"
+    :stops_short => "Stops short"
   }
 }

@@ -14,13 +14,13 @@ fn level_of_x90(tab: BrowserTab) -> Text? {
 // The scale runs from a lead of −8 to one of 7. It starts at −2, and an answer moves it by 3.
 test "a right answer counts against just the habits that would have got it wrong" {
   tab = open_tab("/")
-  expect standing(tab, "Open").size == 10 and level_of_x90(tab) == "width: 40%;"
+  expect standing(tab, "Open").size == 12 and level_of_x90(tab) == "width: 40%;"
   tab.click("−y")
   expect standing(tab, "Unlikely") == ["X +90°", "X and Y", "X and Z"]
-  expect standing(tab, "Open").size == 7 and level_of_x90(tab) == "width: 20%;"
+  expect standing(tab, "Open").size == 9 and level_of_x90(tab) == "width: 20%;"
   tab.click("Next")
   keep_answering(tab)
-  expect standing(tab, "Ruled out").size == 10
+  expect standing(tab, "Ruled out").size == 12
 }
 
 test "a habit goes from possible to suspected to mended, and a new round opens it again" {
@@ -34,7 +34,7 @@ test "a habit goes from possible to suspected to mended, and a new round opens i
   keep_answering(tab)
   expect standing(tab, "Mended") == ["X +90°"] and level_of_x90(tab) == "width: 0%;"
   tab.click("Start a new round")
-  expect standing(tab, "Open").size == 10
+  expect standing(tab, "Open").size == 12
 }
 
 test "a student who turns every pulse the wrong way is asked which hand they use" {

@@ -21,11 +21,12 @@ pub view LessonPrompt(example: Probe) {
 pub view Lesson(example: Probe) {
   live end = run(example.start, example.pulses)
   live imagined = Mind.having(example.aim).predict(example.start, example.pulses)
+  live motion = if example.aim == :always_flips { "stays at" } else { "goes to" }
 
   <div class="lesson">
     <div class="advice">
       <p role="status">
-        "The white arrow goes to {@end.label}, as the qubit does. "
+        "The white arrow {@motion} {@end.label}, as the qubit does. "
         <b>"The orange one goes your way, to {@imagined.label}."</b>
       </p>
       <p>{advice(example.aim)}</p>

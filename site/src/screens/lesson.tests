@@ -73,10 +73,13 @@ test "the same mistake in practice brings the lesson back" {
 
 test "a lesson is animated even if the review before it showed the same turn" {
   tab = open_lesson(:flips("Y +90°"))
-  shown = asked(tab)
+  (shown, lesson) = (asked(tab), tab.stored(:local, "where-the-qubit-points"))
   tab.click("Now I’ll try")
-  if asked(tab) != shown {
-    keep_answering(tab, quirk: :flips("Y +90°"))
+
+  // One draw in four asks the lesson's own example. This goes back to the lesson until one does.
+  for _ in 0..40 {
+    if asked(tab) == shown { break }
+    tab.store(:local, "where-the-qubit-points", lesson)
     tab.click("Now I’ll try")
   }
 
