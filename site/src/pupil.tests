@@ -5,6 +5,7 @@ pub type Quirk =
   | no_quirk
   | flips(Text)
   | left_hand
+  | ignores_minus
   | swaps(Text, Text)
   | reads_backward
   | always_flips
@@ -22,6 +23,7 @@ fn cycle(axis: Str) -> List<Text> {
 fn turn(arrow: Str, pulse: Str, quirk: Quirk) -> Text {
   var axis: Text = pulse[..1]
   var steps = if pulse.ends_with("+90°") { 1 } else if pulse.ends_with("180°") { 2 } else { 3 }
+  if steps == 3 and quirk == :ignores_minus { steps = 1 }
   if steps == 2 and quirk == :stops_short { steps = 1 }
   if steps == 2 and quirk == :always_flips {
     return if arrow.starts_with("+") { arrow.replace("+", "−") } else { arrow.replace("−", "+") }

@@ -14,6 +14,8 @@ pub fn habit_name(habit: Habit) -> Text {
     :reversed_order => "pulses in reverse order"
     :always_flips => "a half turn that always flips"
     :stops_short => "a half turn that stops short"
+    :minus_ignored => "the minus ignored"
+    :left_hand => "the left hand used for turns"
   }
 }
 
@@ -24,6 +26,8 @@ pub fn accusation(habit: Habit) -> Text {
     :reversed_order => "You seem to apply the last pulse first"
     :always_flips => "You seem to think that 180° always flips"
     :stops_short => "You seem to stop short on 180°"
+    :minus_ignored => "You seem to ignore the minus sign"
+    :left_hand => "You seem to use your left hand"
   }
 }
 
@@ -45,6 +49,15 @@ pub fn advice(habit: Habit) -> Text {
     :stops_short => {
       "You take 180° for +90°, so your arrow stops short. A half turn is two quarter turns: "
         + "an arrow across the pulse’s axis goes on to the opposite side."
+    }
+    :minus_ignored => {
+      "You turn every −90° pulse as if it were +90°. The minus reverses the turn: "
+        + "seen from the + end of the axis, +90° goes counterclockwise and −90° goes clockwise."
+    }
+    :left_hand => {
+      "All your quarter turns go the wrong way, as a left hand’s do. Use your right hand: "
+        + "point its thumb to the + end of the axis for +90°, or the − end for −90°, "
+        + "and the arrow follows your fingers."
     }
   }
 }

@@ -1,7 +1,7 @@
 // Finds the simplest story that fits a student's answers. A story is a mix of habits. It pays for
 // each habit that it assumes, and pays more for each answer that it has to call a slip.
-import ./bloch { run }
-import ./habits { Answer, Habit, Mind, QuarterTurn, all_habits, all_minds, only_meets_own_axis }
+import ./bloch { Pulse, run }
+import ./habits { Answer, Habit, Mind, all_habits, all_minds, only_meets_own_axis }
 
 const habit_cost = 2
 const slip_cost = 3
@@ -26,16 +26,34 @@ fn cost(mind: Mind, answers: [Answer]) -> Int {
   habit_cost * mind.habit_count() - handedness_discount(mind) + slip_cost * slips(mind, answers)
 }
 
-// Wrong ways come together, so each after the first costs less. To turn all six the wrong way is
-// just to use the left hand, which costs little more than one habit.
+// Wrong ways come together, so each after the first costs less. The six of the left hand cost as
+// much as one habit, and so do the three of minus ignored.
 fn handedness_discount(mind: Mind) -> Int {
-  if mind.is_left_handed() { 5 * habit_cost - 1 } else { max(mind.flipped.size - 1, 0) }
+  wrong_ways = mind.flipped.size
+  if not mind.has(:minus_ignored) { return max(wrong_ways - 1, 0) }
+  as_one = if mind.has(:left_hand) { wrong_ways } else { 3 }
+  (as_one - 1) * habit_cost + (wrong_ways - as_one)
 }
 
-// The cheapest story that has the habit, and the cheapest that doesn't.
-pub data Evidence { habit: Habit, guilty: Story, innocent: Story }
+// A rival story is an innocent one, or one in which the habit is just part of a wider mistake.
+type Side = guilty | innocent | rival
 
+fn Side.admits(self, mind: Mind, habit: Habit) -> Bool {
+  match self {
+    :guilty => mind.has(habit)
+    :innocent => not mind.has(habit)
+    :rival => not mind.has_whole(habit)
+  }
+}
+
+// The cheapest story on each side.
+pub data Evidence { habit: Habit, guilty: Story, innocent: Story, rival: Story }
+
+// The evidence that the student has the habit.
 pub fn Evidence.lead(self) -> Int { @innocent.cost - @guilty.cost }
+
+// The evidence that it's a whole mistake. This is the lead, unless a wider habit may be behind it.
+pub fn Evidence.margin(self) -> Int { @rival.cost - @guilty.cost }
 
 pub fn Evidence.is_ruled_out(self) -> Bool { @lead() <= ruled_out_lead }
 
@@ -48,7 +66,7 @@ pub table Standing | label: Str {
 }
 
 pub fn Evidence.standing(self) -> Standing {
-  if @lead() >= suspect_lead { return :suspected }
+  if @margin() >= suspect_lead { return :suspected }
   if @lead() > 0 { return :possible }
   if @lead() >= -habit_cost { return :open }
   if @is_ruled_out() { :ruled_out } else { :unlikely }
@@ -81,21 +99,22 @@ fn weigh(habit: Habit, stories: [Story], answers: [Answer]) -> Evidence {
 fn compare(habit: Habit, stories: [Story]) -> Evidence {
   Evidence {
     habit,
-    guilty: cheapest(stories, habit, true),
-    innocent: cheapest(stories, habit, false),
+    guilty: cheapest(stories, habit, :guilty),
+    innocent: cheapest(stories, habit, :innocent),
+    rival: cheapest(stories, habit, :rival),
   }
 }
 
-fn cheapest(stories: [Story], habit: Habit, has_it: Bool) -> Story {
-  claim stories.has(result) and result.mind.has(habit) == has_it
+fn cheapest(stories: [Story], habit: Habit, side: Side) -> Story {
+  claim stories.has(result) and side.admits(result.mind, habit)
   claim every story in stories {
-    if story.mind.has(habit) == has_it { result.cost <= story.cost }
+    if side.admits(story.mind, habit) { result.cost <= story.cost }
   }
 
-  var best: Story? = none
+  var best: read Story? = none
   for story in stories {
     if best is some(found) and found.cost <= story.cost { continue }
-    if story.mind.has(habit) == has_it { best = story }
+    if side.admits(story.mind, habit) { best = story }
   }
 
   best else panic("some minds have each habit, and some don't")
@@ -110,16 +129,17 @@ pub fn weigh_all(answers: [Answer]) -> List<Evidence> {
 }
 
 spec fn is_weighed(item: Evidence, answers: [Answer]) -> Bool {
-  is_cheapest(item.guilty, item.habit, true, answers)
-    and is_cheapest(item.innocent, item.habit, false, answers)
+  is_cheapest(item.guilty, item.habit, :guilty, answers)
+    and is_cheapest(item.innocent, item.habit, :innocent, answers)
+    and is_cheapest(item.rival, item.habit, :rival, answers)
 }
 
-spec fn is_cheapest(story: Story, habit: Habit, has_it: Bool, answers: [Answer]) -> Bool {
-  story.mind.has(habit) == has_it
+spec fn is_cheapest(story: Story, habit: Habit, side: Side, answers: [Answer]) -> Bool {
+  side.admits(story.mind, habit)
     and all_minds.has(story.mind)
     and story.cost == cost_for(habit, story.mind, answers)
     and every mind in all_minds {
-      if mind.has(habit) == has_it { story.cost <= cost_for(habit, mind, answers) }
+      if side.admits(mind, habit) { story.cost <= cost_for(habit, mind, answers) }
     }
 }
 
@@ -134,18 +154,18 @@ spec fn slips_for(habit: Habit, mind: Mind, answers: [Answer]) -> Int {
   answers.count(answer => not answer.is_blind_to(habit) and not mind.explains(answer))
 }
 
-// An answer in which a pulse only meets its own axis counts neither for nor against its turning
-// direction, whatever the student said in it or before it.
+// An answer in which a habit's pulses only meet their own axes counts neither for nor against that
+// habit, whatever the student said in it or before it.
 pub proof fn own_axis_counts_for_nothing(
-  pulse: QuarterTurn,
+  habit: Habit,
   answers: [Answer],
   earlier: Evidence,
   later: Evidence,
 ) {
-  require answers.last() is some(last) and only_meets_own_axis(pulse, last)
+  require answers.last() is some(last) and only_meets_own_axis(habit, last)
   require weigh_all(answers[..answers.size - 1]).has(earlier) and weigh_all(answers).has(later)
-  require earlier.habit == :wrong_way(pulse) and later.habit == :wrong_way(pulse)
-  claim later.lead() == earlier.lead()
+  require earlier.habit == habit and later.habit == habit
+  claim later.lead() == earlier.lead() and later.margin() == earlier.margin()
 
   spec before = answers[..answers.size - 1]
   prove is_weighed(earlier, before) and is_weighed(later, answers)
@@ -155,6 +175,7 @@ pub proof fn own_axis_counts_for_nothing(
 
   prove later.guilty.cost == earlier.guilty.cost
   prove later.innocent.cost == earlier.innocent.cost
+  prove later.rival.cost == earlier.rival.cost
 }
 
 // A gauge says "Ruled out" only after two answers that count for it, and that a student with just
@@ -183,7 +204,7 @@ pub fn diagnose(answers: [Answer]) -> Verdict? {
     == any item in weigh_all(answers) { item.standing() == :suspected }
   claim if result is some(:suspect(named)) {
     any item in weigh_all(answers) {
-      item.habit == named and every other in weigh_all(answers) { other.lead() <= item.lead() }
+      item.habit == named and every other in weigh_all(answers) { other.margin() <= item.margin() }
     }
   }
 
@@ -208,20 +229,32 @@ pub fn diagnose(answers: [Answer]) -> Verdict? {
     }
   }
 
+  // If wrong quarter turns alone explain every answer, the habit that's named is made only of them.
+  claim every mind in all_minds {
+    if mind.has_only_wrong_ways()
+        and answers.all(answer => mind.explains(answer))
+        and result is some(:suspect(named)) {
+      mind.has_whole(named) and every pulse: Pulse {
+        if named.covers(pulse) { mind.flipped.has(pulse) }
+      }
+    }
+  }
+
   evidence = weigh_all(answers)
-  strongest = evidence.max_by(item => item.lead()) else panic("there are no habits")
+  strongest = evidence.max_by(item => item.margin()) else panic("there are no habits")
   proof lead_needs_mistakes(strongest, answers)
   prove every habit in all_habits {
     if answers.all(answer => Mind.having(habit).explains(answer)) {
-      strongest.lead() >= -habit_cost and (strongest.habit == habit or strongest.lead() <= 0)
+      strongest.margin() >= -habit_cost and (strongest.habit == habit or strongest.margin() <= 0)
     }
   } by {
     steady_habit_leads(habit, strongest, answers)
     if all_habits.find(habit) is some(at) { steady_habit_leads(habit, evidence[at], answers) }
   }
 
-  if strongest.lead() >= suspect_lead { return :suspect(strongest.habit) }
-  if strongest.is_ruled_out() and all_habits.all(habit => is_refuted(habit, answers)) {
+  if strongest.margin() >= suspect_lead { return :suspect(strongest.habit) }
+  if evidence.all(item => item.is_ruled_out())
+      and all_habits.all(habit => is_refuted(habit, answers)) {
     return :clear
   }
 
@@ -251,7 +284,7 @@ pub spec fn telling_against(habit: Habit, answers: [Answer]) -> Int {
 
 // Whether the simplest story that has this habit turns every pulse the wrong way.
 pub fn seems_left_handed(habit: Habit, answers: [Answer]) -> Bool {
-  weigh_all(answers).any(item => item.habit == habit and item.guilty.mind.is_left_handed())
+  weigh_all(answers).any(item => item.habit == habit and item.guilty.mind.has(:left_hand))
 }
 
 // Of the habits that would give this wrong answer by themselves, the one with the most evidence.
@@ -266,13 +299,13 @@ pub fn likeliest_cause(answer: Answer, evidence: [Evidence]) -> Habit? {
 
   if answer.is_right() { return none }
   causes = evidence.filter(item => Mind.having(item.habit).explains(answer))
-  causes.max_by(item => item.lead())?.habit
+  causes.max_by(item => item.margin())?.habit
 }
 
-// One innocent story is that every mistake was a slip, and that limits any habit's lead.
+// One innocent story is that every mistake was a slip, and that limits any habit's margin.
 proof fn lead_needs_mistakes(item: Evidence, answers: [Answer]) {
   require is_weighed(item, answers)
-  claim item.innocent.cost - item.guilty.cost
+  claim item.rival.cost - item.guilty.cost
     <= slip_cost * answers.count(answer => not answer.is_right()) - habit_cost
 
   // The mind with no habits is among those that were weighed.
@@ -291,9 +324,9 @@ proof fn steady_habit_leads(habit: Habit, item: Evidence, answers: [Answer]) {
   require is_weighed(item, answers)
   claim if answers.all(answer => Mind.having(habit).explains(answer)) {
     if item.habit == habit {
-      item.guilty.cost <= item.innocent.cost + habit_cost
+      item.guilty.cost <= item.rival.cost + habit_cost
     } else {
-      item.innocent.cost <= item.guilty.cost
+      item.rival.cost <= item.guilty.cost
     }
   }
 

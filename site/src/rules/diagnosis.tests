@@ -1,6 +1,6 @@
 import ./bloch { Direction }
 import ./examples { example }
-import ./notation { x180, x90, y90, z90 }
+import ./notation { mx90, x180, x90, y90, z90 }
 
 const flipped_from_top = Answer { start: :plus_z, pulses: [x90], end: :plus_y }
 const flipped_from_side = Answer { start: :plus_y, pulses: [x90], end: :minus_z }
@@ -17,8 +17,13 @@ expect diagnose([]) is none
 expect diagnose([flipped_from_top]) is none
 expect diagnose([flipped_from_top, flipped_from_side]) is none
 
-expect diagnose([flipped_from_top, flipped_from_side, flipped_from_top])
-  == :suspect(:wrong_way(x90))
+test "three mistakes name a pulse, once three answers have told it from the left hand" {
+  mistakes: List<Answer> = [flipped_from_top, flipped_from_side, flipped_from_top]
+  right_about_y = Answer { start: :plus_z, pulses: [y90], end: :plus_x }
+  expect diagnose(mistakes + List.filled(2, right_about_y)) is none
+  expect diagnose(mistakes[1..] + List.filled(3, right_about_y)) is none
+  expect diagnose(mistakes + List.filled(3, right_about_y)) == :suspect(:wrong_way(x90))
+}
 
 expect diagnose([flipped_from_top, right_from_top, flipped_from_side, flipped_from_top]) is none
 expect diagnose(List.filled(4, wild_guess)) is none
@@ -73,7 +78,7 @@ test "nor when reversed order would bring the pulse to another arrow" {
 }
 
 test "a pulse that meets its own axis counts if it later turns the arrow" {
-  answer = Answer { start: :plus_x, pulses: [x90, z90, x90], end: :plus_z }
+  answer = Answer { start: :plus_x, pulses: [x90, z90, x90, y90], end: :plus_x }
   expect not answer.is_blind_to(:wrong_way(x90))
   expect lead_of(:wrong_way(x90), [answer]) == -3
 }
@@ -98,3 +103,35 @@ test "earlier answers decide between two habits that give the same mistake" {
 
 expect likeliest_cause(wild_guess, weigh_all([wild_guess])) is none
 expect likeliest_cause(along_the_axis, weigh_all([])) is none
+
+// What a student with this habit says to the first examples of its lesson.
+fn mistakes_of(habit: Habit, count: Size) -> List<Answer> {
+  probes = List.filled_by(count, number => example(habit, number))
+  probes.map(probe => probe.answer(Mind.having(habit).predict(probe.start, probe.pulses)))
+}
+
+test "wrong −90° pulses aren't named until +90° pulses say which habit is behind them" {
+  minuses = mistakes_of(:minus_ignored, 9)
+  expect diagnose(minuses) is none
+  expect diagnose(minuses + List.filled(3, right_from_top)) == :suspect(:minus_ignored)
+  expect diagnose(minuses + mistakes_of(:left_hand, 9)) == :suspect(:left_hand)
+}
+
+test "the left hand isn't named while any one pulse is untried" {
+  for pulse in habits.quarter_turns {
+    expect diagnose(mistakes_of(:left_hand, 24).filter(answer => answer.pulses != [pulse])) is none
+  }
+}
+
+test "a mistake is blamed on the left hand once a second pulse has gone the wrong way" {
+  answers = mistakes_of(:left_hand, 2)
+  expect likeliest_cause(answers[0], weigh_all(answers[..1])) == :wrong_way(x90)
+  expect likeliest_cause(answers[1], weigh_all(answers)) == :left_hand
+}
+
+test "an arrow along the pulse's axis says nothing of the left hand or of minus signs" {
+  for end in Direction.all {
+    answers = List.filled(4, Answer { start: :plus_x, pulses: [mx90], end })
+    expect lead_of(:left_hand, answers) == -2 and lead_of(:minus_ignored, answers) == -2
+  }
+}

@@ -1,6 +1,6 @@
 // The examples that a lesson animates. Each shows the suspected pulse with nothing round it.
 import ./bloch { Direction, Pulse }
-import ./habits { Habit, half_turns }
+import ./habits { Habit }
 import ./probe { Probe, fewest_pulses }
 
 // Starts on the near side come first, since they're the easiest to follow.
@@ -26,6 +26,6 @@ fn demonstrations(habit: Habit) -> List<List<Pulse>> {
       [Pulse { axis: pair.second, turn: :plus }],
     ]
     :reversed_order => [[Pulse { axis: :y, turn: :plus }, Pulse { axis: :z, turn: :plus }]]
-    :always_flips | :stops_short => half_turns.map(pulse => [pulse])
+    :always_flips | :stops_short | :minus_ignored | :left_hand => habit.tour().map(pulse => [pulse])
   }
 }

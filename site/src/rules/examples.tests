@@ -7,7 +7,7 @@ test "every habit has at least four different examples" {
 }
 
 test "any three examples in a row have all three axes, and one pulse each" {
-  for habit in habits.half_turn_habits {
+  for habit in habits.half_turn_habits + habits.wide_habits {
     shown = List.filled_by(30, n => example(habit, n).pulses)
     expect shown.all(pulses => pulses.size == 1)
     for n in 0..28 {

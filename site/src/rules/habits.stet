@@ -21,13 +21,46 @@ pub type Habit =
   | reversed_order
   | always_flips
   | stops_short
+  | minus_ignored
+  | left_hand
 
 pub const quarter_turns: List<QuarterTurn> = all_pulses.filter_map(pulse => QuarterTurn.of(pulse))
-pub const half_turns: List<Pulse> = Axis.all.map(axis => Pulse { axis, turn: :half })
 pub const wrong_ways: List<Habit> = quarter_turns.map(pulse => Habit.wrong_way(pulse))
 pub const swaps: List<Habit> = AxisPair.all.map(pair => Habit.swapped(pair))
 pub const half_turn_habits: List<Habit> = [:always_flips, :stops_short]
-pub const all_habits: List<Habit> = wrong_ways + swaps + [Habit.reversed_order] + half_turn_habits
+pub const wide_habits: List<Habit> = [:minus_ignored, :left_hand]
+
+// Where the evidence is level, a mistake is blamed on the habit that comes first here.
+pub const all_habits: List<Habit> =
+  wrong_ways + swaps + [Habit.reversed_order] + half_turn_habits + wide_habits
+
+pub fn Habit.is_about_direction(self) -> Bool {
+  self is :wrong_way(_) | :minus_ignored | :left_hand
+}
+
+// Whether this habit turns the pulse the wrong way.
+pub fn Habit.covers(self, pulse: Pulse) -> Bool {
+  match self {
+    :wrong_way(own) => pulse == own
+    :minus_ignored => pulse.turn == :minus
+    :left_hand => pulse.turn != :half
+    else => false
+  }
+}
+
+// The pulses of a habit that shows about all three axes. Any three in a row have all three.
+pub fn Habit.tour(self) -> List<Pulse> {
+  match self {
+    :left_hand => about_each_axis(:plus) + about_each_axis(:minus)
+    :minus_ignored => about_each_axis(:minus)
+    :always_flips | :stops_short => about_each_axis(:half)
+    :wrong_way(_) | :swapped(_) | :reversed_order => []
+  }
+}
+
+fn about_each_axis(turn: Turn) -> List<Pulse> {
+  [Pulse { axis: :x, turn }, Pulse { axis: :y, turn }, Pulse { axis: :z, turn }]
+}
 
 // A student's belief that these pulses take the arrow from `start` to `end`. Clicking where the
 // arrow ends gives one, and so does choosing pulses for a goal.
@@ -40,21 +73,21 @@ pub Answer is Json
 pub fn Answer.is_right(self) -> Bool { run(@start, @pulses) == @end }
 
 // An answer can't show which way a pulse is turned, if the arrow lies along that pulse's own axis
-// each time that it comes.
+// each time that it comes. It's blind to a habit if that's so for all that habit's pulses in it.
 pub fn Answer.is_blind_to(self, habit: Habit) -> Bool {
-  claim result == (habit is :wrong_way(pulse) and only_meets_own_axis(pulse, self))
+  claim result == only_meets_own_axis(habit, self)
 
-  :wrong_way(tested) = habit else return false
   for i, pulse in @pulses {
-    if pulse == tested and run(@start, @pulses[..i]).axis != pulse.axis { return false }
+    if habit.covers(pulse) and run(@start, @pulses[..i]).axis != pulse.axis { return false }
   }
 
-  @pulses.has(tested)
+  @pulses.any(pulse => habit.covers(pulse))
 }
 
-pub spec fn only_meets_own_axis(pulse: Pulse, answer: Answer) -> Bool {
-  answer.pulses.has(pulse) and every i in 0..answer.pulses.size {
-    if answer.pulses[i] == pulse { run(answer.start, answer.pulses[..i]).axis == pulse.axis }
+pub spec fn only_meets_own_axis(habit: Habit, answer: Answer) -> Bool {
+  answer.pulses.any(pulse => habit.covers(pulse)) and every i in 0..answer.pulses.size {
+    pulse = answer.pulses[i]
+    if habit.covers(pulse) { run(answer.start, answer.pulses[..i]).axis == pulse.axis }
   }
 }
 
@@ -69,7 +102,8 @@ pub data Mind {
 }
 
 pub fn Mind.having(habit: Habit) -> Mind {
-  claim every other: Habit { result.has(other) == (other == habit) }
+  claim every other: Habit { result.has_whole(other) == (other == habit) }
+  claim every pulse: QuarterTurn { result.has(:wrong_way(pulse)) == habit.covers(pulse) }
 
   match habit {
     :wrong_way(pulse) => Mind { flipped: [pulse] }
@@ -77,6 +111,7 @@ pub fn Mind.having(habit: Habit) -> Mind {
     :reversed_order => Mind { is_reversed: true }
     :always_flips => Mind { half_turn: :always_flips }
     :stops_short => Mind { half_turn: :stops_short }
+    :minus_ignored | :left_hand => Mind { flipped: habit.tour() }
   }
 }
 
@@ -87,17 +122,35 @@ pub fn Mind.has(self, habit: Habit) -> Bool {
     :reversed_order => @is_reversed
     :always_flips => @half_turn == :always_flips
     :stops_short => @half_turn == :stops_short
+    :minus_ignored => @flips_every(:minus)
+    :left_hand => @flips_every(:minus) and @flips_every(:plus)
   }
 }
 
+fn Mind.flips_every(self, turn: Turn) -> Bool {
+  Axis.all.all(axis => @flipped.has(Pulse { axis, turn }))
+}
+
+// Whether the habit is a whole mistake of this student's, and not just part of a wider one.
+pub fn Mind.has_whole(self, habit: Habit) -> Bool {
+  @has(habit) and match habit {
+    :wrong_way(pulse) => not @has(if pulse.turn == :minus { :minus_ignored } else { :left_hand })
+    :minus_ignored => not @has(:left_hand)
+    else => true
+  }
+}
+
+pub fn Mind.has_only_wrong_ways(self) -> Bool {
+  @swap is none and not @is_reversed and @half_turn == :right
+}
+
+// Left hand and minus ignored are counted as the wrong ways that they're made of.
 pub fn Mind.habit_count(self) -> Int {
   @flipped.size
     + (if @swap is none { 0 } else { 1 })
     + (if @is_reversed { 1 } else { 0 })
     + (if @half_turn == :right { 0 } else { 1 })
 }
-
-pub fn Mind.is_left_handed(self) -> Bool { @flipped.size == quarter_turns.size }
 
 fn Mind.misread_pulse(self, pulse: Pulse, arrow: Direction) -> Pulse {
   axis = if @swap is some(pair) { pair.exchange(pulse.axis) } else { pulse.axis }
@@ -224,16 +277,17 @@ pub proof fn reversal_changes_only_the_order(start: Direction, pulses: [Pulse]) 
   claim Mind.having(:reversed_order).misread(start, pulses) == pulses.reversed()
 }
 
-// Unless the pulse turns the arrow somewhere, its wrong way gives the right answer. So such an
-// answer is never blamed on that habit, and never helps to clear a student of it.
-pub proof fn wrong_way_needs_a_turn(flipped: QuarterTurn, start: Direction, pulses: [Pulse]) {
+// Unless one of its pulses turns the arrow, a habit of turning direction gives the right answer. So
+// such an answer is never blamed on that habit, and never helps to clear a student of it.
+pub proof fn wrong_way_needs_a_turn(habit: Habit, start: Direction, pulses: [Pulse]) {
+  require habit.is_about_direction()
   require every i in 0..pulses.size {
-    if pulses[i] == flipped { run(start, pulses[..i]).axis == flipped.axis }
+    if habit.covers(pulses[i]) { run(start, pulses[..i]).axis == pulses[i].axis }
   }
 
-  claim Mind.having(:wrong_way(flipped)).predict(start, pulses) == run(start, pulses)
+  claim Mind.having(habit).predict(start, pulses) == run(start, pulses)
 
-  spec imagined = Mind.having(:wrong_way(flipped)).misread(start, pulses)
+  spec imagined = Mind.having(habit).misread(start, pulses)
   prove every i in 0..pulses.size {
     imagined[i].apply(run(start, pulses[..i])) == pulses[i].apply(run(start, pulses[..i]))
   }

@@ -14,6 +14,18 @@ test "a wrong way belongs to the pulse as it's written, even if its axis is swap
   expect mind.misread(:plus_z, [x90, y90]) == [x90, my90]
 }
 
+test "a left hand gets one quarter turn wrong, and two right" {
+  mind = Mind.having(:left_hand)
+  expect run(:plus_z, [x90]) == :minus_y and mind.predict(:plus_z, [x90]) == :plus_y
+  expect run(:plus_z, [x90, z90]) == :plus_x and mind.predict(:plus_z, [x90, z90]) == :plus_x
+}
+
+test "a student who ignores minus signs gets just the −90° pulses wrong" {
+  mind = Mind.having(:minus_ignored)
+  expect run(:plus_z, [my90]) == :minus_x and mind.predict(:plus_z, [my90]) == :plus_x
+  expect mind.predict(:plus_z, [y90]) == run(:plus_z, [y90])
+}
+
 test "a student who always flips does so even along the pulse's own axis" {
   mind = Mind.having(:always_flips)
   expect run(:plus_x, [x180]) == :plus_x and mind.predict(:plus_x, [x180]) == :minus_x
@@ -31,11 +43,12 @@ test "a student with no habits is always right" (answer: Answer) {
   expect Mind {}.explains(answer) == answer.is_right()
 }
 
-test "each mix of the twelve habits is there once" {
-  expect all_habits.size == 12
+test "each mix of the fourteen habits is there once" {
+  expect all_habits.size == 14
   mixes = Set.of(all_minds.map(mind => all_habits.map(habit => mind.has(habit))))
   expect all_minds.size == 64 * 4 * 2 * 3 and mixes.size == all_minds.size
-  expect all_minds.all(mind => mind.habit_count() == all_habits.count(habit => mind.has(habit)))
+  parts = all_habits.filter(habit => not wide_habits.has(habit))
+  expect all_minds.all(mind => mind.habit_count() == parts.count(habit => mind.has(habit)))
 }
 
 fn quirk_of(habit: Habit) -> Quirk {
@@ -45,6 +58,8 @@ fn quirk_of(habit: Habit) -> Quirk {
     :reversed_order => :reads_backward
     :always_flips => :always_flips
     :stops_short => :stops_short
+    :minus_ignored => :ignores_minus
+    :left_hand => :left_hand
   }
 }
 
@@ -57,8 +72,4 @@ test "each habit ends where the pupil with that quirk does" (
     expect Mind.having(habit).predict(start, pulses).label
       == work_out(start.label, labels, quirk: quirk_of(habit))
   }
-
-  left_handed = Mind { flipped: all_pulses.filter(pulse => pulse.turn != :half) }
-  expect left_handed.predict(start, pulses).label
-    == work_out(start.label, labels, quirk: :left_hand)
 }

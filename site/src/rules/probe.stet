@@ -2,7 +2,7 @@
 import json { Json }
 import random { Rng }
 import ./bloch { Direction, Pulse, all_pulses, run }
-import ./habits { Answer, Habit, Mind, half_turns }
+import ./habits { Answer, Habit, Mind }
 
 // No other file can build or change one, so these hold for every probe that the page asks.
 pub type Probe {
@@ -11,7 +11,7 @@ pub type Probe {
   pub readonly pulses: List<Pulse>,
 }
   // In a test of turning direction, no pulse meets an arrow that lies along its own axis.
-  claim if @aim is :wrong_way(_) {
+  claim if @aim is :wrong_way(_) | :minus_ignored | :left_hand {
     every i in 0..@pulses.size { run(@start, @pulses[..i]).axis != @pulses[i].axis }
   }
   // A student who has just the habit that's tested for can't be right by accident.
@@ -28,11 +28,11 @@ pub fn Probe.checked(aim: Habit, start: Direction, pulses: [Pulse]) -> Probe? {
   // No fair test is turned down.
   claim if result is none {
     Mind.having(aim).predict(start, pulses) == run(start, pulses)
-      or (aim is :wrong_way(_)
+      or (aim is :wrong_way(_) | :minus_ignored | :left_hand
         and any i in 0..pulses.size { run(start, pulses[..i]).axis == pulses[i].axis })
   }
 
-  if aim is :wrong_way(_) {
+  if aim.is_about_direction() {
     for i, pulse in pulses {
       if run(start, pulses[..i]).axis == pulse.axis { return none }
     }
@@ -51,10 +51,11 @@ pub fn Probe.answer(self, end: Direction) -> Answer {
 // However well it's hidden, the pulse under test is among those that are asked.
 pub proof fn probe_has_its_pulse(asked: Probe) {
   claim if asked.aim is :wrong_way(pulse) { asked.pulses.has(pulse) }
+  claim if asked.aim.is_about_direction() { asked.pulses.any(pulse => asked.aim.covers(pulse)) }
 
-  if asked.aim is :wrong_way(pulse) and not asked.pulses.has(pulse) {
+  if asked.aim.is_about_direction() and not asked.pulses.any(pulse => asked.aim.covers(pulse)) {
     // Without it, a student with the habit would be right, and no probe allows that.
-    habits.wrong_way_needs_a_turn(pulse, asked.start, asked.pulses)
+    habits.wrong_way_needs_a_turn(asked.aim, asked.start, asked.pulses)
   }
 }
 
@@ -89,7 +90,7 @@ fn draw_core(aim: Habit, edit rng: Rng) -> List<Pulse> {
       first = pick(all_pulses, edit rng)
       [first, draw_neighbor(first, edit rng)]
     }
-    :always_flips | :stops_short => [pick(half_turns, edit rng)]
+    :always_flips | :stops_short | :minus_ignored | :left_hand => [pick(aim.tour(), edit rng)]
   }
 }
 

@@ -1,5 +1,5 @@
 import ./habits { all_habits, quarter_turns }
-import ./notation { x180, x90, y90, z90 }
+import ./notation { mx90, my90, x180, x90, y90, z90 }
 
 expect Probe.checked(:wrong_way(x90), :plus_z, [x90]) is not none
 expect Probe.checked(:wrong_way(x90), :minus_x, [x90]) is none
@@ -16,6 +16,15 @@ expect Probe.checked(:wrong_way(x90), :plus_z, [x90, x90]) is none
 
 // An arrow that should stay put is a fair test of which axis a student turns about.
 expect Probe.checked(:swapped(:xy), :plus_x, [x90]) is not none
+
+// Left hand and minus ignored are about turning direction too, so no pulse may be wasted.
+expect Probe.checked(:left_hand, :plus_z, [y90, x180]) is none
+expect Probe.checked(:minus_ignored, :plus_x, [mx90, my90]) is none
+expect Probe.checked(:minus_ignored, :plus_x, [my90]) is not none
+
+// Always flips shows nowhere else than on a pulse's own axis.
+expect Probe.checked(:always_flips, :plus_z, [y90, x180]) is not none
+expect Probe.checked(:always_flips, :plus_z, [x180]) is none
 
 expect Probe.checked(:reversed_order, :plus_z, [x90, y90]) is not none
 expect Probe.checked(:reversed_order, :plus_z, [x90, x180]) is none

@@ -1,7 +1,7 @@
 // Chooses the questions that will tell the most about a student's habits.
 import json { Json }
 import random { Rng }
-import ./diagnosis { Evidence, weigh_all }
+import ./diagnosis { Evidence, Story, weigh_all }
 import ./habits { Answer }
 import ./probe { Probe }
 import ./target { Target }
@@ -19,16 +19,19 @@ pub fn next_question(answers: [Answer], edit rng: Rng) -> Question {
   // The shuffle breaks ties, so that each round takes the habits in a new order.
   var evidence = weigh_all(answers)
   rng.shuffle(edit evidence)
-  aim = evidence.max_by(item => item.lead()) else panic("there are no habits")
+  aim = evidence.max_by(item => (item.margin(), item.guilty.mind.has_whole(item.habit)))
+    else panic("there are no habits")
 
-  // A round warms up on short sequences, and goes back to them to follow up a mistake.
-  length = if aim.lead() > 0 or answers.size < 4 { 2 } else { 3 }
+  // A round warms up on short sequences, and goes back to them to follow up a mistake. But a
+  // left hand gets any two quarter turns right.
+  is_short = (aim.lead() > 0 or answers.size < 4) and aim.habit != :left_hand
+  length = if is_short { 2 } else { 3 }
   padding = length - probe.fewest_pulses(aim.habit)
   drawn = List.filled_by(probes_to_compare, _ => Probe.draw(aim.habit, padding, edit rng))
   best = drawn.max_by(
     one => (
       is_new(one, answers),
-      separates(one, aim),
+      separates(one, aim.guilty, aim.rival),
       -loopholes(one, answers),
       doubts_tested(one, evidence),
     )
@@ -41,10 +44,10 @@ fn is_new(question: Probe, answers: [Answer]) -> Bool {
   not answers.any(answer => answer.start == question.start and answer.pulses == question.pulses)
 }
 
-// Whether the best stories for and against a habit would answer this probe differently.
-fn separates(question: Probe, evidence: Evidence) -> Bool {
-  guilty_end = evidence.guilty.mind.predict(question.start, question.pulses)
-  guilty_end != evidence.innocent.mind.predict(question.start, question.pulses)
+// Whether two stories would answer this probe differently.
+fn separates(question: Probe, one: Story, other: Story) -> Bool {
+  end = one.mind.predict(question.start, question.pulses)
+  end != other.mind.predict(question.start, question.pulses)
 }
 
 // A half turn can be misread in so many ways that a guess is likely to fit one. So after a mistake
@@ -55,5 +58,7 @@ fn loopholes(question: Probe, answers: [Answer]) -> Int {
 }
 
 fn doubts_tested(question: Probe, evidence: [Evidence]) -> Int {
-  evidence.count(item => not item.is_ruled_out() and separates(question, item))
+  evidence.count(
+    item => not item.is_ruled_out() and separates(question, item.guilty, item.innocent)
+  )
 }

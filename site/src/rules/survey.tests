@@ -1,6 +1,7 @@
 import ./bloch { Direction, Pulse, run }
 import ./diagnosis { Verdict, diagnose }
 import ./habits { Mind, all_habits, all_minds }
+import ./notation { mx90, my90, mz90, x90, y90, z90 }
 import ./students { answer_of }
 
 // Plays a round, and returns its verdict and the answers that it took. At the positions in
@@ -41,6 +42,13 @@ test "each habit is named within twelve questions" {
   }
 }
 
+test "a student who turns only X −90° correctly is told of another pulse, and of no wide habit" {
+  mind = Mind { flipped: [x90, y90, my90, z90, mz90] }
+  for seed in 0..20 {
+    expect play(mind, seed).0 is :suspect(:wrong_way(pulse)) and pulse != mx90
+  }
+}
+
 fn is_turned_by(pulse: Pulse, answer: Answer) -> Bool {
   for i, fired in answer.pulses {
     before = run(answer.start, answer.pulses[..i])
@@ -56,7 +64,7 @@ test "a student with any mix of habits is told of one that they have" {
   for seed, mind in all_minds {
     if mind.half_turn == half_turn and mind.habit_count() > 0 {
       (verdict, answers) = play(mind, seed)
-      expect verdict is :suspect(habit) and mind.has(habit)
+      expect verdict is :suspect(habit) and mind.has_whole(habit)
 
       // Mind 139 was once accused over Z +90°, which had only met arrows along z.
       if verdict is :suspect(:wrong_way(pulse)) {

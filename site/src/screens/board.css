@@ -16,6 +16,7 @@
 .family ul { display: grid; grid-auto-flow: column; grid-auto-columns: 1fr; gap: .4rem; margin: 0; padding: 0 }
 @container (max-width: 28rem) {
   .family ul.many { grid-template-rows: auto auto }
+  .pairs { display: contents }
 }
 
 .gauge {

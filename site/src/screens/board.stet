@@ -1,6 +1,6 @@
 // What this round's answers say about each habit.
 import ../rules/diagnosis { Evidence, ruled_out_lead, suspect_lead, weigh_all }
-import ../rules/habits { Answer, Habit, half_turn_habits, swaps, wrong_ways }
+import ../rules/habits { Answer, Habit, Mind, half_turn_habits, swaps, wide_habits, wrong_ways }
 import ../words { both_axes }
 
 pub view Board(answers: List<Answer>, mended: Habit?) {
@@ -9,7 +9,15 @@ pub view Board(answers: List<Answer>, mended: Habit?) {
   <section class="board" aria-labelledby="board-title">
     <h3 id="board-title" class="eyebrow">"What this round’s answers suggest"</h3>
     <Family title="Turned the wrong way" habits={wrong_ways} evidence={@evidence} mended={mended}/>
-    <Family title="Half turns" habits={half_turn_habits} evidence={@evidence} mended={mended}/>
+    <div class="others pairs">
+      <Family
+        title="Wrong way about every axis"
+        habits={wide_habits}
+        evidence={@evidence}
+        mended={mended}
+      />
+      <Family title="Half turns" habits={half_turn_habits} evidence={@evidence} mended={mended}/>
+    </div>
     <div class="others">
       <Family title="Axes swapped" habits={swaps} evidence={@evidence} mended={mended}/>
       <Family title="Order" habits={[:reversed_order]} evidence={@evidence} mended={mended}/>
@@ -22,18 +30,18 @@ view Family(title: Str, habits: List<Habit>, evidence: List<Evidence>, mended: H
     <h4>{title}</h4>
     <ul class.many={habits.size > 3}>
       for i, item in evidence key i {
-        if habits.has(item.habit) { <Gauge item={item} is_mended={mended == item.habit}/> }
+        // To mend a habit is to mend its parts.
+        is_mended = mended is some(whole) and Mind.having(whole).has(item.habit)
+        if habits.has(item.habit) { <Gauge item={item} is_mended={is_mended}/> }
       }
     </ul>
   </div>
 }
 
 view Gauge(item: Evidence, is_mended: Bool) {
-  live lead = if is_mended {
-    ruled_out_lead
-  } else {
-    item.lead().clamp(ruled_out_lead, suspect_lead)
-  }
+  // Only a suspect fills its gauge, however sure it is that a part of it is there.
+  live most = if item.standing() == :suspected { suspect_lead } else { suspect_lead - 1 }
+  live lead = if is_mended { ruled_out_lead } else { item.lead().clamp(ruled_out_lead, @most) }
 
   live percent = 100 * (@lead - ruled_out_lead) / (suspect_lead - ruled_out_lead)
 
@@ -53,5 +61,7 @@ fn short_name(habit: Habit) -> Text {
     :reversed_order => "Reversed"
     :always_flips => "Always flips"
     :stops_short => "Stops short"
+    :minus_ignored => "Minus ignored"
+    :left_hand => "Left hand"
   }
 }

@@ -1,5 +1,5 @@
 import test_tabs { BrowserTab, css, open_tab }
-import ../pupil { fire, journey, keep_answering }
+import ../pupil { Quirk, fire, journey, keep_answering }
 
 with test_tabs
 
@@ -14,13 +14,13 @@ fn level_of_x90(tab: BrowserTab) -> Text? {
 // The scale runs from a lead of −8 to one of 7. It starts at −2, and an answer moves it by 3.
 test "a right answer counts against just the habits that would have got it wrong" {
   tab = open_tab("/")
-  expect standing(tab, "Open").size == 12 and level_of_x90(tab) == "width: 40%;"
+  expect standing(tab, "Open").size == 14 and level_of_x90(tab) == "width: 40%;"
   tab.click("−y")
-  expect standing(tab, "Unlikely") == ["X +90°", "X and Y", "X and Z"]
-  expect standing(tab, "Open").size == 9 and level_of_x90(tab) == "width: 20%;"
+  expect standing(tab, "Unlikely") == ["X +90°", "Left hand", "X and Y", "X and Z"]
+  expect standing(tab, "Open").size == 10 and level_of_x90(tab) == "width: 20%;"
   tab.click("Next")
   keep_answering(tab)
-  expect standing(tab, "Ruled out").size == 12
+  expect standing(tab, "Ruled out").size == 14
 }
 
 test "a habit goes from possible to suspected to mended, and a new round opens it again" {
@@ -34,13 +34,31 @@ test "a habit goes from possible to suspected to mended, and a new round opens i
   keep_answering(tab)
   expect standing(tab, "Mended") == ["X +90°"] and level_of_x90(tab) == "width: 0%;"
   tab.click("Start a new round")
-  expect standing(tab, "Open").size == 12
+  expect standing(tab, "Open").size == 14
 }
 
-test "a student who turns every pulse the wrong way is asked which hand they use" {
+test "a student who turns every pulse the wrong way has one suspect, and mends its parts with it" {
   tab = open_tab("/")
   keep_answering(tab, quirk: :left_hand)
   expect tab.has_text(css(".advice"), "left hand")
+  parts: List<Text> = ["X +90°", "X −90°", "Y +90°", "Y −90°", "Z +90°", "Z −90°", "Minus ignored"]
+  expect standing(tab, "Suspected") == ["Left hand"] and standing(tab, "Possible") == parts
+  expect level_of_x90(tab) == "width: 93%;"
+  tab.click("Now I’ll try")
+  keep_answering(tab)
+  expect standing(tab, "Mended") == parts + ["Left hand"] and standing(tab, "Possible").is_empty()
+}
+
+test "each of the other habits about all three axes has its own gauge" {
+  (quirk, name) = each(
+    (Quirk.ignores_minus, "Minus ignored"),
+    (Quirk.always_flips, "Always flips"),
+    (Quirk.stops_short, "Stops short"),
+  )
+
+  tab = open_tab("/")
+  keep_answering(tab, quirk: quirk)
+  expect standing(tab, "Suspected") == [name]
 }
 
 test "a pulse that's fired along the arrow doesn't move its own gauge" {

@@ -30,7 +30,7 @@ pub view Lesson(example: Probe) {
         <b>"The orange one goes your way, to {@imagined.label}."</b>
       </p>
       <p>{advice(example.aim)}</p>
-      if seems_left_handed(example.aim, student.progress.answers) {
+      if example.aim != :left_hand and seems_left_handed(example.aim, student.progress.answers) {
         <p>"More than one of your pulses goes the wrong way. Are you using your left hand?"</p>
       }
     </div>
