@@ -65,6 +65,22 @@ test "a saved lesson whose practice is already over is refused" {
   expect tab.has_text(css(".alert"), "couldn’t be read") and tab.is_visible("Round 1 · Question 1")
 }
 
+test "saved practice of the left hand is held to its six rungs" {
+  tab = open_tab("/")
+  keep_answering(tab, quirk: :left_hand)
+  tab.click("Now I’ll try")
+  keep_answering(tab, most: 5)
+  tab.reload()
+  expect tab.count(css(".ladder .done")) == 5
+  keep_answering(tab, most: 1)
+  tab.reload()
+  expect heading(tab) == "That one’s mended"
+  text = tab.stored(:local, storage_key) else panic("nothing was saved")
+  tab.store(:local, storage_key, text.replace(`"rung":6`, `"rung":4`))
+  tab.reload()
+  expect tab.has_text(css(".alert"), "couldn’t be read")
+}
+
 test "the drill goes on when storage is full" {
   tab = open_tab("/")
   tab.set_storage_full(true)

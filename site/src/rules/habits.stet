@@ -144,6 +144,11 @@ pub fn Mind.has_only_wrong_ways(self) -> Bool {
   @swap is none and not @is_reversed and @half_turn == :right
 }
 
+// Whether this student's only fault is that one or more of the habit's pulses go the wrong way.
+pub fn Mind.has_only_part_of(self, habit: Habit) -> Bool {
+  @has_only_wrong_ways() and not @flipped.is_empty() and @flipped.all(pulse => habit.covers(pulse))
+}
+
 // Left hand and minus ignored are counted as the wrong ways that they're made of.
 pub fn Mind.habit_count(self) -> Int {
   @flipped.size

@@ -5,14 +5,13 @@ import random { Rng }
 import ./bloch { Direction, Pulse, run }
 import ./diagnosis { diagnose, likeliest_cause, telling_against, weigh_all }
 import ./habits { Answer, Habit, Mind, all_habits, all_minds }
-import ./ladder { catches, draw_rung, stopping_rung }
-import ./probe { Probe, fewest_pulses }
+import ./ladder { catches, draw_rung, rung_length, rungs, stopping_rung }
+import ./probe { Probe }
 import ./survey { Question, next_question }
 
-pub const rungs = 4
 pub const most_misses = 3
 
-// `rung` counts the right answers so far, and is how many other pulses hide the suspect next.
+// `rung` counts the right answers so far, and decides how well the suspect is hidden next.
 pub data Practice { habit: Habit, rung: Size = 0, misses: Size = 0 }
 
 pub data Entry { question: Question, answer: Answer, cause: Habit? }
@@ -32,11 +31,11 @@ pub type Session {
   pub readonly log: List<Entry> = [],
   pub readonly outcomes: List<Outcome> = [],
 }
-  // Each practice question tests the suspected habit, behind one more pulse for each rung.
+  // Each practice question tests the suspected habit, and is as long as its rung says.
   claim if @practice is some(practice) and @step is :asking(question) {
     question is :predict(asked)
       and asked.aim == practice.habit
-      and asked.pulses.size == fewest_pulses(practice.habit) + practice.rung
+      and asked.pulses.size == rung_length(practice.habit, practice.rung)
   }
   claim fits(@step, @practice)
   // A new session is earned, and stays so. Saved progress isn't checked for that, since retuning
@@ -50,19 +49,20 @@ pub type Session {
   }
 
 // The habit that's taught, practiced and called mended is the same one. Practice goes on until
-// the fourth right answer or the third miss, and no longer.
+// the top of the ladder or the third miss, and no longer.
 spec fn fits(step: Step, underway: Practice?) -> Bool {
   match (step, underway) {
     (:asking(_) | :reviewing(_) | :finished(:clear | :no_pattern), none) => true
-    (:asking(_), some(practice)) => practice.rung < 4 and practice.misses < 3
-    (:reviewing(_), some(practice)) =>
-      (practice.rung <= 4 and practice.misses < 3) or (practice.rung < 4 and practice.misses == 3)
+    (:asking(_), some(practice)) => practice.rung < rungs(practice.habit) and practice.misses < 3
+    (:reviewing(_), some(practice)) => (practice.rung <= rungs(practice.habit)
+        and practice.misses < 3)
+      or (practice.rung < rungs(practice.habit) and practice.misses == 3)
     (:teaching(habit), some(practice)) =>
-      habit == practice.habit and practice.rung < 4 and practice.misses < 3
+      habit == practice.habit and practice.rung < rungs(practice.habit) and practice.misses < 3
     (:finished(:mended(habit)), some(practice)) =>
-      habit == practice.habit and practice.rung == 4 and practice.misses < 3
+      habit == practice.habit and practice.rung == rungs(practice.habit) and practice.misses < 3
     (:finished(:unmended(habit)), some(practice)) =>
-      habit == practice.habit and practice.rung < 4 and practice.misses == 3
+      habit == practice.habit and practice.rung < rungs(practice.habit) and practice.misses == 3
     else => false
   }
 }
@@ -97,14 +97,13 @@ spec fn follows_log(session: Session) -> Bool {
     }
 }
 
-// Each mix that has the habit is caught at its own rung, so a student who has passed that rung has
-// given an answer that the mix wouldn't.
+// Each mix that has the habit, or just a part of it, is caught at its own rung. So a student who
+// has passed that rung has given an answer that the mix wouldn't.
 spec fn follows_ladder(session: Session) -> Bool {
   practice = session.practice else return true
   log = session.log
   every mind in all_minds {
-    if mind.has(practice.habit) {
-      stop = stopping_rung(practice.habit, mind)
+    if stopping_rung(practice.habit, mind) is some(stop) {
       if stop < practice.rung {
         any i in log.size - practice.rung - practice.misses..log.size {
           i >= 0 and not mind.explains(log[i].answer)
@@ -202,7 +201,7 @@ pub fn Session.play(edit self, move: Move) {
   // A lesson leads to a question, and comes back when that mistake does.
   claim if old @step is :teaching(_) and move is :go_on(_) { @step is :asking(_) }
   claim if old @step is :reviewing(last) and old @practice is some(practice) and move is :go_on(_) {
-    if practice.rung == 4 {
+    if practice.rung == rungs(practice.habit) {
       @step == :finished(:mended(practice.habit))
     } else if practice.misses == 3 {
       @step == :finished(:unmended(practice.habit))
@@ -302,7 +301,7 @@ fn Session.go_on_surveying(edit self, edit rng: Rng) {
 fn Session.go_on_practicing(edit self, practice: Practice, last: Entry, edit rng: Rng) {
   require @practice == practice
 
-  if practice.rung >= rungs {
+  if practice.rung >= rungs(practice.habit) {
     @finish(:mended(practice.habit))
   } else if practice.misses >= most_misses {
     @finish(:unmended(practice.habit))
@@ -315,7 +314,7 @@ fn Session.go_on_practicing(edit self, practice: Practice, last: Entry, edit rng
 
 fn Session.ask_practice(edit self, practice: Practice, edit rng: Rng) {
   require @practice == practice
-  proved require practice.rung < rungs and practice.misses < most_misses
+  proved require practice.rung < rungs(practice.habit) and practice.misses < most_misses
 
   @step = :asking(:predict(draw_rung(practice.habit, practice.rung, edit rng)))
 }
@@ -338,19 +337,19 @@ pub proof fn findings_have_grounds(session: Session, habit: Habit) {
   claim if session.step == :finished(:clear) { telling_against(habit, session.answers) >= 2 }
   claim if session.step == :finished(:mended(habit)) {
     session.practice is some(practice)
-      and session.log[session.log.size - 4 - practice.misses..].count(
+      and session.log[session.log.size - rungs(habit) - practice.misses..].count(
         entry => entry.answer.is_right()
-      ) == 4
+      ) == rungs(habit)
   }
 }
 
 // Whatever other habits a student has, they can't be called mended without giving an answer in
-// practice that they wouldn't have given before.
+// practice that they wouldn't have given before. Nor can one who has mended only part of the habit.
 pub proof fn mending_takes_a_change(session: Session, habit: Habit, mind: Mind) {
   require is_earned(session) and session.step == :finished(:mended(habit))
-  require all_minds.has(mind) and mind.has(habit)
+  require all_minds.has(mind) and (mind.has(habit) or mind.has_only_part_of(habit))
   claim session.practice is some(practice)
-    and any i in session.log.size - 4 - practice.misses..session.log.size {
+    and any i in session.log.size - rungs(habit) - practice.misses..session.log.size {
       not mind.explains(session.log[i].answer)
     }
 }

@@ -1,5 +1,5 @@
 import ./habits { all_habits }
-import ./notation { my90, x90, z90 }
+import ./notation { my90, mz90, x90, z90 }
 import ./students { move_of }
 
 // Answers the question that's open, and goes on from its review.
@@ -28,9 +28,15 @@ test "a habit is taught, hidden in longer and longer sequences, and mended" {
     answer_as(edit session, Mind {})
   }
 
-  expect lengths == (if habit == :reversed_order { [2, 3, 4, 5] } else { [1, 2, 3, 4] })
+  expected: List<Int> = match habit {
+    :left_hand => [1, 2, 3, 3, 4, 4]
+    :reversed_order => [2, 3, 4, 5]
+    else => [1, 2, 3, 4]
+  }
+
+  expect lengths == expected
   expect session.step == :finished(:mended(habit))
-  expect session.answers.size == surveyed and session.log.size == surveyed + 4
+  expect session.answers.size == surveyed and session.log.size == surveyed + expected.size
 }
 
 test "the next round doesn't hold a mended habit against the student" {
@@ -86,6 +92,29 @@ test "a student who goes on stopping short and turning X +90° the wrong way men
 
     expect session.outcomes == [:unmended(habit)]
   }
+}
+
+test "a wide habit isn't mended while any of its pulses still goes the wrong way" {
+  (habit, count) = each((Habit.left_hand, 63), (Habit.minus_ignored, 7))
+  lesson = taught(habit)
+  partly_mended = all_minds.filter(mind => mind.has_only_part_of(habit))
+  expect partly_mended.size == count
+  for i, mind in partly_mended {
+    var session = copy lesson
+    while session.outcomes.is_empty() {
+      session.play(move_of(mind, session.step, 100 * i + session.log.size))
+    }
+
+    expect session.outcomes == [:unmended(habit)]
+  }
+}
+
+test "the one pulse that's left of a left hand is named alone in the next round" {
+  mind = Mind { flipped: [mz90] }
+  expect run(:plus_x, [mz90]) == :minus_y and mind.predict(:plus_x, [mz90]) == :plus_y
+  var session = taught(:left_hand)
+  while session.outcomes.size < 2 { session.play(move_of(mind, session.step, session.log.size)) }
+  expect session.outcomes == [:unmended(:left_hand), :unmended(:wrong_way(mz90))]
 }
 
 test "some other mistake repeats the rung without the lesson" {

@@ -3,8 +3,11 @@
 .lesson .row { gap: .5rem }
 .advice b { color: var(--wrong) }
 
-.ladder { display: grid; gap: .25rem; font-size: .8rem }
+.ladder { container-type: inline-size; display: grid; gap: .25rem; font-size: .8rem }
 .ladder ol { display: flex; gap: .35rem; margin: 0; padding: 0; list-style: none }
+@container (max-width: 34rem) {
+  .ladder ol:has(li:nth-child(6)) { display: grid; grid-template-columns: repeat(3, 1fr) }
+}
 .ladder li {
   flex: 1;
   margin: 0;

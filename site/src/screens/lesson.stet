@@ -5,8 +5,9 @@ import ../parts/pulses { Circuit }
 import ../rules/bloch { run }
 import ../rules/diagnosis { seems_left_handed }
 import ../rules/habits { Mind }
-import ../rules/probe { Probe, fewest_pulses }
-import ../rules/session { Practice, most_misses, rungs }
+import ../rules/ladder { rung_length, rungs }
+import ../rules/probe { Probe }
+import ../rules/session { Practice, most_misses }
 import ../student
 import ../words { accusation, advice }
 import ./question { GoOn }
@@ -49,13 +50,13 @@ pub view Lesson(example: Probe) {
 pub view Ladder(practice: Practice) {
   <section class="ladder" aria-label="Practice">
     <ol>
-      for rung in 0..rungs {
+      for rung in 0..rungs(practice.habit) {
         <li
           class.done={rung < practice.rung}
           aria-current={if rung == practice.rung { "step" } else { "false" }}
         >
           if rung < practice.rung { <Icon name={icons.check}/> }
-          if rung == 0 { "Alone" } else { "Hidden in {fewest_pulses(practice.habit) + rung}" }
+          if rung == 0 { "Alone" } else { "Hidden in {rung_length(practice.habit, rung)}" }
         </li>
       }
     </ol>

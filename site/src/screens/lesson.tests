@@ -60,6 +60,27 @@ test "the suspect is then hidden in longer sequences, and never meets its own ax
   expect tab.is_visible("Round 1 · Result")
 }
 
+test "a left hand is mended by six right answers, and the next round is clear" {
+  tab = open_lesson(:left_hand)
+  tab.click("Now I’ll try")
+  for rung, length in [1, 2, 3, 3, 4, 4] {
+    (start, pulses) = asked(tab)
+    name: Text = if rung == 0 { "Alone" } else { "Hidden in {length}" }
+    expect tab.texts(css(".ladder [aria-current=step]")) == [name] and pulses.size == length
+    expect work_out(start, pulses, quirk: :left_hand) != work_out(start, pulses)
+    for i in 0..length {
+      expect work_out(start, pulses[..i]) != work_out(start, pulses[..i + 1])
+    }
+
+    keep_answering(tab, most: 1)
+  }
+
+  expect heading(tab) == "That one’s mended" and tab.has_text(css(".summary"), "hidden in 4 pulses")
+  tab.click("Start a new round")
+  keep_answering(tab)
+  expect heading(tab) == "No bad habits found"
+}
+
 test "the same mistake in practice brings the lesson back" {
   tab = open_lesson(:reads_backward)
   tab.click("Now I’ll try")

@@ -1,7 +1,7 @@
 // How a round ended.
 import ../rules/habits { Answer }
-import ../rules/probe { fewest_pulses }
-import ../rules/session { Outcome, most_misses, rungs }
+import ../rules/ladder { rung_length, rungs }
+import ../rules/session { Outcome, most_misses }
 import ../words { habit_name }
 import ./question { GoOn }
 
@@ -34,7 +34,7 @@ fn summary(outcome: Outcome, answers: [Answer]) -> Text {
     }
     :mended(habit) => {
       "The habit was {habit_name(habit)}. You now get it right alone, and hidden in "
-        + "{fewest_pulses(habit) + rungs - 1} pulses. A new round will look for any other."
+        + "{rung_length(habit, rungs(habit) - 1)} pulses. A new round will look for any other."
     }
     :unmended(habit) => {
       "The suspect was {habit_name(habit)}, and practice stops after {most_misses} misses. "
