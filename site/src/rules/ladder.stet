@@ -57,8 +57,23 @@ pub fn catches(asked: Probe, mind: Mind) -> Bool {
   mind.predict(asked.start, asked.pulses) != run(asked.start, asked.pulses)
 }
 
+// The rungs take a habit's tour in order. Each catches a student who misreads just that pulse, so
+// between them they test the habit about all three axes.
+pub fn tests_its_axis(asked: Probe, rung: Size) -> Bool {
+  tour = asked.aim.tour()
+  if tour.is_empty() { return true }
+  var arrow = asked.start
+  for pulse in asked.pulses {
+    mind = if pulse == tour[rung % tour.size] { Mind.having(asked.aim) } else { Mind {} }
+    arrow = mind.predict(arrow, [pulse])
+  }
+
+  arrow != run(asked.start, asked.pulses)
+}
+
 pub fn draw_rung(habit: Habit, rung: Size, edit rng: Rng) -> Probe {
   claim result.aim == habit and result.pulses.size == rung_length(habit, rung)
+  claim tests_its_axis(result, rung)
   claim every mind in all_minds {
     if stopping_rung(habit, mind) == rung { catches(result, mind) }
   }
@@ -66,6 +81,6 @@ pub fn draw_rung(habit: Habit, rung: Size, edit rng: Rng) -> Probe {
   to_stop = all_minds.filter(mind => stopping_rung(habit, mind) == rung)
   loop {
     drawn = Probe.draw(habit, padding(habit, rung), edit rng)
-    if to_stop.all(mind => catches(drawn, mind)) { return drawn }
+    if tests_its_axis(drawn, rung) and to_stop.all(mind => catches(drawn, mind)) { return drawn }
   }
 }
