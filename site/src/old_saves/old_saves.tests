@@ -65,10 +65,12 @@ test "old practice is mended by the two right answers that it had left" {
   ]
 }
 
-test "an old result stands" {
+test "an old result stands, and doesn't speak for the new habits" {
   tab = load(cleared)
   expect heading(tab) == "No bad habits found"
   expect tab.has_text(css(".summary"), "You got 9 of 9 right,")
+  expect tab.has_text(css(".summary"), "A new round will look for more.")
+  expect tab.texts(css(".gauge")).has("Always flips Open")
   tab.click("Start a new round")
   expect tab.is_visible("Round 2 · Question 1")
 }

@@ -1,4 +1,5 @@
 // How a round ended.
+import ../rules/diagnosis { diagnose }
 import ../rules/habits { Answer }
 import ../rules/ladder { rung_length, rungs }
 import ../rules/session { Outcome, most_misses }
@@ -27,6 +28,11 @@ pub view Summary(outcome: Outcome, answers: List<Answer>, on.explore) {
 fn summary(outcome: Outcome, answers: [Answer]) -> Text {
   score = "You got {answers.count(answer => answer.is_right())} of {answers.size} right"
   match outcome {
+    // A saved verdict is believed, but its answers may say nothing of the habits added since.
+    :clear if diagnose(answers) != :clear => {
+      "{score}, and your answers rule out every habit that this drill looked for then. "
+        + "A new round will look for more."
+    }
     :clear => "{score}, and your answers rule out every habit that this drill looks for."
     :no_pattern => {
       "{score}, and your answers don’t settle on any habit. "

@@ -15,6 +15,7 @@ test "one slip is counted, and doesn't stop a student from being cleared" {
 
   expect heading(tab) == "No bad habits found"
   expect tab.has_text(css(".summary"), "You got {right} of {right + 1} right,")
+  expect tab.has_text(css(".summary"), "every habit that this drill looks for.")
   tab.click("Start a new round")
   expect tab.is_visible("Round 2 · Question 1")
 }
