@@ -1,11 +1,12 @@
 import test_tabs { BrowserTab, css, open_tab, wait }
-import ./pupil { answer }
+import ./pupil { Quirk, answer }
 
 with test_tabs
 
 fn expect_fit(tab: BrowserTab) {
   expect not tab.overflows_horizontally(css("html"))
   expect not tab.overflows_horizontally(css(".gauge"))
+  expect not tab.overflows_horizontally(css(".details"))
 
   // Whatever was pressed, the sphere is in sight when its arrow turns.
   ball = tab.bounding_box(css(".ball"))
@@ -19,6 +20,7 @@ fn expect_fit(tab: BrowserTab) {
 
 test "every step of a round fits a small phone" {
   set_time_limit(120s)
+  quirk = each(Quirk.reads_backward, Quirk.left_hand)
   tab = open_tab("/")
   tab.resize(340, 640)
   tab.set_frame_rate(4)
@@ -32,7 +34,7 @@ test "every step of a round fits a small phone" {
     if tab.count(css(".go-on")) > 0 {
       tab.click(css(".go-on"))
     } else {
-      answer(tab, quirk: if tab.count(css(".ladder")) > 0 { :no_quirk } else { :reads_backward })
+      answer(tab, quirk: if tab.count(css(".ladder")) > 0 { :no_quirk } else { quirk })
     }
   }
 

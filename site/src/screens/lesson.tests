@@ -24,6 +24,10 @@ test "each kind of habit is found, and gets its own advice" {
     ),
     (Quirk.swaps("Y", "Z"), "swap Y and Z", "Z pulses turn about the line from −z to +z"),
     (Quirk.reads_backward, "apply the last pulse first", "from left to right"),
+    (Quirk.left_hand, "use your left hand", "Use your right hand"),
+    (Quirk.ignores_minus, "ignore the minus sign", "−90° goes clockwise"),
+    (Quirk.always_flips, "think that 180° always flips", "an arrow along that axis stays put"),
+    (Quirk.stops_short, "stop short on 180°", "A half turn is two quarter turns"),
   )
 
   tab = open_lesson(quirk)
@@ -38,6 +42,36 @@ test "the suspect is animated alone, beside the student's version, from each sta
     expect drawn(tab) == right and drawn(tab, arrow: ".imagined") == wrong
     expect tab.has_text(css(".advice"), "white arrow goes to {right},")
     expect tab.has_text(css(".advice"), "your way, to {wrong}.")
+    tab.click("Another example")
+  }
+}
+
+test "a habit about all three axes is animated on each of them within two presses" {
+  (quirk, angle) = each(
+    (Quirk.left_hand, "+90°"),
+    (Quirk.ignores_minus, "−90°"),
+    (Quirk.always_flips, "180°"),
+    (Quirk.stops_short, "180°"),
+  )
+
+  tab = open_lesson(quirk)
+  for axis in ["X", "Y", "Z"] {
+    (start, pulses) = asked(tab)
+    (right, wrong) = (work_out(start, pulses), work_out(start, pulses, quirk: quirk))
+    expect pulses == ["{axis} {angle}"] and right != wrong
+    tab.type("Pulses played", "1")
+    expect drawn(tab) == right and drawn(tab, arrow: ".imagined") == wrong
+    expect tab.has_text(css(".advice"), "your way, to {wrong}.")
+    tab.click("Another example")
+  }
+}
+
+test "an arrow that always flips goes over the sphere, while the white one stays" {
+  tab = open_lesson(:always_flips)
+  for (start, halfway) in [("+x", "+y"), ("+y", "+z"), ("+z", "−y")] {
+    tab.type("Pulses played", "0.5")
+    expect drawn(tab) == start and drawn(tab, arrow: ".imagined") == halfway
+    expect tab.has_text(css(".advice"), "white arrow stays at {start},")
     tab.click("Another example")
   }
 }

@@ -1,5 +1,5 @@
 import test_tabs { css, open_tab, wait }
-import ../pupil { asked, fire, journey, keep_answering, work_out }
+import ../pupil { Quirk, answer, asked, fire, journey, keep_answering, work_out }
 import ../reading { drawn }
 
 with test_tabs
@@ -58,6 +58,37 @@ test "each round's finding is written down" {
     "Round 1 found X +90° turned the wrong way, and you mended it.",
     "Round 2 found no bad habits.",
   ]
+}
+
+test "a habit about all three axes is named after a wrong answer, logged and replayed" {
+  (quirk, name) = each(
+    (Quirk.left_hand, "the left hand used for turns"),
+    (Quirk.ignores_minus, "the minus ignored"),
+    (Quirk.always_flips, "a half turn that always flips"),
+    (Quirk.stops_short, "a half turn that stops short"),
+  )
+
+  tab = open_tab("/")
+  keep_answering(tab, quirk: quirk)
+  tab.click("Now I’ll try")
+  keep_answering(tab, most: 2)
+  (start, pulses) = asked(tab)
+  (right, wrong) = (work_out(start, pulses), work_out(start, pulses, quirk: quirk))
+  answer(tab, quirk: quirk)
+  tab.type("Pulses played", "3")
+  expect tab.is_visible("It would reach {wrong} with {name}, as the orange arrow shows.")
+  expect drawn(tab) == right and drawn(tab, arrow: ".imagined") == wrong
+  tab.click("Next")
+  tab.click("Now I’ll try")
+  tab.click("Logbook")
+  expect tab.texts(css("tbody tr"))[0].ends_with("{right} {wrong} Wrong, as if with {name} Watch")
+  tab.click("Watch answer {tab.texts(css(".stats dd"))[0]}")
+  tab.type("Pulses played", "3")
+  expect tab.texts(css(".circuit .pulse")) == pulses and drawn(tab) == right
+  tab.click("Drill")
+  keep_answering(tab)
+  tab.click("Logbook")
+  expect tab.texts(css(".rounds p")) == ["Round 1 found {name}, and you mended it."]
 }
 
 test "progress is erased only once that's confirmed" {
