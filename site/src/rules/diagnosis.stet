@@ -112,7 +112,12 @@ fn cheapest(stories: [Story], habit: Habit, side: Side) -> Story {
   }
 
   var best: read Story? = none
-  for story in stories {
+  for at, story in stories {
+    invariant if best is some(found) { stories.has(found) and side.admits(found.mind, habit) }
+    invariant every earlier in stories[..at] {
+      if side.admits(earlier.mind, habit) { best is some(found) and found.cost <= earlier.cost }
+    }
+
     if best is some(found) and found.cost <= story.cost { continue }
     if side.admits(story.mind, habit) { best = story }
   }
@@ -252,6 +257,14 @@ pub fn diagnose(answers: [Answer]) -> Verdict? {
     if all_habits.find(habit) is some(at) { steady_habit_leads(habit, evidence[at], answers) }
   }
 
+  prove every mind in all_minds {
+    if mind.has_only_wrong_ways() and answers.all(answer => mind.explains(answer)) {
+      mind.has_whole(strongest.habit) or strongest.margin() < suspect_lead
+    }
+  } by {
+    wrong_ways_are_a_close_rival(mind, strongest, answers)
+  }
+
   if strongest.margin() >= suspect_lead { return :suspect(strongest.habit) }
   if evidence.all(item => item.is_ruled_out())
       and all_habits.all(habit => is_refuted(habit, answers)) {
@@ -335,6 +348,21 @@ proof fn steady_habit_leads(habit: Habit, item: Evidence, answers: [Answer]) {
   prove item.guilty.cost >= habit_cost
   if answers.all(answer => Mind.having(habit).explains(answer)) {
     prove cost_for(item.habit, Mind.having(habit), answers) == habit_cost
+  }
+}
+
+// No mix of wrong ways costs so much that, if it explains every answer, it can be outdone.
+proof fn wrong_ways_are_a_close_rival(mind: Mind, item: Evidence, answers: [Answer]) {
+  require all_minds.has(mind)
+  require is_weighed(item, answers)
+  claim if mind.has_only_wrong_ways() and answers.all(answer => mind.explains(answer)) {
+    mind.has_whole(item.habit) or item.rival.cost - item.guilty.cost < suspect_lead
+  }
+
+  habits.wrong_ways_are_few(mind)
+  prove item.guilty.cost >= habit_cost
+  if mind.has_only_wrong_ways() and answers.all(answer => mind.explains(answer)) {
+    prove cost_for(item.habit, mind, answers) <= suspect_lead
   }
 }
 

@@ -183,6 +183,12 @@ pub fn Mind.misread(self, start: Direction, pulses: [Pulse]) -> List<Pulse> {
 
   var imagined = List<Pulse>(), arrow = start
   for i in 0..pulses.size {
+    invariant imagined.size == i and arrow == run(start, imagined)
+    invariant every at in 0..i {
+      written = pulses[if @is_reversed { pulses.size - 1 - at } else { at }]
+      imagined[at] == @misread_pulse(written, run(start, imagined[..at]))
+    }
+
     done = @misread_pulse(pulses[if @is_reversed { pulses.size - 1 - i } else { i }], arrow)
     imagined.push(done)
     arrow = done.apply(arrow)
@@ -247,7 +253,7 @@ pub const all_minds: List<Mind> = mix_habits()
 fn mix_habits() -> List<Mind> {
   var minds: List<Mind> = [Mind {}] + AxisPair.all.map(pair => Mind { swap: pair })
   minds += minds.map(mind => Mind { ..mind, is_reversed: true })
-  for pulse in quarter_turns {
+  for pulse in Habit.left_hand.tour() {
     minds += minds.map(mind => Mind { ..mind, flipped: mind.flipped + [pulse] })
   }
 
@@ -265,6 +271,15 @@ pub proof fn simple_minds_are_listed() {
   prove has_simple_minds
 }
 
+const has_few_wrong_ways: Bool = all_minds.all(mind => mind.flipped.size <= 6)
+
+pub proof fn wrong_ways_are_few(mind: Mind) {
+  require all_minds.has(mind)
+  claim mind.flipped.size <= 6
+
+  prove has_few_wrong_ways
+}
+
 pub proof fn no_habits_means_right(answer: Answer) {
   claim Mind {}.explains(answer) == answer.is_right()
 }
@@ -276,6 +291,15 @@ pub proof fn wrong_way_ends_opposite(flipped: QuarterTurn, pulse: Pulse, start: 
   spec right = pulse.apply(start)
   claim Mind.having(:wrong_way(flipped)).predict(start, [pulse])
     == if pulse == flipped and start.axis != pulse.axis { opposite(right) } else { right }
+}
+
+// The same goes for all six quarter turns with the left hand, and for the three with a minus.
+pub proof fn wide_habits_end_opposite(pulse: Pulse, start: Direction) {
+  spec right = pulse.apply(start)
+  claim Mind.having(:left_hand).predict(start, [pulse])
+    == if pulse.turn != :half and start.axis != pulse.axis { opposite(right) } else { right }
+  claim Mind.having(:minus_ignored).predict(start, [pulse])
+    == if pulse.turn == :minus and start.axis != pulse.axis { opposite(right) } else { right }
 }
 
 pub proof fn reversal_changes_only_the_order(start: Direction, pulses: [Pulse]) {
