@@ -7,6 +7,10 @@ fn expect_fit(tab: BrowserTab) {
   expect not tab.overflows_horizontally(css("html"))
   expect not tab.overflows_horizontally(css(".gauge"))
   expect not tab.overflows_horizontally(css(".details"))
+  board = tab.bounding_box(css(".board"))
+  for gauge in tab.bounding_boxes(css(".gauge")) {
+    expect gauge.x + gauge.width <= board.x + board.width - 16.0
+  }
 
   // Whatever was pressed, the sphere is in sight when its arrow turns.
   ball = tab.bounding_box(css(".ball"))

@@ -18,6 +18,9 @@
   .family ul.many { grid-template-rows: auto auto }
   .pairs { display: contents }
 }
+@container (max-width: 19rem) {
+  .others { display: contents }
+}
 
 .gauge {
   --tone: var(--muted-foreground);
