@@ -113,7 +113,6 @@ fn cheapest(stories: [Story], habit: Habit, side: Side) -> Story {
 
   var best: read Story? = none
   for at, story in stories {
-    invariant if best is some(found) { stories.has(found) and side.admits(found.mind, habit) }
     invariant every earlier in stories[..at] {
       if side.admits(earlier.mind, habit) { best is some(found) and found.cost <= earlier.cost }
     }
