@@ -1,6 +1,6 @@
 # Where the Qubit Points
 
-A drill in predicting a single qubit's turns on the Bloch sphere. It finds the pulse that you turn the wrong way, and helps you mend it. It's a web page with no server, written in Stet, whose pages are experimental. It has been tried only in Chromium.
+A drill in predicting a single qubit's turns on the Bloch sphere. It finds the habit behind your mistakes, such as a pulse that you turn the wrong way, and helps you mend it. It's a web page with no server, written in Stet, whose pages are experimental. It has been tried only in Chromium.
 
     stet run --watch    # serves the page, and prints its address
     stet prove          # proves the claims
@@ -9,7 +9,7 @@ A drill in predicting a single qubit's turns on the Bloch sphere. It finds the p
 
 ## Using it
 
-- **Drill.** Click where the arrow ends after a few pulses, or choose pulses that steer it to a goal. If a habit explains a wrong answer, an orange arrow acts it out beside the true one. After about eight questions, the page names a habit, clears you, or says that it sees no pattern. A suspected pulse is animated alone, and then hidden in longer and longer sequences.
+- **Drill.** Click where the arrow ends after a few pulses, or choose pulses that steer it to a goal. If a habit explains a wrong answer, an orange arrow acts it out beside the true one. After about nine questions, the page names a habit, clears you, or says that it sees no pattern. A suspected pulse is animated alone, and then hidden in longer and longer sequences.
 - **Playground.** Fire any pulses and watch, with nothing scored.
 - **Logbook.** See and replay every answer. Progress is kept in your browser, and can be erased here.
 
@@ -33,10 +33,11 @@ To look round the sphere, drag it, or tab to it and use the arrow keys. Move the
 
 - Answers are weighed against all 1,536 mixes that have at most one swap, and at most one of always flips and stops short.
 - With no answers the other way, three telling ones name a habit, and two rule it out. "No bad habits found" needs all fourteen ruled out. A round gives up after five answers that its best explanation can't account for, or 24 in all.
-- The whole mistake is named. A pulse, or minus ignored, isn't named until the answers also tell it from each wider habit that covers it. Nobody whose only fault is some wrong quarter turns is told of a habit that covers a pulse they turn correctly.
-- A single pulse may be named on the whole round's evidence, even if another habit cancelled it in each answer where it turned the arrow.
+- The whole mistake is named. A pulse, or minus ignored, isn't named until the answers also tell it from each wider habit that covers it. Till then its gauge stops at "Possible", and it says "Mended" if the wider habit is. Nobody whose only fault is some wrong quarter turns is told of a habit that covers a pulse they turn correctly.
+- A single pulse may be named on the whole round's evidence, even if another habit cancelled it in each answer where it turned the arrow, or it showed only in a 180° that was read as +90°.
 - If a habit of turning direction has pulses in an answer, and they only meet arrows along their own axes, that answer is left out when that habit is weighed. It still counts for the others.
 - A faultless student is cleared in at most 12 answers on average, and one slip is forgiven.
+- After a mistake, a round's questions have as few half turns as they can, since a guess too easily fits some misreading of one.
 - Each round starts its evidence afresh, since a lesson changes the student.
 
 **Lessons and practice**
@@ -60,20 +61,21 @@ These are proved for every input. The files are in site/src/rules, apart from th
 **Pulses and habits** (bloch.stet, habits.stet)
 
 - **States are exact.** The arrow is always one of the six axis directions, and any sequence leaves it where the right-handed rotation matrices do.
-- Each habit does what its name says, in any mix and on any sequence. A wrong way changes the sign of that one pulse, a swap exchanges two axes and keeps the angle, and reversed order changes only the order.
+- Each habit does what its name says, in any mix and on any sequence. A wrong way changes the sign of that one pulse, a swap exchanges two axes and keeps the angle, and reversed order changes only the order. Left hand is all six wrong ways, and minus ignored is the three with a minus. Always flips sends the arrow to its opposite at every 180°, and stops short reads 180° as +90° before the rest act.
 
 **Questions** (probe.stet, target.stet, examples.stet)
 
 - **Any pulses that reach the goal are accepted,** however many there are, and no others. A prediction is right just when it's where the arrow ends.
-- **In a question that tests turning direction, no pulse meets an arrow along its own axis,** and the pulse under test is there. Whichever habit a prediction is aimed at, a student with just that habit would get it wrong. Each question is checked as it's made, and it's proved that the check passes just the fair ones. A question about order or axes may have a pulse on its own axis on purpose.
-- A lesson's example of a wrong way is that pulse alone.
+- **In a question that tests turning direction, no pulse meets an arrow along its own axis,** and a pulse under test is there. That covers left hand and minus ignored. Whichever habit a prediction is aimed at, a student with just that habit would get it wrong. Each question is checked as it's made, and it's proved that the check passes just the fair ones. A question about order, axes or half turns may have a pulse on its own axis on purpose.
+- A lesson's example is one pulse, or a pair for reversed order. For a wrong way, it's that pulse.
 
 **Verdicts** (diagnosis.stet)
 
-- A habit is named just when a gauge reaches "Suspected", and it's the one with the most evidence. That takes at least three wrong answers in the round, though they needn't all be that habit's doing.
-- "No bad habits found" comes just when every gauge says "Ruled out" and, for each habit, the student got two answers right that it would have got wrong. One gauge says "Ruled out" only after two answers that a student with just that habit wouldn't give.
-- An answer in which a pulse only meets its own axis doesn't move that pulse's gauge either way, is never blamed on its turning direction, and isn't one of the two that clear it. If the same pulse also turns the arrow somewhere in that answer, the whole answer counts.
-- If one habit explains every answer, the verdict neither clears the student nor names another.
+- A habit is named just when a gauge reaches "Suspected", and it's the one with the most evidence of being a whole mistake. That takes at least three wrong answers in the round, though they needn't all be that habit's doing.
+- "No bad habits found" comes just when every gauge says "Ruled out" and, for each of the fourteen habits, the student got two answers right that it would have got wrong. One gauge says "Ruled out" only after two answers that a student with just that habit wouldn't give.
+- An answer in which a pulse only meets its own axis doesn't move that pulse's gauge either way, is never blamed on its turning direction, and isn't one of the two that clear it. If the same pulse also turns the arrow somewhere in that answer, the whole answer counts. The same holds for left hand and minus ignored, where all their pulses in an answer only meet their own axes.
+- If one habit explains every answer, the verdict neither clears the student nor names another. So a steady left hand is never told of one pulse, or of minus ignored.
+- If some wrong quarter turns alone explain every answer, no habit is named that covers any other pulse.
 - There's always a verdict on 24 answers, and "No clear pattern" takes at least five.
 
 **The round** (session.stet, ladder.stet)
@@ -81,9 +83,10 @@ These are proved for every input. The files are in site/src/rules, apart from th
 - An answer is logged with the start, the pulses and the end that the student was shown or gave. Outside practice that same answer is weighed, and each round starts with none. No move changes an earlier entry or outcome, and a move that doesn't fit the step changes nothing.
 - A mistake is blamed only on a habit that would give it, and is called a slip only if no single habit would.
 - A lesson, "No bad habits found" and "No clear pattern" each follow the verdict on this round's answers, which are the last ones logged before practice.
-- The habit that's named is the one that's taught, practiced, and called mended or not. Each practice question is aimed at it, and has one more pulse for each right answer. The same mistake brings the lesson back, unless it's the third miss.
-- "Mended" takes exactly four right answers in practice, and the third miss ends the round.
-- A student who answers as any of the 512 mixes would is never told that a habit of that mix is mended, even where two habits cancel.
+- The habit that's named is the one that's taught, practiced, and called mended or not. Each practice question is aimed at it, and has the number of pulses that the rules above give. The same mistake brings the lesson back, unless it's the third miss.
+- "Mended" takes exactly four right answers in practice, or six for left hand, and the third miss ends the round.
+- A student who answers as any of the 1,536 mixes would is never told that a habit of that mix is mended, even where two habits cancel.
+- Left hand or minus ignored is never called mended for a student whose only fault is that one or more of its pulses still go the wrong way.
 
 **The page** (site/src/drawing/staging.stet, site/src/app.stet)
 
@@ -94,13 +97,15 @@ These are proved for every input. The files are in site/src/rules, apart from th
 
 - They cover calls that return. None says that a move can't panic, or that the search for a fair question ends.
 - They start at `Session.play`, and end at the values that the views are given. Turning a click into a move, and a step into words and pictures, is only tested.
-- Saved progress is checked at run time, as it's read. It's refused if a question is unfair, or if the step, the habit and the counts of practice don't agree. Its answers and its verdict are believed, so progress that was edited by hand, or saved under an older diagnosis, may have a lesson or an outcome that today's verdict wouldn't give.
+- Saved progress is checked at run time, as it's read. It's refused if a question is unfair, or if the step, the habit and the counts of practice don't agree. Its answers and its verdict are believed, so progress that was edited by hand, or saved under an older diagnosis, may have a lesson or an outcome that today's verdict wouldn't give. Questions of practice that an older page drew still count, though they weren't chosen to stop the mixes that misread half turns.
 
 ## What's only tested
 
 - That a fair question is always found, and that a whole round comes to an end, even from saved answers that were made up.
-- That the 512 mixes are all listed, once each.
-- That habits are found. Simulated students with each of the 511 mixes are told of a habit that they have, on one seed each. A student with none is cleared, even after one slip. Someone who clicks at random is now and then suspected, in at most 10 of the test's 100 rounds.
+- That the 1,536 mixes are all listed, once each.
+- That habits are found. Each of the fourteen alone is named within 12 answers, on ten seeds. Simulated students with each of the 1,535 mixes are told of a whole mistake that they have, on one seed each. A student with none is cleared within 12 answers, on 30 seeds, and is still cleared after one slip. Someone who clicks at random is now and then suspected, in at most 10 of the test's 100 rounds.
+- That a lesson's examples, and the questions of practice, reach all three axes. Each question is checked for its axis as it's drawn.
+- That progress from the page with ten habits loads and plays on. Four such saves are in site/src/old_saves.
 - That a round gives up at the fifth answer that can't be explained, and which of several possible habits a mistake in the survey is blamed on.
 - That the kets are right, against the gates acting on two complex amplitudes.
 - All that the page shows, and all else that it does. The page tests use a pupil that reads the screen and shares no code with the rules. They read back the arrows, trails, dials, gauges and logbook, and try reloads, two tabs, damaged or full storage, the keyboard, held keys, double clicks and a small phone.
