@@ -34,7 +34,7 @@ To look round the sphere, drag it, or tab to it and use the arrow keys. Move the
 - Answers are weighed against all 1,536 mixes that have at most one swap, and at most one of always flips and stops short.
 - With no answers the other way, three telling ones name a habit, and two rule it out. "No bad habits found" needs all fourteen ruled out. A round gives up after five answers that its best explanation can't account for, or 24 in all.
 - The whole mistake is named. A pulse, or minus ignored, isn't named until the answers also tell it from each wider habit that covers it. Till then its gauge stops at "Possible", and it says "Mended" if the wider habit is. Nobody whose only fault is some wrong quarter turns is told of a habit that covers a pulse they turn correctly.
-- A single pulse may be named on the whole round's evidence, even if another habit cancelled it in each answer where it turned the arrow, or it showed only in a 180° that was read as +90°.
+- A single pulse may be named on the whole round's evidence, even if another habit cancelled it in each answer where it turned the arrow. If it's level with stops short, that's named first.
 - If a habit of turning direction has pulses in an answer, and they only meet arrows along their own axes, that answer is left out when that habit is weighed. It still counts for the others.
 - A faultless student is cleared in at most 12 answers on average, and one slip is forgiven.
 - After a mistake, a round's questions have as few half turns as they can, since a guess too easily fits some misreading of one.

@@ -245,7 +245,10 @@ pub fn diagnose(answers: [Answer]) -> Verdict? {
   }
 
   evidence = weigh_all(answers)
-  strongest = evidence.max_by(item => item.margin()) else panic("there are no habits")
+
+  // A +90° pulse that has shown only in half turns is level with stopping short, which comes first.
+  strongest = evidence.max_by(item => (item.margin(), item.habit == :stops_short))
+    else panic("there are no habits")
   proof lead_needs_mistakes(strongest, answers)
   prove every habit in all_habits {
     if answers.all(answer => Mind.having(habit).explains(answer)) {

@@ -135,3 +135,8 @@ test "an arrow along the pulse's axis says nothing of the left hand or of minus 
     expect lead_of(:left_hand, answers) == -2 and lead_of(:minus_ignored, answers) == -2
   }
 }
+
+test "a half turn that stops short and goes the wrong way doesn't name a pulse that was never asked" {
+  answers = List.filled(4, Answer { start: :plus_z, pulses: [x180], end: :plus_y })
+  expect diagnose(answers) == :suspect(:stops_short)
+}
