@@ -267,6 +267,8 @@ pub fn diagnose(answers: [Answer]) -> Verdict? {
     wrong_ways_are_a_close_rival(mind, strongest, answers)
   }
 
+  proof habits.covered_pulses_are_flipped(strongest.habit)
+
   if strongest.margin() >= suspect_lead { return :suspect(strongest.habit) }
   if evidence.all(item => item.is_ruled_out())
       and all_habits.all(habit => is_refuted(habit, answers)) {

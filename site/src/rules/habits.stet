@@ -280,6 +280,14 @@ pub proof fn wrong_ways_are_few(mind: Mind) {
   prove has_few_wrong_ways
 }
 
+pub proof fn covered_pulses_are_flipped(habit: Habit) {
+  claim every mind: Mind {
+    every pulse: Pulse {
+      if mind.has(habit) and habit.covers(pulse) { mind.flipped.has(pulse) }
+    }
+  }
+}
+
 pub proof fn no_habits_means_right(answer: Answer) {
   claim Mind {}.explains(answer) == answer.is_right()
 }
