@@ -10,6 +10,7 @@ A drill in predicting a single qubit's turns on the Bloch sphere. It finds the h
 ## Using it
 
 - **Drill.** Click where the arrow ends after a few pulses, or choose pulses that steer it to a goal. If a habit explains a wrong answer, an orange arrow acts it out beside the true one. After about nine questions, the page names a habit, clears you, or says that it sees no pattern. A suspected pulse is animated alone, and then hidden in longer and longer sequences.
+- **Start from |0⟩.** Turn on this switch in the drill, and every question starts at +z, as an experiment in the lab does.
 - **Playground.** Fire any pulses and watch, with nothing scored.
 - **Logbook.** See and replay every answer. Progress is kept in your browser, and can be erased here.
 
@@ -46,6 +47,15 @@ To look round the sphere, drag it, or tab to it and use the arrow keys. Move the
 - Practice takes four right answers, of 1 to 4 pulses, or 2 to 5 for reversed order. Left hand takes six, of 1, 2, 3, 3, 4 and 4 pulses. A student with just that habit would get every question wrong.
 - The same mistake brings the lesson back, and three misses end the round.
 - No habit is called mended for a student who still answers as a mix with that habit would. Nor is left hand or minus ignored, if the student's only fault is that some of its pulses still go the wrong way.
+
+**Start from |0⟩**
+
+- While the switch is on, predictions, steering and practice all start at +z, and a goal is still a quarter turn away. Lessons keep their examples, and the playground is unchanged. While it's off, as it is at first, questions start from all six directions.
+- It can be flipped at any step, and takes effect from the next question that's drawn. A flip never changes the open question, the logbook, a gauge, or the right answers and misses of practice. Answers from before and after count together.
+- The browser remembers it across reloads and rounds, and erasing progress leaves it as it was.
+- The rules above hold either way. Each of the fourteen habits alone is still named in the first round, and practice takes as many right answers.
+- A Z pulse can't turn an arrow at +z. So from there, practice of Z +90° or Z −90° opens with a **lead-in,** a quarter turn before the pulse, and has 2, 2, 3 and 4 pulses. A second habit can cancel the first in such a pair. So the later questions are chosen to stop whoever it let through, even if the switch has been turned off by then.
+- From +z, practice of always flips opens with Z 180°, the only half turn that shows it there.
 
 ## Limits
 
