@@ -1,6 +1,7 @@
-// The JSON files here were written by the rules that knew ten habits. Don't make them again.
+// The JSON files here were written by older rules. Don't make them again. The first four are from
+// the page that knew ten habits, and the rest from the last one that had no switch.
 import test_tabs { BrowserTab, css, open_tab }
-import ../pupil { heading, keep_answering }
+import ../pupil { asked, heading, keep_answering }
 
 with test_tabs
 
@@ -15,6 +16,9 @@ const left_handed: [u8] = embed "left_handed.json"
 
 // Five right answers, and an open question.
 const surveying: [u8] = embed "surveying.json"
+
+// Two right answers and one miss in practice of X −90°, and an open question.
+const one_miss: [u8] = embed "one_miss.json"
 
 fn load(saved: [u8]) -> BrowserTab {
   tab = open_tab("/")
@@ -89,4 +93,30 @@ test "an old survey plays to an end" {
   expect tab.is_visible("Round 1 · Question 6")
   keep_answering(tab)
   expect heading(tab) == "No bad habits found"
+}
+
+test "practice from before the switch shows the same question and logbook" {
+  tab = load(one_miss)
+  expect asked(tab) == ("+x", ["Y +90°", "X −90°", "Z +90°"])
+  expect tab.count(css(".ladder .done")) == 2 and tab.is_visible("Misses: 1 of 3")
+  tab.click("Logbook")
+  expect tab.texts(css(".stats dd")) == ["15", "9", "0"]
+  mistake = "Wrong, as if with X −90° turned the wrong way Watch"
+  expect tab.texts(css("tbody tr")).reversed() == [
+    "1 Predict +z X +90° −y −y Right Watch",
+    "2 Predict −x Z −90° X 180° −y −y Right Watch",
+    "3 Steer +y Z +90° −x −x Right Watch",
+    "4 Predict −z X 180° Y +90° +x +x Right Watch",
+    "5 Predict +y X +90° Z 180° Y +90° +x +x Right Watch",
+    "6 Predict +x Y −90° X −90° Z −90° +x −x {mistake}",
+    "7 Steer +z Y +90° +x +x Right Watch",
+    "8 Predict −x Z +90° X −90° Y +90° +x −x {mistake}",
+    "9 Predict −x Z −90° X −90° −z +z {mistake}",
+    "10 Predict −x Z +90° X −90° +z −z {mistake}",
+    "11 Steer +y X +90° +z +z Right Watch",
+    "12 Predict +z X −90° Z −90° +x −x {mistake}",
+    "13 Predict +y X −90° −z −z Right Watch",
+    "14 Predict +y X −90° Y −90° +x +x Right Watch",
+    "15 Predict −y Z 180° X −90° Y 180° +z −z {mistake}",
+  ]
 }

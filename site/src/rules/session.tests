@@ -39,6 +39,30 @@ test "a habit is taught, hidden in longer and longer sequences, and mended" {
   expect session.answers.size == surveyed and session.log.size == surveyed + expected.size
 }
 
+// The start and the pulses of each answer, in a round that ends with the habit mended.
+fn transcript(habit: Habit) -> List<Text> {
+  var session = taught(habit)
+  while session.step is :asking(_) { answer_as(edit session, Mind {}) }
+  session.log.map(entry => {
+    "{entry.answer.start.label} {entry.answer.pulses.map(pulse => pulse.label()).join(" ")}"
+  })
+}
+
+// These two habits are the ones whose practice can't open from +z as it does from elsewhere.
+test "from all six starts, a seed draws the questions that it drew before there was a switch" {
+  expect transcript(:wrong_way(z90)) == [
+    "+z X +90°", "+x Z −90° Y 180°", "+x Y −90°", "−z Y 180° X +90°", "+y X 180° Z +90° Y −90°",
+    "+y Z +90° Y +90°", "+z X +90°", "+z X +90° Z +90°", "−z X −90° Z +90°",
+    "+y Z +90°", "+x Z +90° X 180°", "−z X −90° Z +90° Y +90°", "+z X 180° Y −90° Z +90° X −90°",
+  ]
+
+  expect transcript(:always_flips) == [
+    "+z X +90°", "+x Z −90° Y 180°", "+x Y −90°", "+z Z 180° Y 180°", "+y Y 180° X 180°",
+    "−y Z 180° Y 180°",
+    "−x X 180°", "+y Z 180° Y 180°", "−z Z +90° X 180° Z 180°", "+z Y −90° X 180° Y −90° Z −90°",
+  ]
+}
+
 test "the next round doesn't hold a mended habit against the student" {
   var session = taught(:wrong_way(x90))
   while session.step is :asking(_) { answer_as(edit session, Mind {}) }
