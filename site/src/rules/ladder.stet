@@ -80,7 +80,7 @@ pub fn draw_rung(habit: Habit, rung: Size, edit rng: Rng) -> Probe {
 
   to_stop = all_minds.filter(mind => stopping_rung(habit, mind) == rung)
   loop {
-    drawn = Probe.draw(habit, padding(habit, rung), edit rng)
+    drawn = Probe.draw(habit, padding(habit, rung), :anywhere, edit rng)
     if tests_its_axis(drawn, rung) and to_stop.all(mind => catches(drawn, mind)) { return drawn }
   }
 }

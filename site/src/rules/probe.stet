@@ -64,14 +64,32 @@ pub fn fewest_pulses(aim: Habit) -> Size {
   if aim is :reversed_order { 2 } else { 1 }
 }
 
+// Where questions start: in any of the six directions, or in the ground state, as the lab does.
+pub type Starts = anywhere | ground
+
+pub fn Starts.draw(self, edit rng: Rng) -> Direction {
+  match self {
+    :anywhere => pick(Direction.all, edit rng)
+    :ground => :plus_z
+  }
+}
+
+// A Z pulse can't turn an arrow at +z, so there another pulse has to tip the arrow over first.
+pub fn needs_lead_in(aim: Habit, starts: Starts) -> Bool {
+  starts == :ground and aim is :wrong_way(pulse) and pulse.axis == :z
+}
+
 // Draws sequences until one is fair. `padding` is how many other pulses hide the ones under test.
-pub fn Probe.draw(aim: Habit, padding: Size, edit rng: Rng) -> Probe {
+pub fn Probe.draw(aim: Habit, padding: Size, starts: Starts, edit rng: Rng) -> Probe {
+  require padding > 0 or not needs_lead_in(aim, starts)
+
   claim result.aim == aim
   claim result.pulses.size == fewest_pulses(aim) + padding
+  claim if starts == :ground { result.start == :plus_z }
 
   loop {
     pulses = pad(draw_core(aim, edit rng), padding, edit rng)
-    if Probe.checked(aim, pick(Direction.all, edit rng), pulses) is some(probe) { return probe }
+    if Probe.checked(aim, starts.draw(edit rng), pulses) is some(probe) { return probe }
   }
 }
 

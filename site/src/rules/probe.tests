@@ -30,18 +30,21 @@ expect Probe.checked(:reversed_order, :plus_z, [x90, y90]) is not none
 expect Probe.checked(:reversed_order, :plus_z, [x90, x180]) is none
 
 test "a probe is found for every habit, however well it's hidden" (seed: u32) {
+  starts = each(Starts.all)
   var rng = random.new(seed)
   for aim in all_habits {
-    for padding in 0..=4 {
-      pulses = Probe.draw(aim, padding, edit rng).pulses
+    least = if needs_lead_in(aim, starts) { 1 } else { 0 }
+    for padding in least..=4 {
+      pulses = Probe.draw(aim, padding, starts, edit rng).pulses
       for i in 1..pulses.size { expect pulses[i - 1].axis != pulses[i].axis }
     }
   }
 }
 
 test "a pulse that's hidden among two others is the middle one" (seed: u32) {
+  starts = each(Starts.all)
   var rng = random.new(seed)
   for pulse in quarter_turns {
-    expect Probe.draw(:wrong_way(pulse), 2, edit rng).pulses[1] == pulse
+    expect Probe.draw(:wrong_way(pulse), 2, starts, edit rng).pulses[1] == pulse
   }
 }

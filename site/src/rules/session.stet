@@ -281,14 +281,14 @@ fn Session.go_on(edit self, seed: Int) {
 fn Session.start_round(edit self, edit rng: Rng) {
   @answers = []
   @practice = none
-  @step = :asking(next_question([], edit rng))
+  @step = :asking(next_question([], :anywhere, edit rng))
 }
 
 fn Session.go_on_surveying(edit self, edit rng: Rng) {
   require @practice is none
 
   match diagnose(@answers) {
-    none => @step = :asking(next_question(@answers, edit rng))
+    none => @step = :asking(next_question(@answers, :anywhere, edit rng))
     some(:clear) => @finish(:clear)
     some(:no_pattern) => @finish(:no_pattern)
     some(:suspect(habit)) => {

@@ -1,20 +1,31 @@
 // Chooses the questions that will tell the most about a student's habits.
 import json { Json }
 import random { Rng }
+import ./bloch { Direction }
 import ./diagnosis { Evidence, Story, weigh_all }
 import ./habits { Answer }
-import ./probe { Probe }
+import ./probe { Probe, Starts }
 import ./target { Target }
 
 const questions_per_target = 4
 const probes_to_compare = 16
+const longest_from_ground = 4
 
 pub type Question = predict(Probe) | steer(Target)
 
 pub Question is Json
 
-pub fn next_question(answers: [Answer], edit rng: Rng) -> Question {
-  if answers.size % questions_per_target == 2 { return :steer(Target.draw(edit rng)) }
+pub fn Question.start(self) -> Direction {
+  match self {
+    :predict(asked) => asked.start
+    :steer(goal) => goal.start
+  }
+}
+
+pub fn next_question(answers: [Answer], starts: Starts, edit rng: Rng) -> Question {
+  claim if starts == :ground { result.start() == :plus_z }
+
+  if answers.size % questions_per_target == 2 { return :steer(Target.draw(starts, edit rng)) }
 
   // The shuffle breaks ties, so that each round takes the habits in a new order.
   var evidence = weigh_all(answers)
@@ -26,12 +37,24 @@ pub fn next_question(answers: [Answer], edit rng: Rng) -> Question {
   // left hand gets any two quarter turns right.
   is_short = (aim.lead() > 0 or answers.size < 4) and aim.habit != :left_hand
   length = if is_short { 2 } else { 3 }
-  padding = length - probe.fewest_pulses(aim.habit)
-  drawn = List.filled_by(probes_to_compare, _ => Probe.draw(aim.habit, padding, edit rng))
+
+  // From +z a habit has so few short questions that a round can use them up, or find that none of
+  // them tells it from its rival. Longer ones are there to fall back on.
+  longest = if starts == :ground { longest_from_ground } else { length }
+  var drawn = List<Probe>()
+  for size in length..=longest {
+    padding = size - probe.fewest_pulses(aim.habit)
+    drawn += List.filled_by(
+      probes_to_compare,
+      _ => Probe.draw(aim.habit, padding, starts, edit rng),
+    )
+  }
+
   best = drawn.max_by(
     one => (
       is_new(one, answers),
       separates(one, aim.guilty, aim.rival),
+      -one.pulses.size,
       -loopholes(one, answers),
       doubts_tested(one, evidence),
     )

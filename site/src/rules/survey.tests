@@ -6,12 +6,13 @@ import ./students { answer_of }
 
 // Plays a round, and returns its verdict and the answers that it took. At the positions in
 // `guesses`, the student clicks anywhere. No round may ask for one prediction twice.
-fn play(mind: Mind, seed: Int, guesses: [Int] = []) -> (Verdict, List<Answer>) {
+fn play(mind: Mind, starts: Starts, seed: Int, guesses: [Int] = []) -> (Verdict, List<Answer>) {
   var rng = random.new(seed), answers = List<Answer>()
   loop {
     if diagnose(answers) is some(verdict) { return (verdict, answers) }
-    question = next_question(answers, edit rng)
+    question = next_question(answers, starts, edit rng)
     var answer = answer_of(mind, question)
+    if starts == :ground { expect answer.start == :plus_z }
     if question is :predict(_) {
       expect answers.all(
         earlier => (earlier.start, earlier.pulses) != (answer.start, answer.pulses)
@@ -24,28 +25,41 @@ fn play(mind: Mind, seed: Int, guesses: [Int] = []) -> (Verdict, List<Answer>) {
 }
 
 test "a student with no habits is cleared within twelve questions" {
+  starts = each(Starts.all)
   for seed in 0..30 {
-    (verdict, asked) = play(Mind {}, seed)
+    (verdict, asked) = play(Mind {}, starts, seed)
     expect verdict == :clear and asked.size <= 12
   }
 }
 
 test "a student who slips once is still cleared" {
-  for seed in 0..32 { expect play(Mind {}, seed, guesses: [seed % 8]).0 == :clear }
+  starts = each(Starts.all)
+  for seed in 0..32 {
+    expect play(Mind {}, starts, seed, guesses: [seed % 8]).0 == :clear
+  }
 }
 
 test "each habit is named within twelve questions" {
+  starts = each(Starts.all)
   habit = all_habits[each(0..all_habits.size)]
   for seed in 0..10 {
-    (verdict, asked) = play(Mind.having(habit), seed)
+    (verdict, asked) = play(Mind.having(habit), starts, seed)
     expect verdict == :suspect(habit) and asked.size <= 12
   }
 }
 
+// Three pulses that are fair to a left hand from +z can't tell it from every other mix.
+test "a left hand is named from the ground state, where it may take a longer question" {
+  rounds = List.filled_by(40, seed => play(Mind.having(:left_hand), :ground, seed))
+  expect rounds.all(((verdict, _)) => verdict == :suspect(:left_hand))
+  expect rounds.any(((_, asked)) => asked.any(answer => answer.pulses.size == 4))
+}
+
 test "a student who turns only X −90° correctly is told of another pulse, and of no wide habit" {
+  starts = each(Starts.all)
   mind = Mind { flipped: [x90, y90, my90, z90, mz90] }
   for seed in 0..20 {
-    expect play(mind, seed).0 is :suspect(:wrong_way(pulse)) and pulse != mx90
+    expect play(mind, starts, seed).0 is :suspect(:wrong_way(pulse)) and pulse != mx90
   }
 }
 
@@ -60,10 +74,11 @@ fn is_turned_by(pulse: Pulse, answer: Answer) -> Bool {
 
 test "a student with any mix of habits is told of one that they have" {
   set_time_limit(120s)
+  starts = each(Starts.all)
   half_turn = each(habits.HalfTurn.all)
   for seed, mind in all_minds {
     if mind.half_turn == half_turn and mind.habit_count() > 0 {
-      (verdict, answers) = play(mind, seed)
+      (verdict, answers) = play(mind, starts, seed)
       expect verdict is :suspect(habit) and mind.has_whole(habit)
 
       // Mind 139 was once accused over Z +90°, which had only met arrows along z.
@@ -75,7 +90,9 @@ test "a student with any mix of habits is told of one that they have" {
 }
 
 test "someone who clicks at random is never cleared, and seldom accused" {
-  verdicts = List.filled_by(100, seed => play(Mind {}, seed, guesses: List.filled_by(24, i => i)).0)
+  starts = each(Starts.all)
+  verdicts =
+    List.filled_by(100, seed => play(Mind {}, starts, seed, guesses: List.filled_by(24, i => i)).0)
   expect not verdicts.has(:clear)
   expect verdicts.count(verdict => verdict is :suspect(_)) <= 10
 }

@@ -3,15 +3,17 @@ import json { Json }
 import random { Rng }
 import ./bloch { Axis, Direction, Pulse, all_pulses, run }
 import ./habits { Answer }
-import ./probe { pick }
+import ./probe { Starts, pick }
 
 // The goal is a quarter turn away, since a half turn would be right whichever way it went.
 pub data Target { start: Direction, goal: Direction } where start.axis != goal.axis
 
 pub Target is Json
 
-pub fn Target.draw(edit rng: Rng) -> Target {
-  start = pick(Direction.all, edit rng)
+pub fn Target.draw(starts: Starts, edit rng: Rng) -> Target {
+  claim if starts == :ground { result.start == :plus_z }
+
+  start = starts.draw(edit rng)
   Target { start, goal: pick(Direction.all.filter(goal => goal.axis != start.axis), edit rng) }
 }
 

@@ -23,5 +23,11 @@ test "a route is judged by where it ends, and not by where a student who always 
 
 test "all 24 targets come up" {
   var rng = random.new(1)
-  expect Set.of(List.filled_by(500, _ => Target.draw(edit rng))).size == 24
+  expect Set.of(List.filled_by(500, _ => Target.draw(:anywhere, edit rng))).size == 24
+}
+
+test "from the ground state, each of the four goals on the equator comes up" {
+  var rng = random.new(1)
+  targets = Set.of(List.filled_by(100, _ => Target.draw(:ground, edit rng)))
+  expect targets.size == 4 and targets.all(target => target.start == :plus_z)
 }
