@@ -48,4 +48,4 @@ fn leave_step() {
   @example_number = 0
 }
 
-pub fn go_on() { play(:go_on(Random.below(Int.max_value()))) }
+pub fn go_on() { play(:go_on(Random.below(Int.max_value()), :anywhere)) }

@@ -67,6 +67,8 @@ pub fn fewest_pulses(aim: Habit) -> Size {
 // Where questions start: in any of the six directions, or in the ground state, as the lab does.
 pub type Starts = anywhere | ground
 
+pub Starts is Json
+
 pub fn Starts.draw(self, edit rng: Rng) -> Direction {
   match self {
     :anywhere => pick(Direction.all, edit rng)

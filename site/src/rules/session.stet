@@ -6,13 +6,19 @@ import ./bloch { Direction, Pulse, run }
 import ./diagnosis { diagnose, likeliest_cause, telling_against, weigh_all }
 import ./habits { Answer, Habit, Mind, all_habits, all_minds }
 import ./ladder { catches, draw_rung, rung_length, rungs, stopping_rung }
-import ./probe { Probe }
+import ./probe { Probe, Starts }
 import ./survey { Question, next_question }
 
 pub const most_misses = 3
 
 // `rung` counts the right answers so far, and decides how well the suspect is hidden next.
-pub data Practice { habit: Habit, rung: Size = 0, misses: Size = 0 }
+// `opening` is the starts that the first rung was last drawn from.
+pub data Practice { habit: Habit, rung: Size = 0, misses: Size = 0, opening: Starts = :anywhere }
+
+// Until the first rung is passed, the opening follows the starts that are asked for.
+pub fn Practice.drawn_from(self, starts: Starts) -> Practice {
+  if @rung == 0 { Practice { ..self, opening: starts } } else { self }
+}
 
 pub data Entry { question: Question, answer: Answer, cause: Habit? }
 
@@ -21,7 +27,7 @@ pub type Outcome = clear | no_pattern | mended(Habit) | unmended(Habit)
 pub type Step = asking(Question) | reviewing(Entry) | teaching(Habit) | finished(Outcome)
 
 // All that a student can do.
-pub type Move = point(Direction) | fire(List<Pulse>) | go_on(seed: Int)
+pub type Move = point(Direction) | fire(List<Pulse>) | go_on(seed: Int, starts: Starts)
 
 pub type Session {
   pub readonly step: Step,
@@ -35,7 +41,7 @@ pub type Session {
   claim if @practice is some(practice) and @step is :asking(question) {
     question is :predict(asked)
       and asked.aim == practice.habit
-      and asked.pulses.size == rung_length(practice.habit, practice.rung)
+      and asked.pulses.size == rung_length(practice.habit, practice.opening, practice.rung)
   }
   claim fits(@step, @practice)
   // A new session is earned, and stays so. Saved progress isn't checked for that, since retuning
@@ -103,7 +109,7 @@ spec fn follows_ladder(session: Session) -> Bool {
   practice = session.practice else return true
   log = session.log
   every mind in all_minds {
-    if stopping_rung(practice.habit, mind) is some(stop) {
+    if stopping_rung(practice.habit, practice.opening, mind) is some(stop) {
       if stop < practice.rung {
         any i in log.size - practice.rung - practice.misses..log.size {
           i >= 0 and not mind.explains(log[i].answer)
@@ -159,7 +165,7 @@ pub fn Session.play(edit self, move: Move) {
         == if old @practice is none { old @answers + [entry.answer] } else { old @answers }
   } else {
     @log == old @log
-      and if old @step is :finished(_) and move is :go_on(_) {
+      and if old @step is :finished(_) and move is :go_on(_, _) {
         @answers.is_empty()
       } else {
         @answers == old @answers
@@ -171,7 +177,7 @@ pub fn Session.play(edit self, move: Move) {
   }
 
   // After each review in the survey, the verdict on this round's answers decides what comes next.
-  claim if old @step is :reviewing(_) and old @practice is none and move is :go_on(_) {
+  claim if old @step is :reviewing(_) and old @practice is none and move is :go_on(_, _) {
     match diagnose(@answers) {
       none => @step is :asking(_) and @practice is none
       some(:clear) => @step == :finished(:clear)
@@ -199,8 +205,10 @@ pub fn Session.play(edit self, move: Move) {
   }
 
   // A lesson leads to a question, and comes back when that mistake does.
-  claim if old @step is :teaching(_) and move is :go_on(_) { @step is :asking(_) }
-  claim if old @step is :reviewing(last) and old @practice is some(practice) and move is :go_on(_) {
+  claim if old @step is :teaching(_) and move is :go_on(_, _) { @step is :asking(_) }
+  claim if old @step is :reviewing(last)
+      and old @practice is some(practice)
+      and move is :go_on(_, _) {
     if practice.rung == rungs(practice.habit) {
       @step == :finished(:mended(practice.habit))
     } else if practice.misses == 3 {
@@ -220,14 +228,21 @@ pub fn Session.play(edit self, move: Move) {
       old @outcomes
     }
 
-  claim if old @step is :finished(_) and move is :go_on(_) {
+  claim if old @step is :finished(_) and move is :go_on(_, _) {
     @step is :asking(_) and @practice is none
+  }
+
+  // A question that's drawn from the ground state starts at +z, whichever kind it is.
+  claim if is_going_on(old @step, move)
+      and move is :go_on(_, :ground)
+      and @step is :asking(question) {
+    question.start() == :plus_z
   }
 
   match (@step, move) {
     (:asking(:predict(asked)), :point(end)) => @record(:predict(asked), asked.answer(end))
     (:asking(:steer(target)), :fire(pulses)) => @record(:steer(target), target.answer(pulses))
-    (_, :go_on(seed)) => @go_on(seed)
+    (_, :go_on(seed, starts)) => @go_on(seed, starts)
     else => {}
   }
 }
@@ -236,7 +251,9 @@ spec fn is_answer(step: Step, move: Move) -> Bool {
   (step, move) is (:asking(:predict(_)), :point(_)) | (:asking(:steer(_)), :fire(_))
 }
 
-spec fn is_going_on(step: Step, move: Move) -> Bool { step is not :asking(_) and move is :go_on(_) }
+spec fn is_going_on(step: Step, move: Move) -> Bool {
+  step is not :asking(_) and move is :go_on(_, _)
+}
 
 // A mistake is blamed on a habit that would give it, and is called a slip only if none would.
 spec fn is_blamed_fairly(entry: Entry) -> Bool {
@@ -267,28 +284,28 @@ fn Session.cause_of(self, answer: Answer) -> Habit? {
   likeliest_cause(answer, weigh_all(@answers))
 }
 
-fn Session.go_on(edit self, seed: Int) {
+fn Session.go_on(edit self, seed: Int, starts: Starts) {
   var rng = random.new(seed)
   match (@step, @practice) {
     (:asking(_), _) => {}
-    (:finished(_), _) => @start_round(edit rng)
-    (_, none) => @go_on_surveying(edit rng)
-    (:teaching(_), some(practice)) => @ask_practice(practice, edit rng)
-    (:reviewing(entry), some(practice)) => @go_on_practicing(practice, entry, edit rng)
+    (:finished(_), _) => @start_round(starts, edit rng)
+    (_, none) => @go_on_surveying(starts, edit rng)
+    (:teaching(_), some(practice)) => @ask_practice(practice, starts, edit rng)
+    (:reviewing(entry), some(practice)) => @go_on_practicing(practice, entry, starts, edit rng)
   }
 }
 
-fn Session.start_round(edit self, edit rng: Rng) {
+fn Session.start_round(edit self, starts: Starts, edit rng: Rng) {
   @answers = []
   @practice = none
-  @step = :asking(next_question([], :anywhere, edit rng))
+  @step = :asking(next_question([], starts, edit rng))
 }
 
-fn Session.go_on_surveying(edit self, edit rng: Rng) {
+fn Session.go_on_surveying(edit self, starts: Starts, edit rng: Rng) {
   require @practice is none
 
   match diagnose(@answers) {
-    none => @step = :asking(next_question(@answers, :anywhere, edit rng))
+    none => @step = :asking(next_question(@answers, starts, edit rng))
     some(:clear) => @finish(:clear)
     some(:no_pattern) => @finish(:no_pattern)
     some(:suspect(habit)) => {
@@ -298,7 +315,13 @@ fn Session.go_on_surveying(edit self, edit rng: Rng) {
   }
 }
 
-fn Session.go_on_practicing(edit self, practice: Practice, last: Entry, edit rng: Rng) {
+fn Session.go_on_practicing(
+  edit self,
+  practice: Practice,
+  last: Entry,
+  starts: Starts,
+  edit rng: Rng,
+) {
   require @practice == practice
 
   if practice.rung >= rungs(practice.habit) {
@@ -308,15 +331,17 @@ fn Session.go_on_practicing(edit self, practice: Practice, last: Entry, edit rng
   } else if last.cause == practice.habit {
     @step = :teaching(practice.habit)
   } else {
-    @ask_practice(practice, edit rng)
+    @ask_practice(practice, starts, edit rng)
   }
 }
 
-fn Session.ask_practice(edit self, practice: Practice, edit rng: Rng) {
+fn Session.ask_practice(edit self, practice: Practice, starts: Starts, edit rng: Rng) {
   require @practice == practice
   proved require practice.rung < rungs(practice.habit) and practice.misses < most_misses
 
-  @step = :asking(:predict(draw_rung(practice.habit, practice.rung, edit rng)))
+  now = practice.drawn_from(starts)
+  @step = :asking(:predict(draw_rung(now.habit, now.opening, now.rung, starts, edit rng)))
+  @practice = now
 }
 
 fn Session.finish(edit self, outcome: Outcome) {

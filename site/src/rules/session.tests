@@ -1,17 +1,19 @@
 import ./habits { all_habits }
-import ./notation { my90, mz90, x90, z90 }
+import ./notation { my90, mz90, x90, y90, z90 }
 import ./students { move_of }
 
 // Answers the question that's open, and goes on from its review.
-fn answer_as(edit session: Session, mind: Mind) {
-  for _ in 0..2 { session.play(move_of(mind, session.step, session.log.size)) }
+fn answer_as(edit session: Session, mind: Mind, starts: Starts = :anywhere) {
+  for _ in 0..2 {
+    session.play(move_of(mind, session.step, session.log.size, starts: starts))
+  }
 }
 
-fn taught(habit: Habit) -> Session {
+fn taught(habit: Habit, starts: Starts = :anywhere) -> Session {
   var session = Session()
-  while session.step is :asking(_) { answer_as(edit session, Mind.having(habit)) }
+  while session.step is :asking(_) { answer_as(edit session, Mind.having(habit), starts: starts) }
   expect session.step == :teaching(habit)
-  session.play(:go_on(0))
+  session.play(:go_on(0, starts))
   session
 }
 
@@ -21,14 +23,16 @@ fn length_asked(session: Session) -> Int? {
 
 test "a habit is taught, hidden in longer and longer sequences, and mended" {
   habit = all_habits[each(0..all_habits.size)]
-  var session = taught(habit), lengths = List<Int>()
+  starts = each(Starts.all)
+  var session = taught(habit, starts: starts), lengths = List<Int>()
   surveyed = session.answers.size
   while length_asked(session) is some(length) {
     lengths.push(length)
-    answer_as(edit session, Mind {})
+    answer_as(edit session, Mind {}, starts: starts)
   }
 
   expected: List<Int> = match habit {
+    :wrong_way(pulse) if pulse.axis == :z and starts == :ground => [2, 2, 3, 4]
     :left_hand => [1, 2, 3, 3, 4, 4]
     :reversed_order => [2, 3, 4, 5]
     else => [1, 2, 3, 4]
@@ -37,6 +41,20 @@ test "a habit is taught, hidden in longer and longer sequences, and mended" {
   expect lengths == expected
   expect session.step == :finished(:mended(habit))
   expect session.answers.size == surveyed and session.log.size == surveyed + expected.size
+  expect session.log.all(entry => entry.answer.start == :plus_z) == (starts == :ground)
+}
+
+test "a steady habit is named and mended, however the switch is flipped" (seed: u32, flips: u32) {
+  habit = all_habits[seed % 14]
+  var session = Session()
+  while session.outcomes.is_empty() {
+    mind = if session.practice is none { Mind.having(habit) } else { Mind {} }
+    starts = Starts.all[(flips >> session.log.size) & 1]
+    session.play(move_of(mind, session.step, Int(seed) + session.log.size, starts: starts))
+  }
+
+  expect session.outcomes == [:mended(habit)]
+  expect session.log.size == session.answers.size + if habit == :left_hand { 6 } else { 4 }
 }
 
 // The start and the pulses of each answer, in a round that ends with the habit mended.
@@ -66,7 +84,7 @@ test "from all six starts, a seed draws the questions that it drew before there 
 test "the next round doesn't hold a mended habit against the student" {
   var session = taught(:wrong_way(x90))
   while session.step is :asking(_) { answer_as(edit session, Mind {}) }
-  session.play(:go_on(0))
+  session.play(:go_on(0, :anywhere))
   while session.step is :asking(_) { answer_as(edit session, Mind {}) }
   expect session.outcomes == [:mended(:wrong_way(x90)), :clear]
 }
@@ -77,7 +95,7 @@ test "a relapse brings the lesson back, and the third ends the round" {
   for _ in 0..2 {
     answer_as(edit session, Mind.having(habit))
     expect session.step == :teaching(habit)
-    session.play(:go_on(0))
+    session.play(:go_on(0, :anywhere))
     expect length_asked(session) == 1
   }
 
@@ -118,15 +136,46 @@ test "a student who goes on stopping short and turning X +90° the wrong way men
   }
 }
 
+test "a Z pulse isn't mended because its lead-in goes the wrong way too, wherever the switch goes" {
+  mind = each(
+    Mind { flipped: [z90, x90] },
+    Mind { flipped: [z90, x90, y90] },
+    Mind { flipped: [z90, y90], swap: :xy, is_reversed: true },
+  )
+
+  lesson = taught(:wrong_way(z90), starts: :ground)
+  for flips in 0..64 {
+    var session = copy lesson
+    while session.outcomes.is_empty() {
+      starts = Starts.all[(flips >> (session.log.size - lesson.log.size)) & 1]
+      session.play(move_of(mind, session.step, flips + session.log.size, starts: starts))
+    }
+
+    expect session.outcomes == [:unmended(:wrong_way(z90))]
+    expect session.log[lesson.log.size].answer.is_right()
+  }
+}
+
+test "a first rung that's asked again has a lead-in just if the switch is on by then" {
+  var session = taught(:wrong_way(z90))
+  expect length_asked(session) == 1
+  for (starts, length) in [(Starts.ground, 2), (Starts.anywhere, 1)] {
+    session.play(:point(:plus_z))
+    session.play(:go_on(0, starts))
+    expect length_asked(session) == length
+  }
+}
+
 test "a wide habit isn't mended while any of its pulses still goes the wrong way" {
   (habit, count) = each((Habit.left_hand, 63), (Habit.minus_ignored, 7))
-  lesson = taught(habit)
+  starts = each(Starts.all)
+  lesson = taught(habit, starts: starts)
   partly_mended = all_minds.filter(mind => mind.has_only_part_of(habit))
   expect partly_mended.size == count
   for i, mind in partly_mended {
     var session = copy lesson
     while session.outcomes.is_empty() {
-      session.play(move_of(mind, session.step, 100 * i + session.log.size))
+      session.play(move_of(mind, session.step, 100 * i + session.log.size, starts: starts))
     }
 
     expect session.outcomes == [:unmended(habit)]
@@ -144,7 +193,7 @@ test "the one pulse that's left of a left hand is named alone in the next round"
 test "some other mistake repeats the rung without the lesson" {
   var session = taught(:wrong_way(x90))
   session.play(:point(:plus_x))
-  session.play(:go_on(0))
+  session.play(:go_on(0, :anywhere))
   expect length_asked(session) == 1 and session.practice?.misses == 1
 }
 
@@ -154,7 +203,7 @@ test "practice ends at the fourth right answer or the third miss, in whatever or
   for pattern in 0..64 {
     var session = copy lesson, right = 0, wrong = 0
     while right < 4 and wrong < 3 {
-      if session.step == :teaching(habit) { session.play(:go_on(pattern)) }
+      if session.step == :teaching(habit) { session.play(:go_on(pattern, :anywhere)) }
       expect session.step is :asking(_)
       is_right = ((pattern >> (right + wrong)) & 1) == 1
       answer_as(edit session, if is_right { Mind {} } else { Mind.having(habit) })
@@ -167,7 +216,7 @@ test "practice ends at the fourth right answer or the third miss, in whatever or
 
 test "a question can't be skipped, answered in the wrong form or answered twice" {
   var session = Session()
-  session.play(:go_on(0))
+  session.play(:go_on(0, :anywhere))
   session.play(:fire([x90]))
   expect session == Session()
   session.play(:point(:plus_y))
@@ -175,12 +224,12 @@ test "a question can't be skipped, answered in the wrong form or answered twice"
   expect session.log.map(entry => entry.answer.end) == [:plus_y]
 }
 
-test "whatever a student does, a round ends" (moves: List<Move>, end: Direction) {
+test "whatever a student does, a round ends" (moves: List<Move>, end: Direction, starts: Starts) {
   var session = Session()
   for move in moves { session.play(move) }
   for seed in 0..40 {
     if not session.outcomes.is_empty() { break }
-    for move in [Move.point(end), Move.fire([x90]), Move.go_on(seed)] { session.play(move) }
+    for move in [Move.point(end), Move.fire([x90]), Move.go_on(seed, starts)] { session.play(move) }
   }
 
   expect not session.outcomes.is_empty()
@@ -193,17 +242,19 @@ test "saved progress that's believed, whatever it says, can be played to a round
   last: Answer,
   habit: Habit,
   end: Direction,
+  opening: Starts,
+  starts: Starts,
 ) {
   :asking(question) = Session().step else panic("a session opens with a question")
   review = Step.reviewing(Entry { question, answer: last, cause: habit })
-  underway = Practice { habit, rung: 3 }
+  underway = Practice { habit, rung: 3, opening }
   (step, practice) =
     each<(Step, Practice?)>((review, underway), (review, none), (:teaching(habit), underway))
   entries = log.map(answer => Entry { question, answer, cause: none })
   var session = Session { step, answers, practice, log: entries, outcomes }
   for seed in 0..40 {
     if session.outcomes.size > outcomes.size { break }
-    for move in [Move.point(end), Move.fire([x90]), Move.go_on(seed)] { session.play(move) }
+    for move in [Move.point(end), Move.fire([x90]), Move.go_on(seed, starts)] { session.play(move) }
   }
 
   expect session.outcomes.size == outcomes.size + 1

@@ -1,6 +1,7 @@
 // Simulated students, for the tests of whole rounds.
 import ./bloch { Pulse, all_pulses }
 import ./habits { Answer, Mind }
+import ./probe { Starts }
 import ./session { Move, Step }
 import ./survey { Question }
 import ./target { Target }
@@ -18,10 +19,10 @@ pub fn answer_of(mind: Mind, question: Question) -> Answer {
   }
 }
 
-pub fn move_of(mind: Mind, step: Step, seed: Int) -> Move {
+pub fn move_of(mind: Mind, step: Step, seed: Int, starts: Starts = :anywhere) -> Move {
   match step {
     :asking(:predict(probe)) => :point(mind.predict(probe.start, probe.pulses))
     :asking(:steer(goal)) => :fire(route_of(mind, goal))
-    else => :go_on(seed)
+    else => :go_on(seed, starts)
   }
 }

@@ -56,7 +56,11 @@ pub view Ladder(practice: Practice) {
           aria-current={if rung == practice.rung { "step" } else { "false" }}
         >
           if rung < practice.rung { <Icon name={icons.check}/> }
-          if rung == 0 { "Alone" } else { "Hidden in {rung_length(practice.habit, rung)}" }
+          if rung == 0 {
+            "Alone"
+          } else {
+            "Hidden in {rung_length(practice.habit, practice.opening, rung)}"
+          }
         </li>
       }
     </ol>

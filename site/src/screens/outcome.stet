@@ -40,7 +40,7 @@ fn summary(outcome: Outcome, answers: [Answer]) -> Text {
     }
     :mended(habit) => {
       "The habit was {habit_name(habit)}. You now get it right alone, and hidden in "
-        + "{rung_length(habit, rungs(habit) - 1)} pulses. A new round will look for any other."
+        + "{rung_length(habit, :anywhere, rungs(habit) - 1)} pulses. A new round will look for any other."
     }
     :unmended(habit) => {
       "The suspect was {habit_name(habit)}, and practice stops after {most_misses} misses. "
