@@ -33,7 +33,7 @@
 /* On a phone the sphere comes between the question and its answer. With room, it's beside both. */
 .bench {
   display: grid;
-  grid-template: "prompt" "stage" "details" "board" / minmax(0, 36rem);
+  grid-template: "prompt" "stage" "details" "starts" "board" / minmax(0, 36rem);
   justify-content: center;
   align-items: start;
   gap: 1rem 2.5rem;
@@ -43,6 +43,7 @@
     grid-template:
       "stage prompt" auto
       "stage details" 1fr
+      "stage starts" auto
       "stage board" auto
       / min(50%, max(24rem, 100dvh - 10rem)) minmax(0, 38rem);
   }
@@ -53,6 +54,9 @@
 .details { grid-area: details; display: grid; grid-template-columns: minmax(0, 1fr); gap: 1rem }
 .details .row button { min-height: 2.75rem }
 .prompt p, .details p { margin: 0 }
+
+/* The switch comes after the answer's controls, so it takes no room from the question. */
+.starts { grid-area: starts; justify-self: start; display: flex; align-items: center; min-height: 2.75rem; margin-block: -.5rem }
 
 /* A question's pulses are as large as will fit on one line. */
 .prompt .circuit { font-size: clamp(.85rem, 4.2cqw, 1.4rem) }

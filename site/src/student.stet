@@ -2,12 +2,20 @@
 // rules.
 import storage
 import ./rules/bloch { Pulse }
+import ./rules/probe { Starts }
 import ./rules/session { Move, Session }
 
 live saved = storage.slot("where-the-qubit-points", Session(), on.outside_change: leave_step())
 
 pub live progress = @saved.value
 pub live is_unreadable = @saved.is_unreadable
+
+// The switch is kept apart from the progress, so that neither a flip nor erasing touches the other.
+live saved_starts = storage.slot("where-the-qubit-points-starts", Starts.anywhere)
+
+pub live starts = @saved_starts.value
+
+pub fn start_from(wanted: Starts) { @saved_starts.set(wanted) }
 
 // The pulses that have been lined up for a goal, and not yet fired.
 pub var chosen = List<Pulse>()
@@ -48,4 +56,4 @@ fn leave_step() {
   @example_number = 0
 }
 
-pub fn go_on() { play(:go_on(Random.below(Int.max_value()), :anywhere)) }
+pub fn go_on() { play(:go_on(Random.below(Int.max_value()), @starts)) }

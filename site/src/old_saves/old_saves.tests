@@ -20,11 +20,16 @@ const surveying: [u8] = embed "surveying.json"
 // Two right answers and one miss in practice of X −90°, and an open question.
 const one_miss: [u8] = embed "one_miss.json"
 
+// Three right answers, and Y −90° then X +90° open from +x.
+const from_plus_x: [u8] = embed "from_plus_x.json"
+
+const switch = "Start from |0⟩"
+
 fn load(saved: [u8]) -> BrowserTab {
   tab = open_tab("/")
   tab.store(:local, "where-the-qubit-points", saved.utf8_lossy())
   tab.reload()
-  expect tab.count(css(".alert")) == 0
+  expect tab.count(css(".alert")) == 0 and not tab.is_checked(switch)
   tab
 }
 
@@ -119,4 +124,31 @@ test "practice from before the switch shows the same question and logbook" {
     "14 Predict +y X −90° Y −90° +x +x Right Watch",
     "15 Predict −y Z 180° X −90° Y 180° +z −z {mistake}",
   ]
+}
+
+test "that practice is mended from +z once the switch is on" {
+  tab = load(one_miss)
+  tab.click(switch)
+  keep_answering(tab, most: 1)
+  expect asked(tab).0 == "+z" and tab.is_visible("Misses: 1 of 3")
+  keep_answering(tab, most: 1)
+  expect heading(tab) == "That one’s mended"
+  expect tab.has_text(css(".summary"), "X\u{a0}−90° turned the wrong way")
+}
+
+test "an open question keeps its start when the switch is turned on, and the next starts at +z" {
+  tab = load(from_plus_x)
+  gauges = tab.texts(css(".gauge"))
+  for _ in 0..3 {
+    tab.click(switch)
+    expect asked(tab) == ("+x", ["Y −90°", "X +90°"]) and tab.is_visible("Round 1 · Question 4")
+    expect tab.texts(css(".gauge")) == gauges
+  }
+
+  tab.click("−y")
+  tab.click("Logbook")
+  expect tab.texts(css("tbody tr"))[0] == "4 Predict +x Y −90° X +90° −y −y Right Watch"
+  tab.click("Drill")
+  tab.click("Next")
+  expect tab.is_visible("Round 1 · Question 5") and asked(tab).0 == "+z"
 }

@@ -45,6 +45,15 @@ pub view Drill(on.explore) {
       }
       if student.progress.practice is some(practice) { <Ladder practice={practice}/> }
     </div>
+    <label class="starts">
+      <input
+        type="checkbox"
+        role="switch"
+        checked={student.starts == :ground}
+        on.change={student.start_from(if checked { :ground } else { :anywhere })}
+      />
+      "Start from |0⟩"
+    </label>
     <Board answers={student.progress.answers} mended={@mended}/>
   </div>
 }
