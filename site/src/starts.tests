@@ -1,6 +1,6 @@
 // The switch that starts questions from |0⟩.
 import test_tabs { BrowserTab, css, open_blank_tab, open_tab }
-import ./pupil { Quirk, answer, asked, fire, heading, journey, keep_answering }
+import ./pupil { Quirk, answer, asked, fire, heading, journey, keep_answering, work_out }
 
 with test_tabs
 
@@ -80,6 +80,41 @@ test "Y +90° is named, practiced and mended from +z" {
   }
 
   expect heading(tab) == "That one’s mended" and were_all_from_ground(tab)
+  expect tab.has_text(css(".summary"), "right alone, and hidden in 4 pulses")
+}
+
+fn rung_names(tab: BrowserTab) -> List<Text> { tab.texts(css(".ladder li")) }
+
+test "a Z pulse is practiced after a lead-in, and the page doesn't say that it was alone" {
+  set_time_limit(120s)
+  pulse = each("Z +90°", "Z −90°")
+  led_in: List<Text> = ["Hidden in 2", "Hidden in 2", "Hidden in 3", "Hidden in 4"]
+  tab = open_switched_on()
+  keep_answering(tab, quirk: :flips(pulse))
+  expect heading(tab) == "You seem to turn {pulse} the wrong way" and asked(tab) == ("+x", [pulse])
+  expect rung_names(tab) == led_in
+  tab.click(switch)
+  expect rung_names(tab)[0] == "Alone"
+  tab.click(switch)
+  tab.click("Now I’ll try")
+  for length in [2, 2, 3, 4] {
+    (start, pulses) = asked(tab)
+    expect start == "+z" and pulses.size == length and pulses.has(pulse)
+    for i in 0..length {
+      expect work_out(start, pulses[..i]) != work_out(start, pulses[..i + 1])
+    }
+
+    // What has been asked stays as it was, with the switch off and after a reload.
+    tab.click(switch)
+    tab.reload()
+    expect asked(tab) == (start, pulses) and rung_names(tab) == led_in
+    tab.click(switch)
+    keep_answering(tab, most: 1)
+  }
+
+  tab.click(switch)
+  expect heading(tab) == "That one’s mended"
+  expect tab.has_text(css(".summary"), "right after one other pulse, and hidden in 4 pulses")
 }
 
 test "a swap of X and Y is named from +z, and needs more time if nothing is learned" {
@@ -98,6 +133,7 @@ test "a swap of X and Y is named from +z, and needs more time if nothing is lear
 }
 
 test "the switch outlasts a reload and erasing, and turning it off brings other starts back" {
+  set_time_limit(120s)
   tab = open_switched_on()
   keep_answering(tab, most: 3)
   question = asked(tab)

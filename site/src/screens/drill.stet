@@ -40,10 +40,15 @@ pub view Drill(on.explore) {
         :finished(outcome) => <Summary
           outcome={outcome}
           answers={student.progress.answers}
+          practice={student.progress.practice}
           on.explore={on.explore()}
         />
       }
-      if student.progress.practice is some(practice) { <Ladder practice={practice}/> }
+      if student.progress.practice is some(practice) {
+        // Under a lesson, the ladder tells of the question that will be drawn next.
+        shown = if @step is :teaching(_) { practice.drawn_from(student.starts) } else { practice }
+        <Ladder practice={shown}/>
+      }
     </div>
     <label class="starts">
       <input

@@ -6,7 +6,7 @@ import ../rules/bloch { run }
 import ../rules/diagnosis { seems_left_handed }
 import ../rules/habits { Mind }
 import ../rules/ladder { rung_length, rungs }
-import ../rules/probe { Probe }
+import ../rules/probe { Probe, needs_lead_in }
 import ../rules/session { Practice, most_misses }
 import ../student
 import ../words { accusation, advice }
@@ -56,7 +56,7 @@ pub view Ladder(practice: Practice) {
           aria-current={if rung == practice.rung { "step" } else { "false" }}
         >
           if rung < practice.rung { <Icon name={icons.check}/> }
-          if rung == 0 {
+          if rung == 0 and not needs_lead_in(practice.habit, practice.opening) {
             "Alone"
           } else {
             "Hidden in {rung_length(practice.habit, practice.opening, rung)}"

@@ -2,7 +2,8 @@
 import ../rules/diagnosis { diagnose }
 import ../rules/habits { Answer }
 import ../rules/ladder { rung_length, rungs }
-import ../rules/session { Outcome, most_misses }
+import ../rules/probe { needs_lead_in }
+import ../rules/session { Outcome, Practice, most_misses }
 import ../words { habit_name }
 import ./question { GoOn }
 
@@ -17,15 +18,15 @@ pub view OutcomePrompt(outcome: Outcome) {
   </h2>
 }
 
-pub view Summary(outcome: Outcome, answers: List<Answer>, on.explore) {
-  <p class="summary">{summary(outcome, answers)}</p>
+pub view Summary(outcome: Outcome, answers: List<Answer>, practice: Practice?, on.explore) {
+  <p class="summary">{summary(outcome, answers, practice)}</p>
   <div class="row">
     <GoOn label="Start a new round"/>
     <button on.click={on.explore()}>"Open the playground"</button>
   </div>
 }
 
-fn summary(outcome: Outcome, answers: [Answer]) -> Text {
+fn summary(outcome: Outcome, answers: [Answer], practice: Practice?) -> Text {
   score = "You got {answers.count(answer => answer.is_right())} of {answers.size} right"
   match outcome {
     // A saved verdict is believed, but its answers may say nothing of the habits added since.
@@ -39,8 +40,11 @@ fn summary(outcome: Outcome, answers: [Answer]) -> Text {
         + "It may help to watch single pulses in the playground first."
     }
     :mended(habit) => {
-      "The habit was {habit_name(habit)}. You now get it right alone, and hidden in "
-        + "{rung_length(habit, :anywhere, rungs(habit) - 1)} pulses. A new round will look for any other."
+      opening = practice?.opening else panic("a habit is only mended in practice")
+      first = if needs_lead_in(habit, opening) { "after one other pulse" } else { "alone" }
+      longest = rung_length(habit, opening, rungs(habit) - 1)
+      "The habit was {habit_name(habit)}. You now get it right {first}, and hidden in "
+        + "{longest} pulses. A new round will look for any other."
     }
     :unmended(habit) => {
       "The suspect was {habit_name(habit)}, and practice stops after {most_misses} misses. "
