@@ -108,7 +108,7 @@ pub fn draw_rung(
   starts: Starts,
   edit rng: Rng,
 ) -> Probe {
-  require rung > 0 or opening == starts
+  proved require rung > 0 or opening == starts
 
   claim if starts == :ground { result.start == :plus_z }
   claim result.aim == habit and result.pulses.size == rung_length(habit, opening, rung)

@@ -83,7 +83,7 @@ pub fn needs_lead_in(aim: Habit, starts: Starts) -> Bool {
 
 // Draws sequences until one is fair. `padding` is how many other pulses hide the ones under test.
 pub fn Probe.draw(aim: Habit, padding: Size, starts: Starts, edit rng: Rng) -> Probe {
-  require padding > 0 or not needs_lead_in(aim, starts)
+  proved require padding > 0 or not needs_lead_in(aim, starts)
 
   claim result.aim == aim
   claim result.pulses.size == fewest_pulses(aim) + padding

@@ -239,6 +239,12 @@ pub fn Session.play(edit self, move: Move) {
     question.start() == :plus_z
   }
 
+  // A ladder's opening is set when its first rung is drawn, and at no other time.
+  claim if old @practice is some(before) and @practice is some(now) {
+    is_opened = before.rung == 0 and old @step is not :asking(_) and @step is :asking(_)
+    now.opening == if is_opened and move is :go_on(_, starts) { starts } else { before.opening }
+  }
+
   match (@step, move) {
     (:asking(:predict(asked)), :point(end)) => @record(:predict(asked), asked.answer(end))
     (:asking(:steer(target)), :fire(pulses)) => @record(:steer(target), target.answer(pulses))

@@ -43,6 +43,10 @@ pub fn next_question(answers: [Answer], starts: Starts, edit rng: Rng) -> Questi
   longest = if starts == :ground { longest_from_ground } else { length }
   var drawn = List<Probe>()
   for size in length..=longest {
+    invariant if starts == :ground {
+      every one in drawn { one.start == :plus_z }
+    }
+
     padding = size - probe.fewest_pulses(aim.habit)
     drawn += List.filled_by(
       probes_to_compare,
