@@ -24,8 +24,11 @@ fn expect_fit(tab: BrowserTab) {
 
 test "every step of a round fits a small phone" {
   set_time_limit(120s)
-  quirk = each(Quirk.reads_backward, Quirk.left_hand)
+  (quirk, is_from_ground) =
+    each((Quirk.reads_backward, false), (Quirk.left_hand, false), (Quirk.flips("Z −90°"), true))
+
   tab = open_tab("/")
+  if is_from_ground { tab.click("Start from |0⟩") }
   tab.resize(340, 640)
   tab.set_frame_rate(4)
   while not tab.is_visible("Start a new round") {

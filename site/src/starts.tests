@@ -88,7 +88,7 @@ fn rung_names(tab: BrowserTab) -> List<Text> { tab.texts(css(".ladder li")) }
 test "a Z pulse is practiced after a lead-in, and the page doesn't say that it was alone" {
   set_time_limit(120s)
   pulse = each("Z +90°", "Z −90°")
-  led_in: List<Text> = ["Hidden in 2", "Hidden in 2", "Hidden in 3", "Hidden in 4"]
+  led_in: List<Text> = ["Lead-in", "Hidden in 2", "Hidden in 3", "Hidden in 4"]
   tab = open_switched_on()
   keep_answering(tab, quirk: :flips(pulse))
   expect heading(tab) == "You seem to turn {pulse} the wrong way" and asked(tab) == ("+x", [pulse])

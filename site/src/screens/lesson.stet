@@ -56,8 +56,8 @@ pub view Ladder(practice: Practice) {
           aria-current={if rung == practice.rung { "step" } else { "false" }}
         >
           if rung < practice.rung { <Icon name={icons.check}/> }
-          if rung == 0 and not needs_lead_in(practice.habit, practice.opening) {
-            "Alone"
+          if rung == 0 {
+            if needs_lead_in(practice.habit, practice.opening) { "Lead-in" } else { "Alone" }
           } else {
             "Hidden in {rung_length(practice.habit, practice.opening, rung)}"
           }
