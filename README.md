@@ -44,7 +44,7 @@ To look round the sphere, drag it, or tab to it and use the arrow keys. Move the
 **Lessons and practice**
 
 - A lesson animates one pulse alone, or for reversed order a pair. For left hand, minus ignored, always flips and stops short, any three examples in a row have all three axes, and so do the questions of practice between them.
-- Practice takes four right answers, of 1 to 4 pulses, or 2 to 5 for reversed order. Left hand takes six, of 1, 2, 3, 3, 4 and 4 pulses. A student with just that habit would get every question wrong.
+- Practice takes four right answers, of 1 to 4 pulses, or 2 to 5 for reversed order. Left hand takes six, of 1, 2, 3, 3, 4 and 4 pulses. A Z pulse from +z differs, as below. A student with just that habit would get every question wrong.
 - The same mistake brings the lesson back, and three misses end the round.
 - No habit is called mended for a student who still answers as a mix with that habit would. Nor is left hand or minus ignored, if the student's only fault is that some of its pulses still go the wrong way.
 
@@ -53,7 +53,7 @@ To look round the sphere, drag it, or tab to it and use the arrow keys. Move the
 - While the switch is on, predictions, steering and practice all start at +z, and a goal is still a quarter turn away. Lessons keep their examples, and the playground is unchanged. While it's off, as it is at first, questions start from all six directions.
 - It can be flipped at any step, and takes effect from the next question that's drawn. A flip never changes the open question, the logbook, a gauge, or the right answers and misses of practice. Answers from before and after count together.
 - The browser remembers it across reloads and rounds, and erasing progress leaves it as it was.
-- The rules above hold either way. Each of the fourteen habits alone is still named in the first round, and practice takes as many right answers.
+- Each of the fourteen habits alone is still named in the first round, and practice takes as many right answers. Where the short questions from +z are used up, or can't tell two explanations apart, the round asks one of up to four pulses.
 - A Z pulse can't turn an arrow at +z. So from there, practice of Z +90° or Z −90° opens with a **lead-in,** a quarter turn before the pulse, and has 2, 2, 3 and 4 pulses. A second habit can cancel the first in such a pair. So the later questions are chosen to stop whoever it let through, even if the switch has been turned off by then.
 - From +z, practice of always flips opens with Z 180°, the only half turn that shows it there.
 
@@ -61,6 +61,7 @@ To look round the sphere, drag it, or tab to it and use the arrow keys. Move the
 
 - A lab that uses the other sign would see its own convention named as the left hand.
 - Rounds are short, at the price of an occasional wrong verdict. Someone who clicks at random is told of a habit in at most one round in ten. Very rarely, many habits at once cancel in every answer and are cleared.
+- From +z there are few questions to choose from. The first rung or two of practice may have only one, which is asked again after a miss.
 - A reload drops pulses that are lined up but not fired, and the playground's, which "Watch" also replaces. A browser that's killed can lose the last minute of answers. Storage fills at about 19,000 answers, and the page then says that it can't save.
 - Saved progress that contradicts itself is refused, and a saved verdict is believed. So progress from the page that knew ten habits keeps every entry and outcome, and a round that's underway plays to an end.
 
@@ -91,6 +92,7 @@ These are proved for every input. The files are in site/src/rules, apart from th
 **The round** (session.stet, ladder.stet)
 
 - An answer is logged with the start, the pulses and the end that the student was shown or gave. Outside practice that same answer is weighed, and each round starts with none. No move changes an earlier entry or outcome, and a move that doesn't fit the step changes nothing.
+- Every question that's drawn for "Start from |0⟩" starts at +z, whether it's a prediction, steering or practice. Only a first rung that's drawn that way has a lead-in. The other rules here are proved for both kinds of start, and for any changes between them.
 - A mistake is blamed only on a habit that would give it, and is called a slip only if no single habit would.
 - A lesson, "No bad habits found" and "No clear pattern" each follow the verdict on this round's answers, which are the last ones logged before practice.
 - The habit that's named is the one that's taught, practiced, and called mended or not. Each practice question is aimed at it, and has the number of pulses that the rules above give. The same mistake brings the lesson back, unless it's the third miss.
@@ -111,11 +113,12 @@ These are proved for every input. The files are in site/src/rules, apart from th
 
 ## What's only tested
 
-- That a fair question is always found, and that a whole round comes to an end, even from saved answers that were made up.
+- That a fair question is always found, from +z too, and that a whole round comes to an end, even from saved answers that were made up.
 - That the 1,536 mixes are all listed, once each.
-- That habits are found. Each of the fourteen alone is named within 12 answers, on ten seeds. Simulated students with each of the 1,535 mixes are told of a whole mistake that they have, on one seed each. A student with none is cleared within 12 answers, on 30 seeds, and is still cleared after one slip. Someone who clicks at random is now and then suspected, in at most 10 of the test's 100 rounds.
-- That a lesson's examples, and the questions of practice, reach all three axes. Each question is checked for its axis as it's drawn.
-- That progress from the page with ten habits loads and plays on. Four such saves are in site/src/old_saves.
+- That habits are found. Each of the fourteen alone is named within 12 answers, on ten seeds. Simulated students with each of the 1,535 mixes are told of a whole mistake that they have, on one seed each. A student with none is cleared within 12 answers, on 30 seeds, and is still cleared after one slip. Someone who clicks at random is now and then suspected, in at most 10 of the test's 100 rounds. All of these are run with the switch off and with it on. A steady habit is also named and mended while the switch is flipped at random.
+- That the switch is remembered, that it reaches the next question, and that a flip changes nothing of the progress, which is saved under another key. That with it off all six starts come up, and two rounds ask just what they asked before there was a switch.
+- That a lesson's examples, and the questions of practice, reach all three axes. Each question is checked for its axis as it's drawn, apart from the first of always flips from +z, whose other three have an axis each.
+- That progress from the page with ten habits, and from the one with no switch, loads and plays on. Six such saves are in site/src/old_saves.
 - That a round gives up at the fifth answer that can't be explained, and which of several possible habits a mistake in the survey is blamed on.
 - That the kets are right, against the gates acting on two complex amplitudes.
 - All that the page shows, and all else that it does. The page tests use a pupil that reads the screen and shares no code with the rules. They read back the arrows, trails, dials, gauges and logbook, and try reloads, two tabs, damaged or full storage, the keyboard, held keys, double clicks and a small phone.
@@ -128,6 +131,6 @@ These are proved for every input. The files are in site/src/rules, apart from th
 | drawing/ | the camera, the paths and the timing, also with no vars or views |
 | parts/ | the sphere, its tile, the dials and the pulses' buttons |
 | screens/ | the drill, the playground, the logbook and the help |
-| student.stet | the saved session |
+| student.stet | the saved session, and the switch |
 
 The page uses Stet's look, icons, tabs, dialog, shortcuts, tooltips, extra/data_table and extra/gestures. It leaves extra/zoomable, which pans a flat picture where the sphere needs a camera to turn. It leaves toasts, since what's said about an answer has to stay until it's read.
