@@ -33,7 +33,7 @@ To look round the sphere, drag it, or tab to it and use the arrow keys. Move the
 **Finding them**
 
 - Answers are weighed against all 1,536 mixes that have at most one swap, and at most one of always flips and stops short.
-- With no answers the other way, three telling ones name a habit, and two rule it out. "No bad habits found" needs all fourteen ruled out. A round gives up after five answers that its best explanation can't account for, or 24 in all.
+- It takes at least three wrong answers to name a habit, and at least two answers to rule it out. It takes more while another mix fits them too. "No bad habits found" needs all fourteen ruled out. A round gives up after five answers that its best explanation can't account for, or 24 in all.
 - The whole mistake is named. A pulse, or minus ignored, isn't named until the answers also tell it from each wider habit that covers it. Till then its gauge stops at "Possible", and it says "Mended" if the wider habit is. Nobody whose only fault is some wrong quarter turns is told of a habit that covers a pulse they turn correctly.
 - A single pulse may be named on the whole round's evidence, even if another habit cancelled it in each answer where it turned the arrow. If it's level with stops short, that's named first.
 - If a habit of turning direction has pulses in an answer, and they only meet arrows along their own axes, that answer is left out when that habit is weighed. It still counts for the others.
@@ -67,7 +67,7 @@ To look round the sphere, drag it, or tab to it and use the arrow keys. Move the
 
 ## The rules, and what's proved
 
-These are proved for every input. The files are in site/src/rules, apart from the page's.
+These are proved for every input, with "Start from |0⟩" on, off or flipped along the way. A mix is a set of habits that one student has at once. The files are in site/src/rules, apart from the page's.
 
 **Pulses and habits** (bloch.stet, habits.stet)
 
@@ -77,39 +77,44 @@ These are proved for every input. The files are in site/src/rules, apart from th
 **Questions** (probe.stet, target.stet, examples.stet)
 
 - **Any pulses that reach the goal are accepted,** however many there are, and no others. A prediction is right just when it's where the arrow ends.
-- **In a question that tests turning direction, no pulse meets an arrow along its own axis,** and a pulse under test is there. That covers left hand and minus ignored. Whichever habit a prediction is aimed at, a student with just that habit would get it wrong. Each question is checked as it's made, and it's proved that the check passes just the fair ones. A question about order, axes or half turns may have a pulse on its own axis on purpose.
+- **In a question that tests turning direction, no pulse meets an arrow along its own axis,** and a pulse under test is always among them. That covers left hand and minus ignored. A question about order, axes or half turns may put a pulse on its own axis on purpose, and a student who's steering may too.
+- Each prediction tests one habit, and a student with just that habit would get it wrong.
+- Each question is checked against those two rules as it's made. It's proved that the check passes just the ones that keep them.
 - A lesson's example is one pulse, or a pair for reversed order. For a wrong way, it's that pulse.
 
 **Verdicts** (diagnosis.stet)
 
-- A habit is named just when a gauge reaches "Suspected", and it's the one with the most evidence of being a whole mistake. That takes at least three wrong answers in the round, though they needn't all be that habit's doing.
-- "No bad habits found" comes just when every gauge says "Ruled out" and, for each of the fourteen habits, the student got two answers right that it would have got wrong. One gauge says "Ruled out" only after two answers that a student with just that habit wouldn't give.
-- An answer in which a pulse only meets its own axis doesn't move that pulse's gauge either way, is never blamed on its turning direction, and isn't one of the two that clear it. If the same pulse also turns the arrow somewhere in that answer, the whole answer counts. The same holds for left hand and minus ignored, where all their pulses in an answer only meet their own axes.
-- If one habit explains every answer, the verdict neither clears the student nor names another. So a steady left hand is never told of one pulse, or of minus ignored.
-- If some wrong quarter turns alone explain every answer, no habit is named that covers any other pulse.
-- There's always a verdict on 24 answers, and "No clear pattern" takes at least five.
+A verdict is how a round's questions end: a habit is named, "No bad habits found" or "No clear pattern". It's proved to follow the drill's own scoring of the answers. That the scoring finds a student's habit, or clears a faultless student, is only tested.
+
+- A habit is named just when a gauge reaches "Suspected", and it's the one that scores highest. That takes at least three wrong answers in the round, though they needn't all be that habit's doing.
+- "No bad habits found" comes just when every gauge says "Ruled out" and, for each of the fourteen habits, the student got two answers right that it would have got wrong.
+- A gauge says "Ruled out" only after two answers that a student with just that habit wouldn't give.
+- If a pulse only meets arrows along its own axis in an answer, that answer doesn't move the pulse's gauge, isn't blamed on its turning direction, and doesn't help to rule it out. If the pulse also turns the arrow somewhere in that answer, the whole answer counts. The same goes for the pulses of left hand, and of minus ignored.
+- If a student answers steadily with just one habit, the verdict neither clears them nor names another. The words after a wrong answer may still blame another habit that gives it too, such as X +90° for a left hand.
+- If a student's only fault is that some quarter turns always go the wrong way, the verdict never covers a pulse that they turn correctly.
+- There's always a verdict by the 24th answer, and "No clear pattern" takes at least five.
 
 **The round** (session.stet, ladder.stet)
 
-- An answer is logged with the start, the pulses and the end that the student was shown or gave. Outside practice that same answer is weighed, and each round starts with none. No move changes an earlier entry or outcome, and a move that doesn't fit the step changes nothing.
-- Every question that's drawn for "Start from |0⟩" starts at +z, whether it's a prediction, steering or practice. Only a first rung that's drawn that way has a lead-in. The other rules here are proved for both kinds of start, and for any changes between them.
+- An answer is logged with the start, the pulses and the end that the student was shown or gave. Outside practice, that same answer counts toward the verdict, and each round starts with none.
+- Playing on never changes an earlier entry or outcome in the logbook. A move that doesn't fit, such as a second answer to one question, changes nothing.
+- A question that's drawn with "Start from |0⟩" on starts at +z, whether it's a prediction, steering or practice. That the switch on the page sets this, and changes nothing else, is only tested.
 - A mistake is blamed only on a habit that would give it, and is called a slip only if no single habit would.
 - A lesson, "No bad habits found" and "No clear pattern" each follow the verdict on this round's answers, which are the last ones logged before practice.
-- The habit that's named is the one that's taught, practiced, and called mended or not. Each practice question is aimed at it, and has the number of pulses that the rules above give. The same mistake brings the lesson back, unless it's the third miss.
+- The habit that's named is the one that's taught, practiced, and called mended or not. Each practice question tests it, and has the number of pulses that the rules above give, lead-in included. The same mistake brings the lesson back, unless it's the third miss.
 - "Mended" takes exactly four right answers in practice, or six for left hand, and the third miss ends the round.
-- A student who answers as any of the 1,536 mixes would is never told that a habit of that mix is mended, even where two habits cancel.
-- Left hand or minus ignored is never called mended for a student whose only fault is that one or more of its pulses still go the wrong way.
+- If a student gives every answer in practice as one of the 1,536 mixes would, no habit of that mix is called mended, even where two habits cancel. Nor is left hand or minus ignored, if their only fault is that some of its pulses still go the wrong way. **That needs every answer:** a student with two habits can pass by one lucky guess, or by recalling the answer to a question that's asked again.
 
 **The page** (site/src/drawing/staging.stet, site/src/app.stet)
 
 - While a question is open, the sphere is given its start and no pulses to play, and a prediction has no tag but the start. A review gives it the answer's own pulses, and the orange arrow gets those of the habit that's blamed or taught.
-- No handler calls `student.erase` without a yes in a dialog. This rests on Stet's experimental model of pages.
+- "Erase my progress" erases nothing without a yes in a dialog. This rests on Stet's experimental model of pages.
 
 ## Where the proofs stop
 
 - They cover calls that return. None says that a move can't panic, or that the search for a fair question ends.
 - They start at `Session.play`, and end at the values that the views are given. Turning a click into a move, and a step into words and pictures, is only tested.
-- Saved progress is checked at run time, as it's read. It's refused if a question is unfair, or if the step, the habit and the counts of practice don't agree. Its answers and its verdict are believed, so progress that was edited by hand, or saved under an older diagnosis, may have a lesson or an outcome that today's verdict wouldn't give. Questions of practice that an older page drew still count, though they weren't chosen to stop the mixes that misread half turns.
+- Saved progress is checked at run time, as it's read. It's refused if a question is unfair, or if the step, the habit and the counts of practice don't agree. Its answers and its verdict are believed, so progress that was edited by hand, or saved under an older diagnosis, may have a lesson or an outcome that today's verdict wouldn't give. Practice that the page with ten habits began still counts, and may rarely call a habit mended for a student who hasn't changed and also misreads half turns.
 
 ## What's only tested
 
