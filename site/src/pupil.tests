@@ -10,6 +10,8 @@ pub type Quirk =
   | reads_backward
   | always_flips
   | stops_short
+  // This pupil has the quirk about one axis, and reads the other two axes' pulses correctly.
+  | only_about(Text, Quirk)
 
 // Where each +90° pulse sends the four directions that it moves.
 fn cycle(axis: Str) -> List<Text> {
@@ -21,6 +23,10 @@ fn cycle(axis: Str) -> List<Text> {
 }
 
 fn turn(arrow: Str, pulse: Str, quirk: Quirk) -> Text {
+  if quirk is :only_about(letter, inner) {
+    return turn(arrow, pulse, if pulse.starts_with(letter) { inner } else { :no_quirk })
+  }
+
   var axis: Text = pulse[..1]
   var steps = if pulse.ends_with("+90°") { 1 } else if pulse.ends_with("180°") { 2 } else { 3 }
   if steps == 3 and quirk == :ignores_minus { steps = 1 }

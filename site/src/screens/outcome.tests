@@ -1,5 +1,5 @@
 import test_tabs { css, open_tab }
-import ../pupil { fire, heading, journey, keep_answering }
+import ../pupil { Quirk, fire, heading, journey, keep_answering, work_out }
 
 with test_tabs
 
@@ -18,6 +18,25 @@ test "one slip is counted, and doesn't stop a student from being cleared" {
   expect tab.has_text(css(".summary"), "every habit that this drill looks for.")
   tab.click("Start a new round")
   expect tab.is_visible("Round 2 · Question 1")
+}
+
+expect work_out("+z", ["Z 180°"], quirk: :only_about("Z", :always_flips)) == "−z"
+expect work_out("+z", ["Y 180°"], quirk: :only_about("Y", :stops_short)) == "+x"
+
+test "a student who misreads one half turn isn't cleared, and its gauge isn't ruled out" {
+  (quirk, gauge) = each(
+    (Quirk.only_about("Z", :always_flips), "Always flips"),
+    (Quirk.only_about("Y", :stops_short), "Stops short"),
+  )
+
+  tab = open_tab("/")
+  if each(false, true) { tab.click("Start from |0⟩") }
+  while tab.count(css(".go-on")) == 0 {
+    keep_answering(tab, quirk: quirk, most: 1)
+    expect not tab.texts(css(".gauge")).has("{gauge} Ruled out")
+  }
+
+  expect heading(tab) != "No bad habits found"
 }
 
 test "a student who learns the lesson is told that the habit is mended" {
