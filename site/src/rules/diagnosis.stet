@@ -1,7 +1,7 @@
 // Finds the simplest story that fits a student's answers. A story is a mix of habits. It pays for
 // each habit that it assumes, and pays more for each answer that it has to call a slip.
-import ./bloch { Pulse, run }
-import ./habits { Answer, Habit, Mind, all_habits, all_minds, only_meets_own_axis }
+import ./bloch { Axis, Pulse, run }
+import ./habits { Answer, Habit, Mind, all_habits, all_minds, misread_about, only_meets_own_axis }
 
 const habit_cost = 2
 const slip_cost = 3
@@ -194,6 +194,28 @@ pub proof fn ruling_out_takes_two(item: Evidence, answers: [Answer]) {
   prove is_weighed(item, answers)
   prove all_minds.has(Mind.having(item.habit))
   prove item.innocent.cost >= 0
+}
+
+// A habit of half turns is ruled out only once, for each axis, the student has got right an answer
+// that the habit about just that axis would get wrong.
+pub proof fn ruling_out_takes_every_axis(item: Evidence, answers: [Answer], axis: Axis) {
+  require weigh_all(answers).has(item) and item.habit is :always_flips | :stops_short
+  claim if item.standing() == :ruled_out {
+    any answer in answers {
+      answer.is_right()
+        and answer.end != misread_about(axis, item.habit, answer.start, answer.pulses)
+    }
+  }
+}
+
+// A student who steadily misreads the half turn about one axis, and nothing else, is never cleared.
+pub proof fn one_misread_half_turn_is_not_cleared(habit: Habit, axis: Axis, answers: [Answer]) {
+  require habit is :always_flips | :stops_short
+  require every answer in answers {
+    answer.end == misread_about(axis, habit, answer.start, answer.pulses)
+  }
+
+  claim diagnose(answers) != :clear
 }
 
 pub type Verdict = suspect(Habit) | clear | no_pattern

@@ -240,6 +240,20 @@ pub fn Mind.predict(self, start: Direction, pulses: [Pulse]) -> Direction {
   arrow
 }
 
+// Where the arrow ends for a student who has a habit of half turns about one axis, and no other
+// fault. That isn't any mix.
+pub spec fn misread_about(
+  axis: Axis,
+  habit: Habit,
+  start: Direction,
+  pulses: [Pulse],
+) -> Direction {
+  last = pulses.last() else return start
+  arrow = misread_about(axis, habit, start, pulses[..pulses.size - 1])
+  if last != Pulse { axis, turn: :half } { return last.apply(arrow) }
+  if habit == :always_flips { opposite(arrow) } else { Pulse { axis, turn: :plus }.apply(arrow) }
+}
+
 pub fn Mind.explains(self, answer: Answer) -> Bool {
   claim result == (run(answer.start, @misread(answer.start, answer.pulses)) == answer.end)
 
