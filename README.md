@@ -9,7 +9,7 @@ A drill in predicting a single qubit's turns on the Bloch sphere. It finds the h
 
 ## Using it
 
-- **Drill.** Click where the arrow ends after a few pulses, or choose pulses that steer it to a goal. If a habit explains a wrong answer, an orange arrow acts it out beside the true one. After about nine questions, the page names a habit, clears you, or says that it sees no pattern. A suspected pulse is animated alone, and then hidden in longer and longer sequences.
+- **Drill.** Click where the arrow ends after a few pulses, or choose pulses that steer it to a goal. If a habit explains a wrong answer, an orange arrow acts it out beside the true one. After about eleven questions, the page names a habit, clears you, or says that it sees no pattern. A suspected pulse is animated alone, and then hidden in longer and longer sequences.
 - **Start from |0⟩.** Turn on this switch in the drill, and every question starts at +z, as an experiment in the lab does.
 - **Playground.** Fire any pulses and watch, with nothing scored.
 - **Logbook.** See and replay every answer. Progress is kept in your browser, and can be erased here.
@@ -34,10 +34,11 @@ To look round the sphere, drag it, or tab to it and use the arrow keys. Move the
 
 - Answers are weighed against all 1,536 mixes that have at most one swap, and at most one of always flips and stops short.
 - It takes at least three wrong answers to name a habit, and at least two answers to rule it out. It takes more while another mix fits them too. "No bad habits found" needs all fourteen ruled out. A round gives up after five answers that its best explanation can't account for, or 24 in all.
+- Always flips and stops short are each ruled out only once, for each axis, the student has got right an answer that the habit about just that axis would get wrong. Someone who misreads one half turn in either way is told of that habit, or of no clear pattern.
 - The whole mistake is named. A pulse, or minus ignored, isn't named until the answers also tell it from each wider habit that covers it. Till then its gauge stops at "Possible", and it says "Mended" if the wider habit is. Nobody whose only fault is some wrong quarter turns is told of a habit that covers a pulse they turn correctly.
 - A single pulse may be named on the whole round's evidence, even if another habit cancelled it in each answer where it turned the arrow. If it's level with stops short, that's named first.
 - If a habit of turning direction has pulses in an answer, and they only meet arrows along their own axes, that answer is left out when that habit is weighed. It still counts for the others.
-- A faultless student is cleared in at most 12 answers on average, and one slip is forgiven.
+- A faultless student is cleared in at most 14 answers on average, and one slip is forgiven.
 - After a mistake, a round's questions have as few half turns as they can, since a guess too easily fits some misreading of one.
 - Each round starts its evidence afresh, since a lesson changes the student.
 
@@ -60,6 +61,7 @@ To look round the sphere, drag it, or tab to it and use the arrow keys. Move the
 ## Limits
 
 - A lab that uses the other sign would see its own convention named as the left hand.
+- The drill looks for steady habits, so one that comes and goes may be cleared.
 - Rounds are short, at the price of an occasional wrong verdict. Someone who clicks at random is told of a habit in at most one round in ten. Very rarely, many habits at once cancel in every answer and are cleared.
 - From +z there are few questions to choose from. The first rung or two of practice may have only one, which is asked again after a miss.
 - A reload drops pulses that are lined up but not fired, and the playground's, which "Watch" also replaces. A browser that's killed can lose the last minute of answers. Storage fills at about 19,000 answers, and the page then says that it can't save.
@@ -89,6 +91,7 @@ A verdict is how a round's questions end: a habit is named, "No bad habits found
 - A habit is named just when a gauge reaches "Suspected", and it's the one that scores highest. That takes at least three wrong answers in the round, though they needn't all be that habit's doing.
 - "No bad habits found" comes just when every gauge says "Ruled out" and, for each of the fourteen habits, the student got two answers right that it would have got wrong.
 - A gauge says "Ruled out" only after two answers that a student with just that habit wouldn't give.
+- The gauges of always flips and stops short also need, for each axis, a right answer that the habit about just that axis would get wrong. So **a student who steadily misreads one half turn in either way, and nothing else, is never cleared.**
 - If a pulse only meets arrows along its own axis in an answer, that answer doesn't move the pulse's gauge, isn't blamed on its turning direction, and doesn't help to rule it out. If the pulse also turns the arrow somewhere in that answer, the whole answer counts. The same goes for the pulses of left hand, and of minus ignored.
 - If a student answers steadily with just one habit, the verdict neither clears them nor names another. The words after a wrong answer may still blame another habit that gives it too, such as X +90° for a left hand.
 - If a student's only fault is that some quarter turns always go the wrong way, the verdict never covers a pulse that they turn correctly.
@@ -120,7 +123,7 @@ A verdict is how a round's questions end: a habit is named, "No bad habits found
 
 - That a fair question is always found, from +z too, and that a whole round comes to an end, even from saved answers that were made up.
 - That the 1,536 mixes are all listed, once each.
-- That habits are found. Each of the fourteen alone is named within 12 answers, on ten seeds. Simulated students with each of the 1,535 mixes are told of a whole mistake that they have, on one seed each. A student with none is cleared within 12 answers, on 30 seeds, and is still cleared after one slip. Someone who clicks at random is now and then suspected, in at most 10 of the test's 100 rounds. All of these are run with the switch off and with it on. A steady habit is also named and mended while the switch is flipped at random.
+- That habits are found. Each of the fourteen alone is named within 12 answers, on ten seeds. Simulated students with each of the 1,535 mixes are told of a whole mistake that they have, on one seed each. A student with none is cleared in about 11 answers and within 14, on 30 seeds, and is still cleared after one slip. One who misreads a single half turn is told of that habit or of no pattern, on eight seeds for each habit and axis. Someone who clicks at random is now and then suspected, in at most 10 of the test's 100 rounds. All of these are run with the switch off and with it on. A steady habit is also named and mended while the switch is flipped at random.
 - That the switch is remembered, that it reaches the next question, and that a flip changes nothing of the progress, which is saved under another key. That with it off all six starts come up, and two rounds ask just what they asked before there was a switch.
 - That a lesson's examples, and the questions of practice, reach all three axes. Each question is checked for its axis as it's drawn, apart from the first of always flips from +z, whose other three have an axis each.
 - That progress from the page with ten habits, and from the one with no switch, loads and plays on. Six such saves are in site/src/old_saves.

@@ -46,8 +46,15 @@ fn Side.admits(self, mind: Mind, habit: Habit) -> Bool {
   }
 }
 
-// The cheapest story on each side.
-pub data Evidence { habit: Habit, guilty: Story, innocent: Story, rival: Story }
+// The cheapest story on each side. No story has a habit of half turns about just one axis, so
+// `untested` lists the half turns that a student may still misread in that way.
+pub data Evidence {
+  habit: Habit,
+  guilty: Story,
+  innocent: Story,
+  rival: Story,
+  untested: List<Pulse>,
+}
 
 // The evidence that the student has the habit.
 pub fn Evidence.lead(self) -> Int { @innocent.cost - @guilty.cost }
@@ -55,7 +62,7 @@ pub fn Evidence.lead(self) -> Int { @innocent.cost - @guilty.cost }
 // The evidence that it's a whole mistake. This is the lead, unless a wider habit may be behind it.
 pub fn Evidence.margin(self) -> Int { @rival.cost - @guilty.cost }
 
-pub fn Evidence.is_ruled_out(self) -> Bool { @lead() <= ruled_out_lead }
+pub fn Evidence.is_ruled_out(self) -> Bool { @lead() <= ruled_out_lead and @untested.is_empty() }
 
 pub table Standing | label: Str {
   ruled_out        | "Ruled out"
@@ -81,6 +88,7 @@ fn weigh(habit: Habit, stories: [Story], answers: [Answer]) -> Evidence {
   }
 
   claim result.habit == habit and is_weighed(result, answers)
+  claim result.untested == untested_half_turns(habit, answers)
 
   blind = answers.filter(answer => answer.is_blind_to(habit))
   prove every mind in all_minds {
@@ -89,20 +97,35 @@ fn weigh(habit: Habit, stories: [Story], answers: [Answer]) -> Evidence {
     slips_split(habit, mind, answers)
   }
 
-  if blind.is_empty() { return compare(habit, stories) }
-  compare(habit, stories.map(story => Story {
-    ..story,
-    cost: story.cost - slip_cost * slips(story.mind, blind),
-  }))
+  if blind.is_empty() { return compare(habit, stories, answers) }
+  compare(
+    habit,
+    stories.map(story => Story {
+      ..story,
+      cost: story.cost - slip_cost * slips(story.mind, blind),
+    }),
+    answers,
+  )
 }
 
-fn compare(habit: Habit, stories: [Story]) -> Evidence {
+fn compare(habit: Habit, stories: [Story], answers: [Answer]) -> Evidence {
   Evidence {
     habit,
     guilty: cheapest(stories, habit, :guilty),
     innocent: cheapest(stories, habit, :innocent),
     rival: cheapest(stories, habit, :rival),
+    untested: untested_half_turns(habit, answers),
   }
+}
+
+fn untested_half_turns(habit: Habit, answers: [Answer]) -> List<Pulse> {
+  if habit is not :always_flips | :stops_short { return [] }
+  habit.tour().filter(
+    pulse => not answers.any(
+      answer => answer.is_right()
+        and answer.end != habit.predict_in(pulse, answer.start, answer.pulses)
+    )
+  )
 }
 
 fn cheapest(stories: [Story], habit: Habit, side: Side) -> Story {
@@ -127,6 +150,7 @@ fn cheapest(stories: [Story], habit: Habit, side: Side) -> Story {
 pub fn weigh_all(answers: [Answer]) -> List<Evidence> {
   claim result.map(item => item.habit) == all_habits
   claim every item in result { is_weighed(item, answers) }
+  claim every item in result { item.untested == untested_half_turns(item.habit, answers) }
 
   stories = all_minds.map(mind => Story { mind, cost: cost(mind, answers) })
   all_habits.map(habit => weigh(habit, stories, answers))
@@ -206,6 +230,14 @@ pub proof fn ruling_out_takes_every_axis(item: Evidence, answers: [Answer], axis
         and answer.end != misread_about(axis, item.habit, answer.start, answer.pulses)
     }
   }
+
+  prove item.untested == untested_half_turns(item.habit, answers)
+  prove item.habit.tour().has(Pulse { axis, turn: :half })
+  prove item.untested.has(Pulse { axis, turn: :half }) == not answers.any(
+    answer => answer.is_right()
+      and answer.end
+        != item.habit.predict_in(Pulse { axis, turn: :half }, answer.start, answer.pulses)
+  )
 }
 
 // A student who steadily misreads the half turn about one axis, and nothing else, is never cleared.
@@ -216,6 +248,11 @@ pub proof fn one_misread_half_turn_is_not_cleared(habit: Habit, axis: Axis, answ
   }
 
   claim diagnose(answers) != :clear
+
+  habits.every_habit_is_listed(habit)
+  if all_habits.find(habit) is some(at) {
+    ruling_out_takes_every_axis(weigh_all(answers)[at], answers, axis)
+  }
 }
 
 pub type Verdict = suspect(Habit) | clear | no_pattern

@@ -31,16 +31,19 @@ expect diagnose(List.filled(5, wild_guess)) == :no_pattern
 expect diagnose(List.filled(23, right_from_top)) is none
 expect diagnose(List.filled(24, right_from_top)) == :no_pattern
 
-// Two right answers against each of these habits.
-fn refutations(refuted: [Habit]) -> List<Answer> {
-  probes = refuted.flat_map(habit => List.filled_by(2, number => example(habit, number)))
+// This many right answers against each of these habits. Those on half turns go round the axes.
+fn refutations(refuted: [Habit], count: Size = 2) -> List<Answer> {
+  probes = refuted.flat_map(habit => List.filled_by(count, number => example(habit, number)))
   probes.map(probe => probe.answer(run(probe.start, probe.pulses)))
 }
 
-test "a student isn't cleared while any habit has only one answer against it" {
+test "a student isn't cleared while any habit has only one answer against it, or a half turn none" {
   // The answers against the wrong ways tell against the swaps too, and those against reversed order
-  // tell against stopping short.
-  answers = refutations(habits.wrong_ways + [Habit.always_flips]) + List.filled(2, right_in_order)
+  // tell against stopping short about x.
+  answers = refutations(habits.wrong_ways)
+    + List.filled(2, right_in_order)
+    + refutations([:always_flips], count: 3)
+    + refutations([:stops_short], count: 3)[1..]
   expect diagnose(answers) == :clear
   for i in 0..answers.size { expect diagnose(answers[..i] + answers[i + 1..]) is none }
 }
@@ -48,7 +51,7 @@ test "a student isn't cleared while any habit has only one answer against it" {
 test "right answers along a pulse's axis don't clear someone who gets it wrong everywhere else" {
   answers = refutations(habits.wrong_ways.filter(habit => habit != :wrong_way(x90)))
     + List.filled(20, right_in_order)
-    + refutations([:always_flips])
+    + refutations(habits.half_turn_habits, count: 3)
     + List.filled(31, Answer { ..right_from_top, end: :plus_x })
     + List.filled(40, along_the_axis)
   expect weigh_all(answers).all(item => item.is_ruled_out())

@@ -240,6 +240,25 @@ pub fn Mind.predict(self, start: Direction, pulses: [Pulse]) -> Direction {
   arrow
 }
 
+// Where the arrow ends for a student who has the habit in this one pulse, and reads all others
+// correctly.
+pub fn Habit.predict_in(self, only: Pulse, start: Direction, pulses: [Pulse]) -> Direction {
+  claim if self is :always_flips | :stops_short and only.turn == :half {
+    result == misread_about(only.axis, self, start, pulses)
+  }
+
+  var arrow = start
+  for pulse in pulses {
+    arrow = if pulse == only {
+      Mind.having(self).predict(arrow, [pulse])
+    } else {
+      pulse.apply(arrow)
+    }
+  }
+
+  arrow
+}
+
 // Where the arrow ends for a student who has a habit of half turns about one axis, and no other
 // fault. That isn't any mix.
 pub spec fn misread_about(

@@ -92,13 +92,7 @@ pub fn tests_its_axis(asked: Probe, opening: Starts, rung: Size) -> Bool {
 
   // From +z, only Z 180° shows this habit alone. The other three rungs still have an axis each.
   if asked.aim == :always_flips and opening == :ground and rung == 0 { return true }
-  var arrow = asked.start
-  for pulse in asked.pulses {
-    mind = if pulse == tour[rung % tour.size] { Mind.having(asked.aim) } else { Mind {} }
-    arrow = mind.predict(arrow, [pulse])
-  }
-
-  arrow != run(asked.start, asked.pulses)
+  asked.shows_in(asked.aim, tour[rung % tour.size])
 }
 
 pub fn draw_rung(

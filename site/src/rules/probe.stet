@@ -48,6 +48,11 @@ pub fn Probe.answer(self, end: Direction) -> Answer {
   Answer { start: @start, pulses: @pulses, end }
 }
 
+// Whether a student who has the habit in just this pulse would get the probe wrong.
+pub fn Probe.shows_in(self, habit: Habit, only: Pulse) -> Bool {
+  habit.predict_in(only, @start, @pulses) != run(@start, @pulses)
+}
+
 // However well it's hidden, the pulse under test is among those that are asked.
 pub proof fn probe_has_its_pulse(asked: Probe) {
   claim if asked.aim is :wrong_way(pulse) { asked.pulses.has(pulse) }

@@ -30,8 +30,9 @@ pub fn next_question(answers: [Answer], starts: Starts, edit rng: Rng) -> Questi
   // The shuffle breaks ties, so that each round takes the habits in a new order.
   var evidence = weigh_all(answers)
   rng.shuffle(edit evidence)
-  aim = evidence.max_by(item => (item.margin(), item.guilty.mind.has_whole(item.habit)))
-    else panic("there are no habits")
+  aim = evidence.max_by(
+    item => (not item.is_ruled_out(), item.margin(), item.guilty.mind.has_whole(item.habit))
+  ) else panic("there are no habits")
 
   // A round warms up on short sequences, and goes back to them to follow up a mistake. But a
   // left hand gets any two quarter turns right.
@@ -57,6 +58,7 @@ pub fn next_question(answers: [Answer], starts: Starts, edit rng: Rng) -> Questi
   best = drawn.max_by(
     one => (
       is_new(one, answers),
+      aim.untested.any(pulse => one.shows_in(aim.habit, pulse)),
       separates(one, aim.guilty, aim.rival),
       -one.pulses.size,
       -loopholes(one, answers),

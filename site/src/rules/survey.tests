@@ -1,6 +1,7 @@
-import ./bloch { Direction, Pulse, run }
+import ../pupil { Quirk, work_out }
+import ./bloch { Axis, Direction, Pulse, run }
 import ./diagnosis { Verdict, diagnose }
-import ./habits { Mind, all_habits, all_minds }
+import ./habits { Habit, Mind, all_habits, all_minds }
 import ./notation { mx90, my90, mz90, x90, y90, z90 }
 import ./students { answer_of }
 
@@ -24,18 +25,37 @@ fn play(mind: Mind, starts: Starts, seed: Int, guesses: [Int] = []) -> (Verdict,
   }
 }
 
-test "a student with no habits is cleared within twelve questions" {
+// The first screen says "about eleven questions".
+test "a student with no habits is cleared, in about eleven questions and within fourteen" {
   starts = each(Starts.all)
-  for seed in 0..30 {
-    (verdict, asked) = play(Mind {}, starts, seed)
-    expect verdict == :clear and asked.size <= 12
+  rounds = List.filled_by(30, seed => play(Mind {}, starts, seed))
+  expect rounds.all(((verdict, asked)) => verdict == :clear and asked.size <= 14)
+  expect (F64(rounds.sum(((_, asked)) => asked.size)) / 30.0 - 11.0).abs() < 1.0
+}
+
+test "a student who misreads one half turn is told of that habit, or of no pattern" {
+  (habit, quirk) =
+    each((Habit.always_flips, Quirk.always_flips), (Habit.stops_short, Quirk.stops_short))
+  (axis, starts) = (each(Axis.all), each(Starts.all))
+  for seed in 0..8 {
+    var rng = random.new(seed), answers = List<Answer>()
+    while diagnose(answers) is none {
+      var answer = answer_of(Mind {}, next_question(answers, starts, edit rng))
+      pulses = answer.pulses.map(pulse => pulse.label())
+      said = work_out(answer.start.label, pulses, quirk: :only_about(axis.letter, quirk))
+      answer.end =
+        Direction.all.first_where(end => end.label == said) else panic("it's a direction")
+      answers.push(answer)
+    }
+
+    expect diagnose(answers) == :suspect(habit) or diagnose(answers) == :no_pattern
   }
 }
 
 test "a student who slips once is still cleared" {
   starts = each(Starts.all)
-  for seed in 0..32 {
-    expect play(Mind {}, starts, seed, guesses: [seed % 8]).0 == :clear
+  for seed in 0..48 {
+    expect play(Mind {}, starts, seed, guesses: [seed % 12]).0 == :clear
   }
 }
 

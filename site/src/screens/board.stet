@@ -39,9 +39,11 @@ view Family(title: Str, habits: List<Habit>, evidence: List<Evidence>, mended: H
 }
 
 view Gauge(item: Evidence, is_mended: Bool) {
-  // Only a suspect fills its gauge, however sure it is that a part of it is there.
+  // Only a suspect fills its gauge, however sure it is that a part of it is there. And only a habit
+  // that's ruled out empties it.
+  live least = if item.is_ruled_out() { ruled_out_lead } else { ruled_out_lead + 1 }
   live most = if item.standing() == :suspected { suspect_lead } else { suspect_lead - 1 }
-  live lead = if is_mended { ruled_out_lead } else { item.lead().clamp(ruled_out_lead, @most) }
+  live lead = if is_mended { ruled_out_lead } else { item.lead().clamp(@least, @most) }
 
   live percent = 100 * (@lead - ruled_out_lead) / (suspect_lead - ruled_out_lead)
 

@@ -5,6 +5,7 @@ with test_tabs
 
 test "one slip is counted, and doesn't stop a student from being cleared" {
   tab = open_tab("/")
+  expect tab.has_text(css(".details"), "In about eleven questions,")
   tab.click("−z")
   tab.click("Next")
   var right = 0

@@ -35,7 +35,7 @@ pub view Instructions(is_new: Bool) {
       "counterclockwise, seen from the + end of that axis."
     </p>
     <p class="muted">
-      "In about nine questions, this drill finds out whether there’s a pulse that you keep "
+      "In about eleven questions, this drill finds out whether there’s a pulse that you keep "
       "turning the wrong way, and then helps you mend it."
     </p>
   }
