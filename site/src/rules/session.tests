@@ -1,6 +1,6 @@
-import ./habits { all_habits }
+import ./habits { QuarterTurn, all_habits }
 import ./notation { my90, mz90, x90, y90, z90 }
-import ./students { move_of }
+import ./students { always_on, move_of, recall_through }
 
 // Answers the question that's open, and goes on from its review.
 fn answer_as(edit session: Session, mind: Mind, starts: Starts = :anywhere) {
@@ -153,6 +153,19 @@ test "a Z pulse isn't mended because its lead-in goes the wrong way too, whereve
 
     expect session.outcomes == [:unmended(:wrong_way(z90))]
     expect session.log[lesson.log.size].answer.is_right()
+  }
+}
+
+test "a student whose two wrong ways cancel isn't mended by recalling the answer that they missed" {
+  (pulse, mind) = each(
+    (z90, Mind { flipped: [y90, z90] }),
+    (mz90, Mind { flipped: [x90, mz90] }),
+    (x90, Mind { flipped: [x90, mz90] }),
+  )
+  habit = Habit.wrong_way(QuarterTurn.of(pulse) else panic("it's a quarter turn"))
+  lesson = taught(habit, starts: :ground)
+  for round in 0..30 {
+    expect recall_through(lesson, mind, 100 * round, always_on).outcomes == [:unmended(habit)]
   }
 }
 

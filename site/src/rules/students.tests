@@ -1,8 +1,8 @@
 // Simulated students, for the tests of whole rounds.
 import ./bloch { Pulse, all_pulses }
 import ./habits { Answer, Mind }
-import ./probe { Starts }
-import ./session { Move, Step }
+import ./probe { Probe, Starts }
+import ./session { Move, Session, Step }
 import ./survey { Question }
 import ./target { Target }
 
@@ -26,3 +26,25 @@ pub fn move_of(mind: Mind, step: Step, seed: Int, starts: Starts = :anywhere) ->
     else => :go_on(seed, starts)
   }
 }
+
+// Plays practice to its end, as a student who gives the true answer to any question that they've
+// missed in it, and answers all others as `mind` would. Bit n of `switch` is on for the nth draw.
+pub fn recall_through(take lesson: Session, mind: Mind, seed: Int, switch: Int) -> Session {
+  var session = lesson, missed = List<Probe>()
+  first = session.log.size
+  while session.step is not :finished(_) {
+    var answering = mind
+    if session.step is :asking(:predict(asked)) {
+      if missed.has(asked) { answering = Mind {} }
+      if not answer_of(answering, :predict(asked)).is_right() { missed.push(asked) }
+    }
+
+    starts = Starts.all[(switch >> (session.log.size - first)) & 1]
+    session.play(move_of(answering, session.step, seed + session.log.size, starts: starts))
+  }
+
+  session
+}
+
+pub const always_off = 0
+pub const always_on = -1
