@@ -375,12 +375,24 @@ pub proof fn findings_have_grounds(session: Session, habit: Habit) {
 }
 
 // Whatever other habits a student has, they can't be called mended without giving an answer in
-// practice that they wouldn't have given before. Nor can one who has mended only part of the habit.
+// practice that they wouldn't have given before, and hadn't just been shown. Nor can one who has
+// mended only part of the habit.
 pub proof fn mending_takes_a_change(session: Session, habit: Habit, mind: Mind) {
   require is_earned(session) and session.step == :finished(:mended(habit))
   require all_minds.has(mind) and (mind.has(habit) or mind.has_only_part_of(habit))
-  claim session.practice is some(practice)
-    and any i in session.log.size - rungs(habit) - practice.misses..session.log.size {
-      not mind.explains(session.log[i].answer)
+  claim has_changed(session, mind)
+}
+
+// Some answer in practice isn't the mix's, and is to a question that hadn't been missed in it.
+spec fn has_changed(session: Session, mind: Mind) -> Bool {
+  practice = session.practice else return false
+  log = session.log
+  first = log.size - practice.rung - practice.misses
+  first >= 0 and any i in first..log.size {
+    answer = log[i].answer
+    not mind.explains(answer) and every j in first..i {
+      earlier = log[j].answer
+      earlier.is_right() or earlier.start != answer.start or earlier.pulses != answer.pulses
     }
+  }
 }

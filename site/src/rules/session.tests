@@ -1,6 +1,6 @@
 import ./habits { QuarterTurn, all_habits }
 import ./notation { my90, mz90, x90, y90, z90 }
-import ./students { always_on, move_of, recall_through }
+import ./students { always_off, always_on, move_of, recall_through }
 
 // Answers the question that's open, and goes on from its review.
 fn answer_as(edit session: Session, mind: Mind, starts: Starts = :anywhere) {
@@ -166,6 +166,19 @@ test "a student whose two wrong ways cancel isn't mended by recalling the answer
   lesson = taught(habit, starts: :ground)
   for round in 0..30 {
     expect recall_through(lesson, mind, 100 * round, always_on).outcomes == [:unmended(habit)]
+  }
+}
+
+test "nobody who still has the habit, or just a part of it, is mended by recall" {
+  set_time_limit(120s)
+  habit = all_habits[each(0..all_habits.size)]
+  lessons = Starts.all.map(starts => taught(habit, starts: starts))
+  for i, mind in all_minds {
+    if not mind.has(habit) and not mind.has_only_part_of(habit) { continue }
+
+    // The mixes take turns to have the switch off, on, and flipped along the way.
+    switch = [always_off, always_on, i][i % 3]
+    expect recall_through(lessons[switch & 1], mind, i, switch).outcomes == [:unmended(habit)]
   }
 }
 
