@@ -47,7 +47,8 @@ To look round the sphere, drag it, or tab to it and use the arrow keys. Move the
 - A lesson animates one pulse alone, or for reversed order a pair. For left hand, minus ignored, always flips and stops short, any three examples in a row have all three axes, and so do the questions of practice between them.
 - Practice takes four right answers, of 1 to 4 pulses, or 2 to 5 for reversed order. Left hand takes six, of 1, 2, 3, 3, 4 and 4 pulses. A Z pulse from +z differs, as below. A student with just that habit would get every question wrong.
 - The same mistake brings the lesson back, and three misses end the round.
-- No habit is called mended for a student who still answers as a mix with that habit would. Nor is left hand or minus ignored, if the student's only fault is that some of its pulses still go the wrong way.
+- No habit is called mended for a student who still answers as a mix with that habit would. Nor is left hand or minus ignored, if the student's only fault is that some of its pulses still go the wrong way. Both hold even if the student recalls the answers that they've missed in that practice.
+- After a miss, practice asks only questions that it hasn't asked. Where a rung has no new one, as with X +90° alone from +z, it asks a longer one. And if the right answers still fit a student who hasn't changed, the ladder gets another rung, as long as its last.
 
 **Start from |0⟩**
 
@@ -63,7 +64,7 @@ To look round the sphere, drag it, or tab to it and use the arrow keys. Move the
 - A lab that uses the other sign would see its own convention named as the left hand.
 - The drill looks for steady habits, so one that comes and goes may be cleared.
 - Rounds are short, at the price of an occasional wrong verdict. Someone who clicks at random is told of a habit in at most one round in ten. Very rarely, many habits at once cancel in every answer and are cleared.
-- From +z there are few questions to choose from. The first rung or two of practice may have only one, which is asked again after a miss.
+- A student who hasn't changed may still pass practice by a lucky guess, or by recalling a lesson's example or an answer from before that practice.
 - A reload drops pulses that are lined up but not fired, and the playground's, which "Watch" also replaces. A browser that's killed can lose the last minute of answers. Storage fills at about 19,000 answers, and the page then says that it can't save.
 - Saved progress that contradicts itself is refused, and a saved verdict is believed. So progress from the page that knew ten habits keeps every entry and outcome, and a round that's underway plays to an end.
 
@@ -104,9 +105,9 @@ A verdict is how a round's questions end: a habit is named, "No bad habits found
 - A question that's drawn with "Start from |0⟩" on starts at +z, whether it's a prediction, steering or practice. That the switch on the page sets this, and changes nothing else, is only tested.
 - A mistake is blamed only on a habit that would give it, and is called a slip only if no single habit would.
 - A lesson, "No bad habits found" and "No clear pattern" each follow the verdict on this round's answers, which are the last ones logged before practice.
-- The habit that's named is the one that's taught, practiced, and called mended or not. Each practice question tests it, and has the number of pulses that the rules above give, lead-in included. The same mistake brings the lesson back, unless it's the third miss.
-- "Mended" takes exactly four right answers in practice, or six for left hand, and the third miss ends the round.
-- If a student gives every answer in practice as one of the 1,536 mixes would, no habit of that mix is called mended, even where two habits cancel. Nor is left hand or minus ignored, if their only fault is that some of its pulses still go the wrong way. **That needs every answer:** a student with two habits can pass by one lucky guess, or by recalling the answer to a question that's asked again.
+- The habit that's named is the one that's taught, practiced, and called mended or not. Each practice question tests it, and has the number of pulses that the rules above give, lead-in included. After a miss it has at least that many, and is new to that practice. The same mistake brings the lesson back, unless it's the third miss.
+- "Mended" takes four right answers in practice, or six for left hand: exactly that many with no miss, and at least that many after one. The third miss ends the round.
+- If a student answers in practice as one of the 1,536 mixes would, apart from questions that they've already missed in it, no habit of that mix is called mended, even where two habits cancel. Nor is left hand or minus ignored, if their only fault is that some of its pulses still go the wrong way. **That needs every other answer:** a student with two habits can pass by one lucky guess, or by recalling a lesson's example.
 
 **The page** (site/src/drawing/staging.stet, site/src/app.stet)
 
@@ -117,16 +118,17 @@ A verdict is how a round's questions end: a habit is named, "No bad habits found
 
 - They cover calls that return. None says that a move can't panic, or that the search for a fair question ends.
 - They start at `Session.play`, and end at the values that the views are given. Turning a click into a move, and a step into words and pictures, is only tested.
-- Saved progress is checked at run time, as it's read. It's refused if a question is unfair, or if the step, the habit and the counts of practice don't agree. Its answers and its verdict are believed, so progress that was edited by hand, or saved under an older diagnosis, may have a lesson or an outcome that today's verdict wouldn't give. Practice that the page with ten habits began still counts, and may rarely call a habit mended for a student who hasn't changed and also misreads half turns.
+- Saved progress is checked at run time, as it's read. It's refused if a question is unfair, or if the step, the habit and the counts of practice don't agree. Its answers and its verdict are believed, so progress that was edited by hand, or saved under an older diagnosis, may have a lesson or an outcome that today's verdict wouldn't give. Practice that the page with ten habits began still counts, and may rarely call a habit mended for a student who hasn't changed and also misreads half turns. So does practice in which an older page asked a missed question again. That answer keeps its rung, and it's tested that the rest of the practice makes up for it.
 
 ## What's only tested
 
 - That a fair question is always found, from +z too, and that a whole round comes to an end, even from saved answers that were made up.
+- That a student who slips once or twice in practice is still mended, with at most one more rung, in 16 patterns of slips for each habit.
 - That the 1,536 mixes are all listed, once each.
 - That habits are found. Each of the fourteen alone is named within 12 answers, on ten seeds. Simulated students with each of the 1,535 mixes are told of a whole mistake that they have, on one seed each. A student with none is cleared in about 11 answers and within 14, on 30 seeds, and is still cleared after one slip. One who misreads a single half turn is told of that habit or of no pattern, on eight seeds for each habit and axis. Someone who clicks at random is now and then suspected, in at most 10 of the test's 100 rounds. All of these are run with the switch off and with it on. A steady habit is also named and mended while the switch is flipped at random.
 - That the switch is remembered, that it reaches the next question, and that a flip changes nothing of the progress, which is saved under another key. That with it off all six starts come up, and two rounds ask just what they asked before there was a switch.
 - That a lesson's examples, and the questions of practice, reach all three axes. Each question is checked for its axis as it's drawn, apart from the first of always flips from +z, whose other three have an axis each.
-- That progress from the page with ten habits, and from the one with no switch, loads and plays on. Six such saves are in site/src/old_saves.
+- That progress from the page with ten habits, the one with no switch and the one that repeated missed questions loads and plays on. Eight such saves are in site/src/old_saves.
 - That a round gives up at the fifth answer that can't be explained, and which of several possible habits a mistake in the survey is blamed on.
 - That the kets are right, against the gates acting on two complex amplitudes.
 - All that the page shows, and all else that it does. The page tests use a pupil that reads the screen and shares no code with the rules. They read back the arrows, trails, dials, gauges and logbook, and try reloads, two tabs, damaged or full storage, the keyboard, held keys, double clicks and a small phone.

@@ -4,6 +4,7 @@ import test_tabs { BrowserTab, css, open_tab }
 pub type Quirk =
   | no_quirk
   | flips(Text)
+  | flips_both(Text, Text)
   | left_hand
   | ignores_minus
   | swaps(Text, Text)
@@ -36,6 +37,7 @@ fn turn(arrow: Str, pulse: Str, quirk: Quirk) -> Text {
   }
 
   if quirk == :left_hand or quirk == :flips(pulse) { steps = 4 - steps }
+  if quirk is :flips_both(a, b) and (pulse == a or pulse == b) { steps = 4 - steps }
   if quirk is :swaps(a, b) {
     axis = if axis == a { b } else if axis == b { a } else { axis }
   }

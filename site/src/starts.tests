@@ -117,6 +117,46 @@ test "a Z pulse is practiced after a lead-in, and the page doesn't say that it w
   expect tab.has_text(css(".summary"), "right after one other pulse, and hidden in 4 pulses")
 }
 
+test "after a slip on the only question that has X +90° alone, practice asks a longer one" {
+  tab = open_switched_on()
+  keep_answering(tab, quirk: :flips("X +90°"))
+  tab.click("Now I’ll try")
+  expect asked(tab) == ("+z", ["X +90°"])
+  tab.click(each("+y", "−z"))
+  expect rung_names(tab)[0] == "Alone"
+  tab.click("Next")
+  if tab.is_visible("Now I’ll try") {
+    expect rung_names(tab)[0] == "Try again"
+    tab.click("Now I’ll try")
+  }
+
+  tab.reload()
+  expect asked(tab).1.size == 2
+  expect rung_names(tab) == ["Hidden in 2", "Hidden in 2", "Hidden in 3", "Hidden in 4"]
+  keep_answering(tab)
+  expect heading(tab) == "That one’s mended" and were_all_from_ground(tab)
+  expect tab.has_text(css(".summary"), "You now get it right hidden in 4 pulses.")
+}
+
+test "after a slip on the second lead-in, the ladder gets a fifth rung, which fits a small phone" {
+  tab = open_switched_on()
+  tab.resize(340, 640)
+  tab.set_frame_rate(4)
+  keep_answering(tab, quirk: :flips("Z +90°"))
+  tab.click("Now I’ll try")
+  keep_answering(tab, most: 1)
+  tab.click("+z")
+  tab.click("Next")
+  keep_answering(tab, most: 3)
+  tab.reload()
+  expect rung_names(tab) == ["Lead-in", "Hidden in 2", "Hidden in 3", "Hidden in 4", "Hidden in 4"]
+  expect tab.count(css(".ladder .done")) == 4 and asked(tab).1.size == 4
+  expect not tab.overflows_horizontally(css(".details"))
+  keep_answering(tab, most: 1)
+  tab.reload()
+  expect heading(tab) == "That one’s mended" and tab.count(css(".ladder .done")) == 5
+}
+
 test "a swap of X and Y is named from +z, and needs more time if nothing is learned" {
   tab = open_switched_on()
   tab.click("+x")

@@ -1,7 +1,8 @@
 // The JSON files here were written by older rules. Don't make them again. The first four are from
-// the page that knew ten habits, and the rest from the last one that had no switch.
+// the page that knew ten habits, the next two from the last one that had no switch, and the rest
+// from the last one that would ask a missed question again.
 import test_tabs { BrowserTab, css, open_tab }
-import ../pupil { asked, heading, keep_answering }
+import ../pupil { asked, heading, keep_answering, work_out }
 
 with test_tabs
 
@@ -22,6 +23,12 @@ const one_miss: [u8] = embed "one_miss.json"
 
 // Three right answers, and Y −90° then X +90° open from +x.
 const from_plus_x: [u8] = embed "from_plus_x.json"
+
+// Practice of Z +90° from +z. X +90° then Z +90° was missed, and is open again.
+const asked_again: [u8] = embed "asked_again.json"
+
+// That practice, once that question and the next have been answered rightly.
+const recalled: [u8] = embed "recalled.json"
 
 const switch = "Start from |0⟩"
 
@@ -151,4 +158,40 @@ test "an open question keeps its start when the switch is turned on, and the nex
   tab.click("Drill")
   tab.click("Next")
   expect tab.is_visible("Round 1 · Question 5") and asked(tab).0 == "+z"
+}
+
+test "practice that asked a missed question again keeps its place, and can be mended" {
+  (saved, done, stats) = each<([u8], Int, List<Text>)>(
+    (asked_again, 0, ["9", "5", "0"]),
+    (recalled, 2, ["11", "7", "0"]),
+  )
+  tab = load(saved)
+  expect tab.count(css(".ladder .done")) == done and tab.is_visible("Misses: 1 of 3")
+  tab.click("Logbook")
+  expect tab.texts(css(".stats dd")) == stats
+  tab.click("Drill")
+  keep_answering(tab)
+  expect heading(tab) == "That one’s mended"
+}
+
+test "but the answer that was recalled in it doesn't mend a student who hasn't changed" {
+  tab = load(each<[u8]>(asked_again, recalled))
+  if each(false, true) { tab.click(switch) }
+  while not tab.is_visible("Start a new round") {
+    if tab.count(css(".go-on")) == 0 {
+      (start, pulses) = asked(tab)
+      is_recalled = (start, pulses) == ("+z", ["X +90°", "Z +90°"])
+      tab.click(
+        work_out(
+          start,
+          pulses,
+          quirk: if is_recalled { :no_quirk } else { :flips_both("Y +90°", "Z +90°") },
+        )
+      )
+    }
+
+    tab.click(css(".go-on"))
+  }
+
+  expect heading(tab) == "That one needs more time"
 }

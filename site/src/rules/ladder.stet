@@ -3,10 +3,16 @@
 //
 // A ladder's `opening` is the starts that its first rung was drawn from. The later rungs may be
 // drawn from others, but they have to make up for what that one couldn't catch.
+//
+// Until there's a miss, each rung stops a fixed share of the mixes. A miss shows its answer, and
+// that question may be the only one that stops the whole share. So from then on the questions are
+// new ones, chosen for the mixes that are left, and there are more rungs for as long as any is.
 import random { Rng }
 import ./bloch { Pulse, run }
-import ./habits { Habit, Mind, all_minds }
+import ./habits { Answer, Habit, Mind, all_minds }
 import ./probe { Probe, Starts, fewest_pulses, needs_lead_in }
+
+const probes_to_compare = 64
 
 // The left hand has a rung for each of its six pulses.
 pub fn rungs(habit: Habit) -> Size {
@@ -15,9 +21,9 @@ pub fn rungs(habit: Habit) -> Size {
 
 // How many other pulses hide those under test.
 table padding(habit: Habit, rung: Size) -> Size {
-  :left_hand | 3      => 2
-  :left_hand | 4 or 5 => 3
-  _          | _      => rung
+  _          | 0..=2 => rung
+  :left_hand | 3     => 2
+  _          | _     => 3
 }
 
 fn other_pulses(habit: Habit, opening: Starts, rung: Size) -> Size {
@@ -88,7 +94,7 @@ pub fn catches(asked: Probe, mind: Mind) -> Bool {
 // between them they test the habit about all three axes.
 pub fn tests_its_axis(asked: Probe, opening: Starts, rung: Size) -> Bool {
   tour = asked.aim.tour()
-  if tour.is_empty() { return true }
+  if tour.is_empty() or rung >= rungs(asked.aim) { return true }
 
   // From +z, only Z 180° shows this habit alone. The other three rungs still have an axis each.
   if asked.aim == :always_flips and opening == :ground and rung == 0 { return true }
@@ -117,5 +123,65 @@ pub fn draw_rung(
     if tests_its_axis(drawn, opening, rung) and to_stop.all(mind => catches(drawn, mind)) {
       return drawn
     }
+  }
+}
+
+// The mixes that have the habit, or just a part of it, and that the student may still be using
+// after these answers in practice.
+pub fn holdouts(habit: Habit, answers: [Answer]) -> List<Mind> {
+  all_minds.filter(
+    mind => (mind.has(habit) or mind.has_only_part_of(habit)) and not has_outgrown(mind, answers)
+  )
+}
+
+// A right answer may only be recalled if its question was missed before, as older pages let it be.
+pub fn has_outgrown(mind: Mind, answers: [Answer]) -> Bool {
+  claim result == any i in 0..answers.size {
+    answers[i].is_right() and not mind.explains(answers[i]) and every j in 0..i {
+      answers[j].is_right()
+        or answers[j].start != answers[i].start
+        or answers[j].pulses != answers[i].pulses
+    }
+  }
+
+  for i, answer in answers {
+    is_recalled = answers[..i].any(
+      earlier => earlier.start == answer.start
+        and earlier.pulses == answer.pulses
+        and not earlier.is_right()
+    )
+    if answer.is_right() and not is_recalled and not mind.explains(answer) { return true }
+  }
+
+  false
+}
+
+// A question that this practice hasn't asked, and that catches as many holdouts as it can. If none
+// turns up at the rung's own length, it's longer.
+pub fn draw_after_miss(
+  habit: Habit,
+  opening: Starts,
+  rung: Size,
+  answers: [Answer],
+  starts: Starts,
+  edit rng: Rng,
+) -> Probe {
+  proved require rung > 0 or opening == starts
+
+  claim if starts == :ground { result.start == :plus_z }
+  claim result.aim == habit and result.pulses.size >= rung_length(habit, opening, rung)
+  claim tests_its_axis(result, opening, rung) and result.is_new(answers)
+
+  left = holdouts(habit, answers)
+  var others = other_pulses(habit, opening, rung)
+  loop {
+    drawn = List.filled_by(probes_to_compare, _ => Probe.draw(habit, others, starts, edit rng))
+    fitting = drawn.filter(one => one.is_new(answers) and tests_its_axis(one, opening, rung))
+    if fitting.max_by(one => left.count(mind => catches(one, mind))) is some(best)
+        and (left.is_empty() or left.any(mind => catches(best, mind))) {
+      return best
+    }
+
+    others += 1
   }
 }

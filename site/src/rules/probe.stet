@@ -48,6 +48,11 @@ pub fn Probe.answer(self, end: Direction) -> Answer {
   Answer { start: @start, pulses: @pulses, end }
 }
 
+// A question that has just been reviewed would only test the student's memory.
+pub fn Probe.is_new(self, answers: [Answer]) -> Bool {
+  not answers.any(answer => answer.start == @start and answer.pulses == @pulses)
+}
+
 // Whether a student who has the habit in just this pulse would get the probe wrong.
 pub fn Probe.shows_in(self, habit: Habit, only: Pulse) -> Bool {
   habit.predict_in(only, @start, @pulses) != run(@start, @pulses)

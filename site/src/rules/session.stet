@@ -5,7 +5,9 @@ import random { Rng }
 import ./bloch { Direction, Pulse, run }
 import ./diagnosis { diagnose, likeliest_cause, telling_against, weigh_all }
 import ./habits { Answer, Habit, Mind, all_habits, all_minds }
-import ./ladder { catches, draw_rung, rung_length, rungs, stopping_rung }
+import ./ladder {
+  catches, draw_after_miss, draw_rung, has_outgrown, holdouts, rung_length, rungs, stopping_rung,
+}
 import ./probe { Probe, Starts }
 import ./survey { Question, next_question }
 
@@ -37,13 +39,18 @@ pub type Session {
   pub readonly log: List<Entry> = [],
   pub readonly outcomes: List<Outcome> = [],
 }
-  // Each practice question tests the suspected habit, and is as long as its rung says.
+  // Each practice question tests the suspected habit, and is as long as its rung says. After a miss
+  // it may be longer.
   claim if @practice is some(practice) and @step is :asking(question) {
     question is :predict(asked)
       and asked.aim == practice.habit
-      and asked.pulses.size == rung_length(practice.habit, practice.opening, practice.rung)
+      and asked.pulses.size >= rung_length(practice.habit, practice.opening, practice.rung)
+      and (practice.misses > 0
+        or asked.pulses.size == rung_length(practice.habit, practice.opening, practice.rung))
   }
   claim fits(@step, @practice)
+  // Each rung past the top of the ladder took an answer.
+  claim if @practice is some(practice) { practice.rung <= rungs(practice.habit) + @log.size }
   // A new session is earned, and stays so. Saved progress isn't checked for that, since retuning
   // the diagnosis would then cost students their logbooks.
   claim every pub method {
@@ -54,22 +61,31 @@ pub type Session {
     is_prefix(old @log, @log) and is_prefix(old @outcomes, @outcomes)
   }
 
-// The habit that's taught, practiced and called mended is the same one. Practice goes on until
-// the top of the ladder or the third miss, and no longer.
+// The habit that's taught, practiced and called mended is the same one. Practice stops at the third
+// miss, and only goes past the top of the ladder after a miss.
 spec fn fits(step: Step, underway: Practice?) -> Bool {
   match (step, underway) {
     (:asking(_) | :reviewing(_) | :finished(:clear | :no_pattern), none) => true
-    (:asking(_), some(practice)) => practice.rung < rungs(practice.habit) and practice.misses < 3
-    (:reviewing(_), some(practice)) => (practice.rung <= rungs(practice.habit)
-        and practice.misses < 3)
-      or (practice.rung < rungs(practice.habit) and practice.misses == 3)
-    (:teaching(habit), some(practice)) =>
-      habit == practice.habit and practice.rung < rungs(practice.habit) and practice.misses < 3
-    (:finished(:mended(habit)), some(practice)) =>
-      habit == practice.habit and practice.rung == rungs(practice.habit) and practice.misses < 3
+    (:asking(_), some(practice)) => can_ask(practice)
+    (:reviewing(_), some(practice)) =>
+      can_ask(practice) or is_at_top(practice) or practice.misses == 3
+    (:teaching(habit), some(practice)) => habit == practice.habit and can_ask(practice)
+    (:finished(:mended(habit)), some(practice)) => habit == practice.habit and is_at_top(practice)
     (:finished(:unmended(habit)), some(practice)) =>
-      habit == practice.habit and practice.rung < rungs(practice.habit) and practice.misses == 3
+      habit == practice.habit and practice.misses == 3
     else => false
+  }
+}
+
+spec fn can_ask(practice: Practice) -> Bool {
+  if practice.misses == 0 { practice.rung < rungs(practice.habit) } else { practice.misses < 3 }
+}
+
+spec fn is_at_top(practice: Practice) -> Bool {
+  if practice.misses == 0 {
+    practice.rung == rungs(practice.habit)
+  } else {
+    practice.rung >= rungs(practice.habit) and practice.misses < 3
   }
 }
 
@@ -103,17 +119,20 @@ spec fn follows_log(session: Session) -> Bool {
     }
 }
 
-// Each mix that has the habit, or just a part of it, is caught at its own rung. So a student who
-// has passed that rung has given an answer that the mix wouldn't.
+// Until there's a miss, each mix that has the habit, or just a part of it, is caught at its own
+// rung. So a student who has passed that rung has given an answer that the mix wouldn't. After a
+// miss, the habit is mended only if no such mix is left.
 spec fn follows_ladder(session: Session) -> Bool {
   practice = session.practice else return true
+  if practice.misses > 0 {
+    return session.step is not :finished(:mended(_)) or session.has_passed()
+  }
+
   log = session.log
   every mind in all_minds {
     if stopping_rung(practice.habit, practice.opening, mind) is some(stop) {
       if stop < practice.rung {
-        any i in log.size - practice.rung - practice.misses..log.size {
-          i >= 0 and not mind.explains(log[i].answer)
-        }
+        any i in log.size - practice.rung..log.size { i >= 0 and not mind.explains(log[i].answer) }
       } else if stop == practice.rung and session.step is :asking(:predict(asked)) {
         catches(asked, mind)
       }
@@ -138,6 +157,20 @@ pub fn Session.new() -> Session {
   pulse = Pulse { axis: :x, turn: :plus }
   opener = Probe.checked(:wrong_way(pulse), :plus_z, [pulse]) else panic("the opener is fair")
   Session { step: :asking(:predict(opener)) }
+}
+
+// The answers of this round's practice, which are the last in the log. Saved progress that was made
+// up may count more than it has logged.
+pub fn Session.practice_answers(self) -> List<Answer> {
+  practice = @practice else return []
+  @log[max(@log.size - practice.rung - practice.misses, 0)..].map(entry => entry.answer)
+}
+
+// Whether practice has shown enough to call its habit mended.
+pub fn Session.has_passed(self) -> Bool {
+  practice = @practice else return false
+  practice.rung >= rungs(practice.habit)
+    and (practice.misses == 0 or holdouts(practice.habit, @practice_answers()).is_empty())
 }
 
 // A move that doesn't fit the step, such as a second answer to one question, does nothing.
@@ -209,10 +242,11 @@ pub fn Session.play(edit self, move: Move) {
   claim if old @step is :reviewing(last)
       and old @practice is some(practice)
       and move is :go_on(_, _) {
-    if practice.rung == rungs(practice.habit) {
-      @step == :finished(:mended(practice.habit))
-    } else if practice.misses == 3 {
+    if practice.misses == 3 {
       @step == :finished(:unmended(practice.habit))
+    } else if practice.rung >= rungs(practice.habit)
+        and (practice.misses == 0 or holdouts(practice.habit, old @practice_answers()).is_empty()) {
+      @step == :finished(:mended(practice.habit))
     } else if last.cause == practice.habit {
       @step == :teaching(practice.habit)
     } else {
@@ -237,6 +271,14 @@ pub fn Session.play(edit self, move: Move) {
       and move is :go_on(_, :ground)
       and @step is :asking(question) {
     question.start() == :plus_z
+  }
+
+  // After a miss, practice asks nothing that it has asked before.
+  claim if is_going_on(old @step, move)
+      and @step is :asking(:predict(asked))
+      and @practice is some(now)
+      and now.misses > 0 {
+    asked.is_new(@practice_answers())
   }
 
   // A ladder's opening is set when its first rung is drawn, and at no other time.
@@ -330,10 +372,10 @@ fn Session.go_on_practicing(
 ) {
   require @practice == practice
 
-  if practice.rung >= rungs(practice.habit) {
-    @finish(:mended(practice.habit))
-  } else if practice.misses >= most_misses {
+  if practice.misses >= most_misses {
     @finish(:unmended(practice.habit))
+  } else if @has_passed() {
+    @finish(:mended(practice.habit))
   } else if last.cause == practice.habit {
     @step = :teaching(practice.habit)
   } else {
@@ -343,10 +385,16 @@ fn Session.go_on_practicing(
 
 fn Session.ask_practice(edit self, practice: Practice, starts: Starts, edit rng: Rng) {
   require @practice == practice
-  proved require practice.rung < rungs(practice.habit) and practice.misses < most_misses
+  proved require can_ask(practice)
 
   now = practice.drawn_from(starts)
-  @step = :asking(:predict(draw_rung(now.habit, now.opening, now.rung, starts, edit rng)))
+  asked = if now.misses == 0 {
+    draw_rung(now.habit, now.opening, now.rung, starts, edit rng)
+  } else {
+    draw_after_miss(now.habit, now.opening, now.rung, @practice_answers(), starts, edit rng)
+  }
+
+  @step = :asking(:predict(asked))
   @practice = now
 }
 
@@ -368,9 +416,14 @@ pub proof fn findings_have_grounds(session: Session, habit: Habit) {
   claim if session.step == :finished(:clear) { telling_against(habit, session.answers) >= 2 }
   claim if session.step == :finished(:mended(habit)) {
     session.practice is some(practice)
-      and session.log[session.log.size - rungs(habit) - practice.misses..].count(
+      and session.log[session.log.size - practice.rung - practice.misses..].count(
         entry => entry.answer.is_right()
-      ) == rungs(habit)
+      ) == practice.rung
+      and if practice.misses == 0 {
+        practice.rung == rungs(habit)
+      } else {
+        practice.rung >= rungs(habit)
+      }
   }
 }
 
@@ -381,6 +434,8 @@ pub proof fn mending_takes_a_change(session: Session, habit: Habit, mind: Mind) 
   require is_earned(session) and session.step == :finished(:mended(habit))
   require all_minds.has(mind) and (mind.has(habit) or mind.has_only_part_of(habit))
   claim has_changed(session, mind)
+
+  if session.practice?.misses != 0 { prove has_outgrown(mind, session.practice_answers()) }
 }
 
 // Some answer in practice isn't the mix's, and is to a question that hadn't been missed in it.

@@ -182,6 +182,29 @@ test "nobody who still has the habit, or just a part of it, is mended by recall"
   }
 }
 
+test "a student who slips once or twice isn't asked those again, and is mended by one more rung at most" {
+  habit = all_habits[each(0..all_habits.size)]
+  starts = each(Starts.all)
+  lesson = taught(habit, starts: starts)
+  for pattern in 0..16 {
+    slips = [pattern % 4, pattern % 4 + pattern / 4]
+    var session = copy lesson
+    while session.outcomes.is_empty() {
+      given = session.practice_answers()
+      if session.step is :asking(:predict(asked)) {
+        missed = given.filter(answer => not answer.is_right())
+        expect missed.all(answer => (answer.start, answer.pulses) != (asked.start, asked.pulses))
+      }
+
+      mind = if slips.has(given.size) { Mind.having(habit) } else { Mind {} }
+      session.play(move_of(mind, session.step, 100 * pattern + session.log.size, starts: starts))
+    }
+
+    expect session.outcomes == [:mended(habit)]
+    expect session.practice is some(practice) and practice.rung <= rungs(habit) + 1
+  }
+}
+
 test "a first rung that's asked again has a lead-in just if the switch is on by then" {
   var session = taught(:wrong_way(z90))
   expect length_asked(session) == 1

@@ -36,7 +36,7 @@ pub fn recall_through(take lesson: Session, mind: Mind, seed: Int, switch: Int) 
     var answering = mind
     if session.step is :asking(:predict(asked)) {
       if missed.has(asked) { answering = Mind {} }
-      if not answer_of(answering, :predict(asked)).is_right() { missed.push(asked) }
+      if not answer_of(answering, :predict(asked)).is_right() { missed.push(copy asked) }
     }
 
     starts = Starts.all[(switch >> (session.log.size - first)) & 1]

@@ -57,7 +57,7 @@ pub fn next_question(answers: [Answer], starts: Starts, edit rng: Rng) -> Questi
 
   best = drawn.max_by(
     one => (
-      is_new(one, answers),
+      one.is_new(answers),
       aim.untested.any(pulse => one.shows_in(aim.habit, pulse)),
       separates(one, aim.guilty, aim.rival),
       -one.pulses.size,
@@ -66,11 +66,6 @@ pub fn next_question(answers: [Answer], starts: Starts, edit rng: Rng) -> Questi
     )
   ) else panic("no probes were drawn")
   :predict(best)
-}
-
-// A question that has just been reviewed would only test the student's memory.
-fn is_new(question: Probe, answers: [Answer]) -> Bool {
-  not answers.any(answer => answer.start == question.start and answer.pulses == question.pulses)
 }
 
 // Whether two stories would answer this probe differently.

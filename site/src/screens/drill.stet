@@ -39,15 +39,14 @@ pub view Drill(on.explore) {
         :teaching(habit) => <Lesson example={example(habit, student.example_number)}/>
         :finished(outcome) => <Summary
           outcome={outcome}
-          answers={student.progress.answers}
-          practice={student.progress.practice}
+          progress={student.progress}
           on.explore={on.explore()}
         />
       }
       if student.progress.practice is some(practice) {
         // Under a lesson, the ladder tells of the question that will be drawn next.
         shown = if @step is :teaching(_) { practice.drawn_from(student.starts) } else { practice }
-        <Ladder practice={shown}/>
+        <Ladder progress={student.progress} practice={shown}/>
       }
     </div>
     <label class="starts">

@@ -4,7 +4,7 @@
 .advice b { color: var(--wrong) }
 
 .ladder { container-type: inline-size; display: grid; gap: .25rem; font-size: .8rem }
-.ladder ol { display: flex; gap: .35rem; margin: 0; padding: 0; list-style: none }
+.ladder ol { display: flex; flex-wrap: wrap; gap: .35rem; margin: 0; padding: 0; list-style: none }
 @container (max-width: 34rem) {
   .ladder ol:has(li:nth-child(6)) { display: grid; grid-template-columns: repeat(3, 1fr) }
 }

@@ -1,10 +1,10 @@
 // How a round ended.
 import ../rules/diagnosis { diagnose }
-import ../rules/habits { Answer }
-import ../rules/ladder { rung_length, rungs }
+import ../rules/ladder { rung_length }
 import ../rules/probe { needs_lead_in }
-import ../rules/session { Outcome, Practice, most_misses }
+import ../rules/session { Outcome, Session, most_misses }
 import ../words { habit_name }
+import ./lesson { rung_lengths }
 import ./question { GoOn }
 
 pub view OutcomePrompt(outcome: Outcome) {
@@ -18,15 +18,16 @@ pub view OutcomePrompt(outcome: Outcome) {
   </h2>
 }
 
-pub view Summary(outcome: Outcome, answers: List<Answer>, practice: Practice?, on.explore) {
-  <p class="summary">{summary(outcome, answers, practice)}</p>
+pub view Summary(outcome: Outcome, progress: Session, on.explore) {
+  <p class="summary">{summary(outcome, progress)}</p>
   <div class="row">
     <GoOn label="Start a new round"/>
     <button on.click={on.explore()}>"Open the playground"</button>
   </div>
 }
 
-fn summary(outcome: Outcome, answers: [Answer], practice: Practice?) -> Text {
+fn summary(outcome: Outcome, progress: Session) -> Text {
+  answers = progress.answers
   score = "You got {answers.count(answer => answer.is_right())} of {answers.size} right"
   match outcome {
     // A saved verdict is believed, but its answers may say nothing of the habits added since.
@@ -40,10 +41,18 @@ fn summary(outcome: Outcome, answers: [Answer], practice: Practice?) -> Text {
         + "It may help to watch single pulses in the playground first."
     }
     :mended(habit) => {
-      opening = practice?.opening else panic("a habit is only mended in practice")
-      first = if needs_lead_in(habit, opening) { "after one other pulse" } else { "alone" }
-      longest = rung_length(habit, opening, rungs(habit) - 1)
-      "The habit was {habit_name(habit)}. You now get it right {first}, and hidden in "
+      practice = progress.practice else panic("a habit is only mended in practice")
+      lengths = rung_lengths(progress, practice)
+      longest = lengths.max() else panic("a ladder has rungs")
+      first = if lengths[0] > rung_length(habit, practice.opening, 0) {
+        ""
+      } else if needs_lead_in(habit, practice.opening) {
+        "after one other pulse, and "
+      } else {
+        "alone, and "
+      }
+
+      "The habit was {habit_name(habit)}. You now get it right {first}hidden in "
         + "{longest} pulses. A new round will look for any other."
     }
     :unmended(habit) => {
