@@ -1,5 +1,5 @@
 import test_tabs { BrowserTab, css, open_tab }
-import ../pupil { Quirk, fire, journey, keep_answering }
+import ../pupil { Quirk, fire, journey, keep_answering, work_out }
 
 with test_tabs
 
@@ -47,6 +47,24 @@ test "a student who turns every pulse the wrong way has one suspect, and mends i
   tab.click("Now I’ll try")
   keep_answering(tab)
   expect standing(tab, "Mended") == parts + ["Left hand"] and standing(tab, "Possible").is_empty()
+}
+
+test "a pulse that still goes the wrong way isn't mended along with minus ignored" {
+  quirk = Quirk.flips_both("X +90°", "Z −90°")
+  expect work_out("+z", ["X +90°", "Z −90°"], quirk: quirk) == "−x"
+  tab = open_tab("/")
+  tab.click("Start from |0⟩")
+  keep_answering(tab, quirk: :ignores_minus)
+  lesson = tab.stored(:local, "where-the-qubit-points")
+  for _ in 0..5 {
+    tab.store(:local, "where-the-qubit-points", lesson)
+    while not tab.is_visible("Start a new round") {
+      tab.click("Now I’ll try")
+      keep_answering(tab, quirk: quirk)
+    }
+
+    expect not standing(tab, "Mended").has("Z −90°")
+  }
 }
 
 test "each of the other habits about all three axes has its own gauge" {
