@@ -173,6 +173,20 @@ pub fn Session.has_passed(self) -> Bool {
     and (practice.misses == 0 or holdouts(practice.habit, @practice_answers()).is_empty())
 }
 
+// What a round that has ended in a mended habit says on that habit's gauge, and on those it covers.
+pub table Mending | label: Str {
+  mended          | "Mended"
+}
+
+pub fn Session.mending(self, habit: Habit) -> Mending? {
+  claim (result is not none)
+    == (@step is :finished(:mended(whole)) and Mind.having(whole).has(habit))
+  claim if @step == :finished(:mended(habit)) { result == :mended }
+
+  :finished(:mended(whole)) = @step else return none
+  if Mind.having(whole).has(habit) { :mended } else { none }
+}
+
 // A move that doesn't fit the step, such as a second answer to one question, does nothing.
 pub fn Session.play(edit self, move: Move) {
   claim if old @step is :asking(:predict(asked)) and move is :point(end) {
@@ -436,6 +450,15 @@ pub proof fn mending_takes_a_change(session: Session, habit: Habit, mind: Mind) 
   claim has_changed(session, mind)
 
   if session.practice?.misses != 0 { prove has_outgrown(mind, session.practice_answers()) }
+}
+
+// The same goes for every gauge that says "Mended".
+pub proof fn gauges_are_mended_by_a_change(session: Session, habit: Habit, mind: Mind) {
+  require is_earned(session) and session.mending(habit) == :mended
+  require all_minds.has(mind) and (mind.has(habit) or mind.has_only_part_of(habit))
+  claim has_changed(session, mind)
+
+  if session.step == :finished(:mended(habit)) { mending_takes_a_change(session, habit, mind) }
 }
 
 // Some answer in practice isn't the mix's, and is to a question that hadn't been missed in it.

@@ -182,6 +182,23 @@ test "nobody who still has the habit, or just a part of it, is mended by recall"
   }
 }
 
+test "after a wide habit, no gauge says Mended for a habit that the student still has" {
+  set_time_limit(120s)
+  whole = each(Habit.minus_ignored, Habit.left_hand)
+  starts = each(Starts.all)
+  lesson = taught(whole, starts: starts)
+  for i, mind in all_minds {
+    if not mind.has_only_wrong_ways() and i % 7 > 0 { continue }
+    session =
+      recall_through(lesson, mind, i, if starts == :ground { always_on } else { always_off })
+    for habit in all_habits {
+      if mind.has(habit) or mind.has_only_part_of(habit) {
+        expect session.mending(habit) != :mended
+      }
+    }
+  }
+}
+
 test "a student who slips once or twice isn't asked those again, and is mended by one more rung at most" {
   habit = all_habits[each(0..all_habits.size)]
   starts = each(Starts.all)

@@ -1,58 +1,68 @@
 // What this round's answers say about each habit.
 import ../rules/diagnosis { Evidence, ruled_out_lead, suspect_lead, weigh_all }
-import ../rules/habits { Answer, Habit, Mind, half_turn_habits, swaps, wide_habits, wrong_ways }
+import ../rules/habits { Habit, half_turn_habits, swaps, wide_habits, wrong_ways }
+import ../rules/session { Mending, Session }
 import ../words { both_axes }
 
-pub view Board(answers: List<Answer>, mended: Habit?) {
-  live evidence = weigh_all(answers)
+pub view Board(progress: Session) {
+  live answers = progress.answers
+  live evidence = weigh_all(@answers)
 
   <section class="board" aria-labelledby="board-title">
     <h3 id="board-title" class="eyebrow">"What this round’s answers suggest"</h3>
-    <Family title="Turned the wrong way" habits={wrong_ways} evidence={@evidence} mended={mended}/>
+    <Family
+      title="Turned the wrong way"
+      habits={wrong_ways}
+      evidence={@evidence}
+      progress={progress}
+    />
     <div class="others pairs">
       <Family
         title="Wrong way about every axis"
         habits={wide_habits}
         evidence={@evidence}
-        mended={mended}
+        progress={progress}
       />
-      <Family title="Half turns" habits={half_turn_habits} evidence={@evidence} mended={mended}/>
+      <Family
+        title="Half turns"
+        habits={half_turn_habits}
+        evidence={@evidence}
+        progress={progress}
+      />
     </div>
     <div class="others">
-      <Family title="Axes swapped" habits={swaps} evidence={@evidence} mended={mended}/>
-      <Family title="Order" habits={[:reversed_order]} evidence={@evidence} mended={mended}/>
+      <Family title="Axes swapped" habits={swaps} evidence={@evidence} progress={progress}/>
+      <Family title="Order" habits={[:reversed_order]} evidence={@evidence} progress={progress}/>
     </div>
   </section>
 }
 
-view Family(title: Str, habits: List<Habit>, evidence: List<Evidence>, mended: Habit?) {
+view Family(title: Str, habits: List<Habit>, evidence: List<Evidence>, progress: Session) {
   <div class="family" style.flex-grow={habits.size}>
     <h4>{title}</h4>
     <ul class.many={habits.size > 3}>
       for i, item in evidence key i {
-        // To mend a habit is to mend its parts.
-        is_mended = mended is some(whole) and Mind.having(whole).has(item.habit)
-        if habits.has(item.habit) { <Gauge item={item} is_mended={is_mended}/> }
+        if habits.has(item.habit) {
+          <Gauge item={item} mending={progress.mending(item.habit)}/>
+        }
       }
     </ul>
   </div>
 }
 
-view Gauge(item: Evidence, is_mended: Bool) {
+view Gauge(item: Evidence, mending: Mending?) {
   // Only a suspect fills its gauge, however sure it is that a part of it is there. And only a habit
   // that's ruled out empties it.
   live least = if item.is_ruled_out() { ruled_out_lead } else { ruled_out_lead + 1 }
   live most = if item.standing() == :suspected { suspect_lead } else { suspect_lead - 1 }
-  live lead = if is_mended { ruled_out_lead } else { item.lead().clamp(@least, @most) }
+  live lead = if mending == :mended { ruled_out_lead } else { item.lead().clamp(@least, @most) }
 
   live percent = 100 * (@lead - ruled_out_lead) / (suspect_lead - ruled_out_lead)
 
-  <li class="gauge {item.standing().name}" class.mended={is_mended}>
+  <li class="gauge {item.standing().name}" class.mended={mending == :mended}>
     <b>{short_name(item.habit)}</b>
     <div class="track"><div class="level" style.width="{@percent}%"></div></div>
-    <span>
-      if is_mended { "Mended" } else { {item.standing().label} }
-    </span>
+    <span>{mending?.label else item.standing().label}</span>
   </li>
 }
 

@@ -11,7 +11,6 @@ import ./question { Instructions, QuestionPrompt, Review, Steering }
 
 pub view Drill(on.explore) {
   live step = student.progress.step
-  live mended = if @step is :finished(:mended(habit)) { some(habit) } else { none }
 
   <div class="bench">
     <header class="prompt">
@@ -58,7 +57,7 @@ pub view Drill(on.explore) {
       />
       "Start from |0⟩"
     </label>
-    <Board answers={student.progress.answers} mended={@mended}/>
+    <Board progress={student.progress}/>
   </div>
 }
 
