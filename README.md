@@ -35,7 +35,7 @@ To look round the sphere, drag it, or tab to it and use the arrow keys. Move the
 - Answers are weighed against all 1,536 mixes that have at most one swap, and at most one of always flips and stops short.
 - It takes at least three wrong answers to name a habit, and at least two answers to rule it out. It takes more while another mix fits them too. "No bad habits found" needs all fourteen ruled out. A round gives up after five answers that its best explanation can't account for, or 24 in all.
 - Always flips and stops short are each ruled out only once, for each axis, the student has got right an answer that the habit about just that axis would get wrong. Someone who misreads one half turn in either way is told of that habit, or of no clear pattern.
-- The whole mistake is named. A pulse, or minus ignored, isn't named until the answers also tell it from each wider habit that covers it. Till then its gauge stops at "Possible", and it says "Mended" if the wider habit is. Nobody whose only fault is some wrong quarter turns is told of a habit that covers a pulse they turn correctly.
+- The whole mistake is named. A pulse, or minus ignored, isn't named until the answers also tell it from each wider habit that covers it. Till then its gauge stops at "Possible". Nobody whose only fault is some wrong quarter turns is told of a habit that covers a pulse they turn correctly.
 - A single pulse may be named on the whole round's evidence, even if another habit cancelled it in each answer where it turned the arrow. If it's level with stops short, that's named first.
 - If a habit of turning direction has pulses in an answer, and they only meet arrows along their own axes, that answer is left out when that habit is weighed. It still counts for the others.
 - A faultless student is cleared in at most 14 answers on average, and one slip is forgiven.
@@ -48,6 +48,7 @@ To look round the sphere, drag it, or tab to it and use the arrow keys. Move the
 - Practice takes four right answers, of 1 to 4 pulses, or 2 to 5 for reversed order. Left hand takes six, of 1, 2, 3, 3, 4 and 4 pulses. A Z pulse from +z differs, as below. A student with just that habit would get every question wrong.
 - The same mistake brings the lesson back, and three misses end the round.
 - No habit is called mended for a student who still answers as a mix with that habit would. Nor is left hand or minus ignored, if the student's only fault is that some of its pulses still go the wrong way. Both hold even if the student recalls the answers that they've missed in that practice.
+- Those two promises go for every gauge too. When left hand or minus ignored is mended, the gauge of a habit that it covers says "Mended" if practice has shown that much of it, and otherwise "Practiced".
 - After a miss, practice asks only questions that it hasn't asked. Where a rung has no new one, as with X +90° alone from +z, it asks a longer one. And if the right answers still fit a student who hasn't changed, the ladder gets another rung, as long as its last.
 
 **Start from |0⟩**
@@ -108,6 +109,7 @@ A verdict is how a round's questions end: a habit is named, "No bad habits found
 - The habit that's named is the one that's taught, practiced, and called mended or not. Each practice question tests it, and has the number of pulses that the rules above give, lead-in included. After a miss it has at least that many, and is new to that practice. The same mistake brings the lesson back, unless it's the third miss.
 - "Mended" takes four right answers in practice, or six for left hand: exactly that many with no miss, and at least that many after one. The third miss ends the round.
 - If a student answers in practice as one of the 1,536 mixes would, apart from questions that they've already missed in it, no habit of that mix is called mended, even where two habits cancel. Nor is left hand or minus ignored, if their only fault is that some of its pulses still go the wrong way. **That needs every other answer:** a student with two habits can pass by one lucky guess, or by recalling a lesson's example.
+- The same holds for each gauge that says "Mended", including those of the habits that left hand and minus ignored cover. The mended habit's own gauge always says so.
 
 **The page** (site/src/drawing/staging.stet, site/src/app.stet)
 

@@ -55,11 +55,15 @@ view Gauge(item: Evidence, mending: Mending?) {
   // that's ruled out empties it.
   live least = if item.is_ruled_out() { ruled_out_lead } else { ruled_out_lead + 1 }
   live most = if item.standing() == :suspected { suspect_lead } else { suspect_lead - 1 }
-  live lead = if mending == :mended { ruled_out_lead } else { item.lead().clamp(@least, @most) }
+  live lead = match mending {
+    some(:mended) => ruled_out_lead
+    some(:practiced) => ruled_out_lead / 2
+    none => item.lead().clamp(@least, @most)
+  }
 
   live percent = 100 * (@lead - ruled_out_lead) / (suspect_lead - ruled_out_lead)
 
-  <li class="gauge {item.standing().name}" class.mended={mending == :mended}>
+  <li class="gauge {mending?.name else item.standing().name}">
     <b>{short_name(item.habit)}</b>
     <div class="track"><div class="level" style.width="{@percent}%"></div></div>
     <span>{mending?.label else item.standing().label}</span>

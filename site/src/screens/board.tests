@@ -37,7 +37,7 @@ test "a habit goes from possible to suspected to mended, and a new round opens i
   expect standing(tab, "Open").size == 14
 }
 
-test "a student who turns every pulse the wrong way has one suspect, and mends its parts with it" {
+test "a student who turns every pulse the wrong way has one suspect, and practices its parts with it" {
   tab = open_tab("/")
   keep_answering(tab, quirk: :left_hand)
   expect tab.has_text(css(".advice"), "left hand")
@@ -46,7 +46,11 @@ test "a student who turns every pulse the wrong way has one suspect, and mends i
   expect level_of_x90(tab) == "width: 93%;"
   tab.click("Now I’ll try")
   keep_answering(tab)
-  expect standing(tab, "Mended") == parts + ["Left hand"] and standing(tab, "Possible").is_empty()
+  (mended, practiced) = (standing(tab, "Mended"), standing(tab, "Practiced"))
+  expect (mended + practiced).sorted() == (parts + ["Left hand"]).sorted()
+
+  // X +90° was asked alone, where nothing can hide it.
+  expect mended.has("Left hand") and mended.has("X +90°") and standing(tab, "Possible").is_empty()
 }
 
 test "a pulse that still goes the wrong way isn't mended along with minus ignored" {
@@ -65,6 +69,16 @@ test "a pulse that still goes the wrong way isn't mended along with minus ignore
 
     expect not standing(tab, "Mended").has("Z −90°")
   }
+}
+
+test "minus ignored is mended on its gauge, and a pulse that a second habit could hide is practiced" {
+  tab = open_tab("/")
+  tab.click("Start from |0⟩")
+  keep_answering(tab, quirk: :ignores_minus)
+  tab.click("Now I’ll try")
+  keep_answering(tab)
+  expect standing(tab, "Mended").has("Minus ignored") and standing(tab, "Mended").has("X −90°")
+  expect standing(tab, "Practiced").has("Z −90°")
 }
 
 test "each of the other habits about all three axes has its own gauge" {
