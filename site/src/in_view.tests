@@ -1,5 +1,6 @@
 // The sphere is in view when a turn starts to play.
 import test_tabs { BrowserTab, css, open_blank_tab, wait }
+import ./pupil { answer }
 
 with test_tabs
 
@@ -36,4 +37,47 @@ test "on a phone, the first answer is told and played in view, and Enter goes on
   phone.expect_in_view(".verdict h3")
   phone.tab.press("enter")
   expect phone.tab.is_visible("Round 1 · Question 2")
+}
+
+// These are at the ends of the range, and on both sides of each change of layout.
+const windows: List<(Int, Int)> = [
+  (340, 340), (375, 553), (360, 640), (640, 340), (660, 340), (844, 340), (880, 500), (1280, 340),
+]
+
+test "each answer's and lesson's turn starts in view, in any window, wherever the page was" {
+  set_time_limit(120s)
+  phone = open_phone(windows[each(0..windows.size)])
+  tab = phone.tab
+  while tab.count(css(".ladder .done")) == 0 {
+    if tab.is_visible("Next") {
+      tab.click("Next")
+    } else {
+      if tab.is_visible("Now I’ll try") { tab.click("Now I’ll try") }
+      answer(tab, quirk: if tab.is_visible("Misses: 1 of 3") { :no_quirk } else { :reads_backward })
+      phone.expect_sphere_in_view()
+    }
+
+    if tab.is_visible("Another example") {
+      phone.expect_sphere_in_view()
+      tab.click("Another example")
+      phone.expect_sphere_in_view()
+    }
+  }
+}
+
+test "so does a turn that's started by a key, by Replay, by coming back to it or by Watch" {
+  phone = open_phone(windows[each(0..windows.size)])
+  tab = phone.tab
+  tab.focus("Start from |0⟩")
+  tab.press("y")
+  phone.expect_sphere_in_view()
+  tab.focus("Start from |0⟩")
+  tab.click("Replay")
+  phone.expect_sphere_in_view()
+  for screen in ["Logbook", "Drill"] { tab.click(screen) }
+  phone.expect_sphere_in_view()
+  tab.visit("/")
+  phone.expect_sphere_in_view()
+  for button in ["Logbook", "Watch answer 1"] { tab.click(button) }
+  phone.expect_sphere_in_view()
 }
