@@ -30,15 +30,16 @@
   .masthead [role="tablist"] { order: 1; width: 100% }
 }
 
-/* On a phone the sphere comes between the question and its answer. With room, it's beside both. */
+/* On a phone the sphere comes between the question and its answer. With room, or on a phone
+   that's held sideways, it's beside both. */
 .bench {
   display: grid;
   grid-template: "prompt" "stage" "details" "starts" "board" / minmax(0, 36rem);
   justify-content: center;
   align-items: start;
-  gap: 1rem 2.5rem;
+  gap: 1rem clamp(1rem, 10vw - 3.1rem, 2.5rem);
 }
-@media (min-width: 56rem) {
+@media (min-width: 56rem), (min-width: 41rem) and (max-height: 30rem) {
   .bench {
     grid-template:
       "stage prompt" auto

@@ -66,6 +66,7 @@ test "each answer's and lesson's turn starts in view, in any window, wherever th
 }
 
 test "so does a turn that's started by a key, by Replay, by coming back to it or by Watch" {
+  set_time_limit(120s)
   phone = open_phone(windows[each(0..windows.size)])
   tab = phone.tab
   tab.focus("Start from |0⟩")
@@ -77,6 +78,11 @@ test "so does a turn that's started by a key, by Replay, by coming back to it or
   for screen in ["Logbook", "Drill"] { tab.click(screen) }
   phone.expect_sphere_in_view()
   tab.visit("/")
+  phone.expect_sphere_in_view()
+  tab.scroll_by(css(".board"), 0.0, 2000.0)
+  wait(1s)
+  tab.reload()
+  wait(250ms)
   phone.expect_sphere_in_view()
   for button in ["Logbook", "Watch answer 1"] { tab.click(button) }
   phone.expect_sphere_in_view()

@@ -23,12 +23,7 @@ pub var chosen = List<Pulse>()
 // How many of this lesson's examples have been passed.
 pub var example_number: Size = 0
 
-pub fn next_example() {
-  @example_number += 1
-
-  // On a phone, the button is a long way below the sphere.
-  Window.scroll_into_view("stage")
-}
+pub fn next_example() { @example_number += 1 }
 
 pub fn choose(pulse: Pulse) { @chosen.push(pulse) }
 

@@ -14,6 +14,8 @@ pub data Film {
   ghost: List<Pulse> = [],
   // How many pulses have been seen already, and aren't played again unless that's asked for.
   seen: Size = 0,
+  // Whether the page scrolls to the sphere as this starts to play.
+  must_be_in_view: Bool = false,
 }
 
 // As much of one pulse as has been played. It begins at an exact direction, so the rounding in one

@@ -39,6 +39,8 @@ pub fn film_of(step: Step, example_number: Size) -> Film {
       and if habit is :wrong_way(pulse) { result.pulses == [pulse] }
   }
 
+  claim result.must_be_in_view == (step is :reviewing(_) | :teaching(_))
+
   match step {
     :asking(:predict(probe)) => Film { start: probe.start }
     :asking(:steer(target)) => Film { start: target.start }
@@ -67,6 +69,7 @@ fn acted_out(start: Direction, pulses: [Pulse], cause: Habit?) -> Film {
     start,
     pulses,
     ghost: cause.map(habit => Mind.having(habit).misread(start, pulses)) else [],
+    must_be_in_view: true,
   }
 }
 

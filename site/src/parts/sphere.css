@@ -1,4 +1,12 @@
-.sphere { position: relative; container-type: inline-size; user-select: none }
+/* It shrinks to fit a short window, with a margin for the tags. Much smaller, and the labels would crowd the dots. */
+.sphere {
+  position: relative;
+  container-type: inline-size;
+  max-width: max(300px, 100svh - 24px);
+  margin-inline: auto;
+  scroll-margin-block: 12px;
+  user-select: none;
+}
 
 .picture:focus-visible { border-radius: 50%; outline: 3px solid #fff; outline-offset: -3px }
 

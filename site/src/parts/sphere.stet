@@ -36,7 +36,7 @@ pub view Sphere(film: Film, time: F64, tags: List<Tag>, can_pick: Bool, on.pick:
     if @camera.direction_at(event.x * scale, event.y * scale) is some(tapped) { on.pick(tapped) }
   }
 
-  <div class="sphere">
+  <div id="sphere" class="sphere">
     <div
       class="picture"
       role="img"

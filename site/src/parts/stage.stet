@@ -33,6 +33,17 @@ pub view Stage(film: Film, can_pick: Bool, tags: List<Tag> = [], on.pick: Direct
 
     is_still = Window.matches_media("(prefers-reduced-motion: reduce)")
     play(if is_still { @length } else { F64(film.seen) }, @length)
+    if not film.must_be_in_view { return }
+    Window.scroll_into_view("sphere")
+
+    // After a reload, the browser scrolls back to where the page was, which undoes that.
+    _ = await Window.next_frame()
+    Window.scroll_into_view("sphere")
+  }
+
+  fn replay() {
+    Window.scroll_into_view("sphere")
+    play(0.0, @length)
   }
 
   fn scrub(to: F64) {
@@ -40,12 +51,12 @@ pub view Stage(film: Film, can_pick: Bool, tags: List<Tag> = [], on.pick: Direct
     @time = to
   }
 
-  <section id="stage" class="tile dark" aria-label="The Bloch sphere">
+  <section class="tile dark" aria-label="The Bloch sphere">
     for corner in 0..4 { <Ornament corner={corner}/> }
     <Sphere film={film} time={@time} tags={tags} can_pick={can_pick} on.pick={on.pick(value)}/>
     <div class="player">
       if film.pulses.first() is some(first) {
-        <button class="ghost small" on.click={play(0.0, @length)}>
+        <button class="ghost small" on.click={replay()}>
           <Icon name={icons.play}/>"Replay"
         </button>
         <input

@@ -175,8 +175,8 @@ pub fn Session.has_passed(self) -> Bool {
 
 // What a round that has ended in a mended habit says on that habit's gauge, and on those it covers.
 pub table Mending | label: Str {
-  mended | "Mended"
-  practiced | "Practiced"
+  mended          | "Mended"
+  practiced       | "Practiced"
 }
 
 pub fn Session.mending(self, habit: Habit) -> Mending? {
@@ -188,7 +188,11 @@ pub fn Session.mending(self, habit: Habit) -> Mending? {
   if not Mind.having(whole).has(habit) { return none }
 
   // The questions were chosen for the whole habit, so a second one may have hidden this part.
-  if habit == whole or holdouts(habit, @practice_answers()).is_empty() { :mended } else { :practiced }
+  if habit == whole or holdouts(habit, @practice_answers()).is_empty() {
+    :mended
+  } else {
+    :practiced
+  }
 }
 
 // A move that doesn't fit the step, such as a second answer to one question, does nothing.
@@ -462,7 +466,11 @@ pub proof fn gauges_are_mended_by_a_change(session: Session, habit: Habit, mind:
   require all_minds.has(mind) and (mind.has(habit) or mind.has_only_part_of(habit))
   claim has_changed(session, mind)
 
-  if session.step == :finished(:mended(habit)) { mending_takes_a_change(session, habit, mind) } else { prove has_outgrown(mind, session.practice_answers()) }
+  if session.step == :finished(:mended(habit)) {
+    mending_takes_a_change(session, habit, mind)
+  } else {
+    prove has_outgrown(mind, session.practice_answers())
+  }
 }
 
 // Some answer in practice isn't the mix's, and is to a question that hadn't been missed in it.

@@ -11,16 +11,17 @@ const most_dials = 4
 
 var fired = Film { start: :plus_z }
 
-pub fn replay(answer: Answer) { @fired = Film { start: answer.start, pulses: answer.pulses } }
+pub fn replay(answer: Answer) {
+  @fired = Film { start: answer.start, pulses: answer.pulses, must_be_in_view: true }
+}
 
 pub fn fire(pulse: Pulse) {
-  @fired.seen = @fired.pulses.size
-  @fired.pulses.push(pulse)
+  @fired = Film { start: @fired.start, pulses: @fired.pulses + [pulse], seen: @fired.pulses.size }
 }
 
 pub fn undo() {
   _ = @fired.pulses.pop()
-  @fired.seen = @fired.pulses.size
+  @fired = Film { start: @fired.start, pulses: @fired.pulses, seen: @fired.pulses.size }
 }
 
 pub view Playground() {
