@@ -1,4 +1,4 @@
-import test_tabs { css, open_tab, wait }
+import test_tabs { BoundingBox, BrowserTab, css, open_tab, wait }
 import ../pupil { open_playground }
 import ../reading { dots, drawn, tip_of }
 
@@ -37,6 +37,36 @@ test "a tap on a dot picks it, but a drag from one only turns the view" {
   expect drawn(tab) is none
   tab.click("Reset view")
   expect drawn(tab) == "+y"
+}
+
+// Drags from the middle of the picture, by this many of its 600 units.
+fn drag_view(tab: BrowserTab, right: F64, down: F64) {
+  tab.point_at(css(".globe"), 300.0, 300.0)
+  tab.pointer_down()
+  tab.point_at(css(".globe"), 300.0 + right, 300.0 + down)
+  tab.pointer_up()
+}
+
+// Clicks whatever is on top at the middle of this box.
+fn click_middle(tab: BrowserTab, box: BoundingBox) {
+  sphere = tab.bounding_box(css(".sphere"))
+  tab.point_at(
+    css(".sphere"),
+    box.x + box.width / 2.0 - sphere.x,
+    box.y + box.height / 2.0 - sphere.y,
+  )
+  tab.pointer_down()
+  tab.pointer_up()
+}
+
+test "from the highest view, the dots of +z and −z are answers, whichever axis is toward the student" {
+  (place, label) = each((4, "+z"), (5, "−z"))
+  tab = open_tab("/")
+
+  // These bring +x, +y, −x and −y to the front.
+  drag_view(tab, each(115.0, -180.0, -476.0, 410.0), 200.0)
+  click_middle(tab, tab.bounding_boxes(css(".spoke circle"))[place])
+  expect tab.texts(css(".verdict h3")) == ["It ends at −y, not {label}."]
 }
 
 test "a touch that's interrupted picks nothing" {
