@@ -30,6 +30,23 @@ test "no drag brings two labels together" {
   }
 }
 
+// On a phone that's 320 pixels wide, a label's radius is 47 of the picture's units, and a dot's
+// is 7.
+test "in no view does a label touch another direction's dot" {
+  for right in 0..400 {
+    for down in -20..=20 {
+      camera = dragged(i16(3 * right), i16(3 * down))
+      for arrow in Direction.all {
+        dot = camera.project(vector_of(arrow))
+        labels =
+          Direction.all.filter(other => other != arrow).map(other => camera.label_spot(other))
+        expect labels.all(label => (label.x - dot.x).hypot(label.y - dot.y) > 47.0 + 7.0)
+        expect camera.direction_at(dot.x, dot.y) == arrow
+      }
+    }
+  }
+}
+
 test "a tap on a dot finds its direction" (right: i16, down: i16, arrow: Direction) {
   camera = dragged(right, down)
   dot = camera.project(vector_of(arrow))

@@ -69,6 +69,25 @@ test "from the highest view, the dots of +z and −z are answers, whichever axis
   expect tab.texts(css(".verdict h3")) == ["It ends at −y, not {label}."]
 }
 
+test "all the way round the smallest picture, a click on each dot and label picks its direction" {
+  set_time_limit(120s)
+  key = each("up", "down")
+  tab = open_playground()
+  tab.resize(340, 340)
+  for _ in 0..2 { tab.press_in(css(".picture"), key) }
+
+  // The first drag brings +x to the front, and each of the others goes 45° on.
+  for right in [115.0] + List.filled(7, 147.7) {
+    drag_view(tab, right, 0.0)
+    for selector in [".spoke circle", ".pole"] {
+      for i, box in tab.bounding_boxes(css(selector)) {
+        click_middle(tab, box)
+        expect tab.texts(css(".circuit .state"))[0] == dots[i].0
+      }
+    }
+  }
+}
+
 test "a touch that's interrupted picks nothing" {
   tab = open_playground()
   tab.finger_down(css(".globe"), 454.0, 337.0)
