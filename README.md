@@ -63,6 +63,7 @@ To look round the sphere, drag it, or tab to it and use the arrow keys. Move the
 **The sphere**
 
 - When an answer's or a lesson's turn starts to play, the page scrolls so that the whole ball and its six labels are in view, in any window of at least 340 pixels each way. Replay and the logbook's "Watch" do that too. In a short window the picture shrinks, and on a phone that's held sideways the words go beside it.
+- In every view that a drag or the keys can reach, a click on the middle of a direction's dot or label picks that direction. So the view goes all the way round, but only from 13° to 25° above the equator.
 
 ## Limits
 
@@ -137,7 +138,7 @@ A verdict is how a round's questions end: a habit is named, "No bad habits found
 - That progress from the page with ten habits, the one with no switch and the one that repeated missed questions loads and plays on. Eight such saves are in site/src/old_saves.
 - That a round gives up at the fifth answer that can't be explained, and which of several possible habits a mistake in the survey is blamed on.
 - That the kets are right, against the gates acting on two complex amplitudes.
-- All that the page shows, and all else that it does. The page tests use a pupil that reads the screen and shares no code with the rules. They read back the arrows, trails, dials, gauges and logbook, and try reloads, two tabs, damaged or full storage, the keyboard, held keys, double clicks and a small phone. That a turn starts in view is measured in eight windows, from 340 × 340 up.
+- All that the page shows, and all else that it does. The page tests use a pupil that reads the screen and shares no code with the rules. They read back the arrows, trails, dials, gauges and logbook, and try reloads, two tabs, damaged or full storage, the keyboard, held keys, double clicks and a small phone. That a turn starts in view is measured in eight windows, from 340 × 340 up. That no label covers another direction's dot is worked out for views a degree apart, and clicked in 16 of them.
 
 ## The code
 

@@ -74,8 +74,9 @@ pub fn Camera.direction_at(self, x: F64, y: F64) -> Direction? {
   })
 }
 
-// Follows a drag across the picture. Any lower or higher, and one label could cover another.
+// Follows a drag across the picture. Any lower, and one label could cover another. Any higher, and
+// one could cover the dot of +z or −z, and take its clicks.
 pub fn Camera.follow(edit self, right: F64, down: F64) {
   @azimuth -= right / radius
-  @elevation = (@elevation + down / radius).clamp(13.0 * degree, 32.0 * degree)
+  @elevation = (@elevation + down / radius).clamp(13.0 * degree, 25.0 * degree)
 }

@@ -1,4 +1,4 @@
-import test_tabs { BoundingBox, BrowserTab, css, open_tab, wait }
+import test_tabs { BrowserTab, css, open_tab, wait }
 import ../pupil { open_playground }
 import ../reading { dots, drawn, tip_of }
 
@@ -47,8 +47,10 @@ fn drag_view(tab: BrowserTab, right: F64, down: F64) {
   tab.pointer_up()
 }
 
-// Clicks whatever is on top at the middle of this box.
-fn click_middle(tab: BrowserTab, box: BoundingBox) {
+// Clicks whatever is on top at the middle of one of the selector's matches. Pointing can scroll the
+// page, so they're measured afresh each time.
+fn click_middle(tab: BrowserTab, selector: Str, place: Int) {
+  box = tab.bounding_boxes(css(selector))[place]
   sphere = tab.bounding_box(css(".sphere"))
   tab.point_at(
     css(".sphere"),
@@ -64,8 +66,8 @@ test "from the highest view, the dots of +z and −z are answers, whichever axis
   tab = open_tab("/")
 
   // These bring +x, +y, −x and −y to the front.
-  drag_view(tab, each(115.0, -180.0, -476.0, 410.0), 200.0)
-  click_middle(tab, tab.bounding_boxes(css(".spoke circle"))[place])
+  drag_view(tab, each(115.0, -180.0, 705.0, 410.0), 200.0)
+  click_middle(tab, ".spoke circle", place)
   expect tab.texts(css(".verdict h3")) == ["It ends at −y, not {label}."]
 }
 
@@ -80,9 +82,9 @@ test "all the way round the smallest picture, a click on each dot and label pick
   for right in [115.0] + List.filled(7, 147.7) {
     drag_view(tab, right, 0.0)
     for selector in [".spoke circle", ".pole"] {
-      for i, box in tab.bounding_boxes(css(selector)) {
-        click_middle(tab, box)
-        expect tab.texts(css(".circuit .state"))[0] == dots[i].0
+      for i, dot in dots {
+        click_middle(tab, selector, i)
+        expect tab.texts(css(".circuit .state"))[0] == dot.0
       }
     }
   }
