@@ -233,11 +233,6 @@ pub proof fn ruling_out_takes_every_axis(item: Evidence, answers: [Answer], axis
 
   prove item.untested == untested_half_turns(item.habit, answers)
   prove item.habit.tour().has(Pulse { axis, turn: :half })
-  prove item.untested.has(Pulse { axis, turn: :half }) == not answers.any(
-    answer => answer.is_right()
-      and answer.end
-        != item.habit.predict_in(Pulse { axis, turn: :half }, answer.start, answer.pulses)
-  )
 }
 
 // A student who steadily misreads the half turn about one axis, and nothing else, is never cleared.

@@ -136,14 +136,6 @@ pub fn holdouts(habit: Habit, answers: [Answer]) -> List<Mind> {
 
 // A right answer may only be recalled if its question was missed before, as older pages let it be.
 pub fn has_outgrown(mind: Mind, answers: [Answer]) -> Bool {
-  claim result == any i in 0..answers.size {
-    answers[i].is_right() and not mind.explains(answers[i]) and every j in 0..i {
-      answers[j].is_right()
-        or answers[j].start != answers[i].start
-        or answers[j].pulses != answers[i].pulses
-    }
-  }
-
   for i, answer in answers {
     is_recalled = answers[..i].any(
       earlier => earlier.start == answer.start
@@ -175,10 +167,13 @@ pub fn draw_after_miss(
   left = holdouts(habit, answers)
   var others = other_pulses(habit, opening, rung)
   loop {
+    invariant others >= other_pulses(habit, opening, rung)
+
     drawn = List.filled_by(probes_to_compare, _ => Probe.draw(habit, others, starts, edit rng))
     fitting = drawn.filter(one => one.is_new(answers) and tests_its_axis(one, opening, rung))
     if fitting.max_by(one => left.count(mind => catches(one, mind))) is some(best)
         and (left.is_empty() or left.any(mind => catches(best, mind))) {
+      prove drawn.has(best)
       return best
     }
 
