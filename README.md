@@ -45,7 +45,7 @@ To look round the sphere, drag it, or tab to it and use the arrow keys. Move the
 **Lessons and practice**
 
 - A lesson animates one pulse alone, or for reversed order a pair. For left hand, minus ignored, always flips and stops short, any three examples in a row have all three axes, and so do the questions of practice between them.
-- Practice takes four right answers, of 1 to 4 pulses, or 2 to 5 for reversed order. Left hand takes six, of 1, 2, 3, 3, 4 and 4 pulses. A Z pulse from +z differs, as below. A student with just that habit would get every question wrong.
+- With no miss, practice takes four right answers, of 1 to 4 pulses, or 2 to 5 for reversed order. Left hand takes six, of 1, 2, 3, 3, 4 and 4 pulses. A Z pulse from +z differs, as below. A student with just that habit would get every question wrong.
 - The same mistake brings the lesson back, and three misses end the round.
 - No habit is called mended for a student who still answers as a mix with that habit would. Nor is left hand or minus ignored, if the student's only fault is that some of its pulses still go the wrong way. Both hold even if the student recalls the answers that they've missed in that practice.
 - Those two promises go for every gauge too. When left hand or minus ignored is mended, the gauge of a habit that it covers says "Mended" if practice has shown that much of it, and otherwise "Practiced".
@@ -56,7 +56,7 @@ To look round the sphere, drag it, or tab to it and use the arrow keys. Move the
 - While the switch is on, predictions, steering and practice all start at +z, and a goal is still a quarter turn away. Lessons keep their examples, and the playground is unchanged. While it's off, as it is at first, questions start from all six directions.
 - It can be flipped at any step, and takes effect from the next question that's drawn. A flip never changes the open question, the logbook, a gauge, or the right answers and misses of practice. Answers from before and after count together.
 - The browser remembers it across reloads and rounds, and erasing progress leaves it as it was.
-- Each of the fourteen habits alone is still named in the first round, and practice takes as many right answers. Where the short questions from +z are used up, or can't tell two explanations apart, the round asks one of up to four pulses.
+- Each of the fourteen habits alone is still named in the first round, and practice with no miss takes as many right answers. Where the short questions from +z are used up, or can't tell two explanations apart, the round asks one of up to four pulses.
 - A Z pulse can't turn an arrow at +z. So from there, practice of Z +90° or Z −90° opens with a **lead-in,** a quarter turn before the pulse, and has 2, 2, 3 and 4 pulses. A second habit can cancel the first in such a pair. So the later questions are chosen to stop whoever it let through, even if the switch has been turned off by then.
 - From +z, practice of always flips opens with Z 180°, the only half turn that shows it there.
 
@@ -125,7 +125,7 @@ A verdict is how a round's questions end: a habit is named, "No bad habits found
 
 - They cover calls that return. None says that a move can't panic, or that the search for a fair question ends.
 - They start at `Session.play`, and end at the values that the views are given. Turning a click into a move, and a step into words and pictures, is only tested.
-- Saved progress is checked at run time, as it's read. It's refused if a question is unfair, or if the step, the habit and the counts of practice don't agree. Its answers and its verdict are believed, so progress that was edited by hand, or saved under an older diagnosis, may have a lesson or an outcome that today's verdict wouldn't give. Practice that the page with ten habits began still counts, and may rarely call a habit mended for a student who hasn't changed and also misreads half turns. So does practice in which an older page asked a missed question again. That answer keeps its rung, and it's tested that the rest of the practice makes up for it.
+- Saved progress is checked at run time, as it's read. It's refused if a question is unfair, or if the step, the habit and the counts of practice don't agree. Its answers and its verdict are believed, so progress that was edited by hand, or saved under an older diagnosis, may have a lesson or an outcome that today's verdict wouldn't give. Practice that the page with ten habits began still counts, and may rarely call a habit mended for a student who hasn't changed and also misreads half turns. Practice in which an older page asked a missed question again counts too. The recalled answer keeps its rung, and it's only tested that the rest of that practice makes up for it. A "mended" that such a page had already saved stands.
 
 ## What's only tested
 
@@ -134,7 +134,7 @@ A verdict is how a round's questions end: a habit is named, "No bad habits found
 - That the 1,536 mixes are all listed, once each.
 - That habits are found. Each of the fourteen alone is named within 12 answers, on ten seeds. Simulated students with each of the 1,535 mixes are told of a whole mistake that they have, on one seed each. A student with none is cleared in about 11 answers and within 14, on 30 seeds, and is still cleared after one slip. One who misreads a single half turn is told of that habit or of no pattern, on eight seeds for each habit and axis. Someone who clicks at random is now and then suspected, in at most 10 of the test's 100 rounds. All of these are run with the switch off and with it on. A steady habit is also named and mended while the switch is flipped at random.
 - That the switch is remembered, that it reaches the next question, and that a flip changes nothing of the progress, which is saved under another key. That with it off all six starts come up, and two rounds ask just what they asked before there was a switch.
-- That a lesson's examples, and the questions of practice, reach all three axes. Each question is checked for its axis as it's drawn, apart from the first of always flips from +z, whose other three have an axis each.
+- That a lesson's examples, and the questions of practice, reach all three axes. Each question is checked for its axis as it's drawn, apart from an extra rung, and the first of always flips from +z, whose other three have an axis each.
 - That progress from the page with ten habits, the one with no switch and the one that repeated missed questions loads and plays on. Eight such saves are in site/src/old_saves.
 - That a round gives up at the fifth answer that can't be explained, and which of several possible habits a mistake in the survey is blamed on.
 - That the kets are right, against the gates acting on two complex amplitudes.
