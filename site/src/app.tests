@@ -1,4 +1,5 @@
 import test_tabs { BrowserTab, css, open_tab, wait }
+import ./browsing { open_drill }
 import ./pupil { Quirk, answer }
 
 with test_tabs
@@ -24,11 +25,10 @@ fn expect_fit(tab: BrowserTab) {
 
 test "every step of a round fits a small phone" {
   set_time_limit(120s)
-  (quirk, is_from_ground) =
+  (quirk, is_switched_on) =
     each((Quirk.reads_backward, false), (Quirk.left_hand, false), (Quirk.flips("Z −90°"), true))
 
-  tab = open_tab("/")
-  if is_from_ground { tab.click("Start from |0⟩") }
+  tab = open_drill(is_switched_on: is_switched_on)
   tab.resize(340, 640)
   tab.set_frame_rate(4)
   while not tab.is_visible("Start a new round") {

@@ -1,5 +1,6 @@
 // The sphere is in view when a turn starts to play.
 import test_tabs { BrowserTab, css, open_blank_tab, wait }
+import ./browsing { switch }
 import ./pupil { answer }
 
 with test_tabs
@@ -69,10 +70,10 @@ test "so does a turn that's started by a key, by Replay, by coming back to it or
   set_time_limit(120s)
   phone = open_phone(windows[each(0..windows.size)])
   tab = phone.tab
-  tab.focus("Start from |0⟩")
+  tab.focus(switch)
   tab.press("y")
   phone.expect_sphere_in_view()
-  tab.focus("Start from |0⟩")
+  tab.focus(switch)
   tab.click("Replay")
   phone.expect_sphere_in_view()
   for screen in ["Logbook", "Drill"] { tab.click(screen) }

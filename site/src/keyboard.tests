@@ -1,5 +1,6 @@
 import test_tabs { css, open_tab }
-import ./pupil { keep_answering, open_playground }
+import ./browsing { open_playground }
+import ./pupil { keep_answering }
 
 with test_tabs
 

@@ -1,5 +1,5 @@
 // A pupil who reads the page and answers it. It shares no code with the page's rules.
-import test_tabs { BrowserTab, css, open_tab }
+import test_tabs { BrowserTab, css }
 
 pub type Quirk =
   | no_quirk
@@ -92,10 +92,4 @@ pub fn keep_answering(tab: BrowserTab, quirk: Quirk = :no_quirk, most: Int = 30)
     answer(tab, quirk: quirk)
     tab.click("Next")
   }
-}
-
-pub fn open_playground() -> BrowserTab {
-  tab = open_tab("/")
-  tab.click("Playground")
-  tab
 }

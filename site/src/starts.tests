@@ -1,17 +1,9 @@
 // The switch that starts questions from |0⟩.
 import test_tabs { BrowserTab, css, open_blank_tab, open_tab }
+import ./browsing { open_drill, open_lesson, open_practice, put_progress, saved_progress, switch }
 import ./pupil { Quirk, answer, asked, fire, heading, journey, keep_answering, work_out }
 
 with test_tabs
-
-const switch = "Start from |0⟩"
-const progress_key = "where-the-qubit-points"
-
-fn open_switched_on() -> BrowserTab {
-  tab = open_tab("/")
-  tab.click(switch)
-  tab
-}
 
 // Where the logbook says that each answer started, from the oldest on.
 fn logged_starts(tab: BrowserTab) -> List<Text> {
@@ -44,14 +36,14 @@ test "any pulses that steer from +z to +y are accepted" {
     (["X +90°"], "It ends at −y, not +y."),
   )
 
-  tab = open_switched_on()
+  tab = open_drill(is_switched_on: true)
   keep_answering(tab, most: 1)
   answer(tab)
-  review = tab.stored(:local, progress_key)
+  review = saved_progress(tab)
 
   // One draw in four has this goal. This goes back to the review until one does.
   for _ in 0..40 {
-    tab.store(:local, progress_key, review)
+    put_progress(tab, review)
     tab.click("Next")
     if journey(tab) == ("+z", "+y") { break }
   }
@@ -62,8 +54,7 @@ test "any pulses that steer from +z to +y are accepted" {
 }
 
 test "Y +90° is named, practiced and mended from +z" {
-  tab = open_switched_on()
-  keep_answering(tab, quirk: :flips("Y +90°"))
+  tab = open_lesson(:flips("Y +90°"), is_switched_on: true)
   expect heading(tab) == "You seem to turn Y +90° the wrong way"
 
   // The lesson keeps its examples.
@@ -89,8 +80,7 @@ test "a Z pulse is practiced after a lead-in, and the page doesn't say that it w
   set_time_limit(120s)
   pulse = each("Z +90°", "Z −90°")
   led_in: List<Text> = ["Lead-in", "Hidden in 2", "Hidden in 3", "Hidden in 4"]
-  tab = open_switched_on()
-  keep_answering(tab, quirk: :flips(pulse))
+  tab = open_lesson(:flips(pulse), is_switched_on: true)
   expect heading(tab) == "You seem to turn {pulse} the wrong way" and asked(tab) == ("+x", [pulse])
   expect rung_names(tab) == led_in
   tab.click(switch)
@@ -118,9 +108,7 @@ test "a Z pulse is practiced after a lead-in, and the page doesn't say that it w
 }
 
 test "after a slip on the only question that has X +90° alone, practice asks a longer one" {
-  tab = open_switched_on()
-  keep_answering(tab, quirk: :flips("X +90°"))
-  tab.click("Now I’ll try")
+  tab = open_practice(:flips("X +90°"), is_switched_on: true)
   expect asked(tab) == ("+z", ["X +90°"])
   tab.click(each("+y", "−z"))
   expect rung_names(tab)[0] == "Alone"
@@ -139,7 +127,7 @@ test "after a slip on the only question that has X +90° alone, practice asks a 
 }
 
 test "after a slip on the second lead-in, the ladder gets a fifth rung, which fits a small phone" {
-  tab = open_switched_on()
+  tab = open_drill(is_switched_on: true)
   tab.resize(340, 640)
   tab.set_frame_rate(4)
   keep_answering(tab, quirk: :flips("Z +90°"))
@@ -158,7 +146,7 @@ test "after a slip on the second lead-in, the ladder gets a fifth rung, which fi
 }
 
 test "a swap of X and Y is named from +z, and needs more time if nothing is learned" {
-  tab = open_switched_on()
+  tab = open_drill(is_switched_on: true)
   tab.click("+x")
   expect tab.is_visible("It ends at −y, not +x.")
   tab.click("Next")
@@ -174,7 +162,7 @@ test "a swap of X and Y is named from +z, and needs more time if nothing is lear
 
 test "the switch outlasts a reload and erasing, and turning it off brings other starts back" {
   set_time_limit(120s)
-  tab = open_switched_on()
+  tab = open_drill(is_switched_on: true)
   keep_answering(tab, most: 3)
   question = asked(tab)
   tab.reload()
@@ -192,7 +180,7 @@ test "the switch outlasts a reload and erasing, and turning it off brings other 
 
 fn shown_and_saved(tab: BrowserTab) -> (List<Text>, Text?) {
   shown = tab.texts(css(".prompt, .details, .gauge, .ladder .done"))
-  (shown, tab.stored(:local, progress_key))
+  (shown, saved_progress(tab))
 }
 
 test "a flip at any step of a round changes nothing that's shown or saved of it" {

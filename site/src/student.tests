@@ -1,9 +1,8 @@
-import test_tabs { css, open_tab }
+import test_tabs { BrowserTab, css, open_tab }
+import ./browsing { open_lesson, open_practice, put_progress, saved_progress }
 import ./pupil { asked, heading, keep_answering }
 
 with test_tabs
-
-const storage_key = "where-the-qubit-points"
 
 test "a reload neither takes back an answer nor changes the question" {
   tab = open_tab("/")
@@ -17,8 +16,7 @@ test "a reload neither takes back an answer nor changes the question" {
 }
 
 test "a reload keeps the lesson and the place in practice" {
-  tab = open_tab("/")
-  keep_answering(tab, quirk: :flips("X +90°"))
+  tab = open_lesson(:flips("X +90°"))
   tab.reload()
   tab.click("Now I’ll try")
   keep_answering(tab, most: 2)
@@ -39,45 +37,43 @@ test "a tab that has fallen behind doesn't answer a question that it never showe
   ahead = open_tab("/", browser: "other")
   keep_answering(ahead, most: 1)
   behind = open_tab("/")
-  behind.store(:local, storage_key, ahead.stored(:local, storage_key), is_heard: false)
+  put_progress(behind, saved_progress(ahead), is_heard: false)
   behind.click("−y")
   expect asked(behind) == asked(ahead) and behind.is_enabled("−y")
+}
+
+// Edits the saved progress by hand, and reloads.
+fn tamper(tab: BrowserTab, before: Str, after: Str) {
+  text = saved_progress(tab) else panic("nothing was saved")
+  put_progress(tab, text.replace(before, after))
+  tab.reload()
 }
 
 test "a saved question that has been made unfair is refused" {
   tab = open_tab("/")
   tab.click("−y")
-  text = tab.stored(:local, storage_key) else panic("nothing was saved")
-  tab.store(:local, storage_key, text.replace("plus_z", "plus_x"))
-  tab.reload()
+  tamper(tab, "plus_z", "plus_x")
   expect tab.has_text(css(".alert"), "couldn’t be read") and asked(tab).0 == "+z"
   tab.click("−y")
   expect tab.count(css(".alert")) == 0
 }
 
 test "a saved lesson whose practice is already over is refused" {
-  tab = open_tab("/")
-  keep_answering(tab, quirk: :flips("X +90°"))
-  text = tab.stored(:local, storage_key) else panic("nothing was saved")
+  tab = open_lesson(:flips("X +90°"))
   (before, after) = each((`"rung":0`, `"rung":4`), (`"misses":0`, `"misses":3`))
-  tab.store(:local, storage_key, text.replace(before, after))
-  tab.reload()
+  tamper(tab, before, after)
   expect tab.has_text(css(".alert"), "couldn’t be read") and tab.is_visible("Round 1 · Question 1")
 }
 
 test "saved practice of the left hand is held to its six rungs" {
-  tab = open_tab("/")
-  keep_answering(tab, quirk: :left_hand)
-  tab.click("Now I’ll try")
+  tab = open_practice(:left_hand)
   keep_answering(tab, most: 5)
   tab.reload()
   expect tab.count(css(".ladder .done")) == 5
   keep_answering(tab, most: 1)
   tab.reload()
   expect heading(tab) == "That one’s mended"
-  text = tab.stored(:local, storage_key) else panic("nothing was saved")
-  tab.store(:local, storage_key, text.replace(`"rung":6`, `"rung":4`))
-  tab.reload()
+  tamper(tab, `"rung":6`, `"rung":4`)
   expect tab.has_text(css(".alert"), "couldn’t be read")
 }
 

@@ -2,6 +2,7 @@
 // the page that knew ten habits, the next two from the last one that had no switch, and the rest
 // from the last one that would ask a missed question again.
 import test_tabs { BrowserTab, css, open_tab }
+import ../browsing { put_progress, switch }
 import ../pupil { asked, heading, keep_answering, work_out }
 
 with test_tabs
@@ -30,11 +31,9 @@ const asked_again: [u8] = embed "asked_again.json"
 // That practice, once that question and the next have been answered rightly.
 const recalled: [u8] = embed "recalled.json"
 
-const switch = "Start from |0⟩"
-
 fn load(saved: [u8]) -> BrowserTab {
   tab = open_tab("/")
-  tab.store(:local, "where-the-qubit-points", saved.utf8_lossy())
+  put_progress(tab, saved.utf8_lossy())
   tab.reload()
   expect tab.count(css(".alert")) == 0 and not tab.is_checked(switch)
   tab

@@ -1,5 +1,6 @@
 import test_tabs { css, open_tab }
-import ../pupil { answer, asked, keep_answering, open_playground, work_out }
+import ../browsing { open_playground }
+import ../pupil { answer, asked, keep_answering, work_out }
 import ../reading { tip_of }
 
 with test_tabs

@@ -1,5 +1,5 @@
 import test_tabs { BrowserTab, css, open_tab, wait }
-import ../pupil { open_playground }
+import ../browsing { open_playground }
 import ../reading { dots, drawn, tip_of }
 
 with test_tabs
@@ -134,10 +134,7 @@ test "each arrow key turns the view as a drag that way does" {
     each(("left", -60.0, 0.0), ("right", 60.0, 0.0), ("up", 0.0, -60.0), ("down", 0.0, 60.0))
   tab = open_playground()
   tab.click("+y")
-  tab.point_at(css(".globe"), 300.0, 300.0)
-  tab.pointer_down()
-  tab.point_at(css(".globe"), 300.0 + right, 300.0 + down)
-  tab.pointer_up()
+  drag_view(tab, right, down)
   (x, y) = tip_of(tab, ".arrow")
 
   tab.press_in("Reset view", "enter")

@@ -1,4 +1,5 @@
 import test_tabs { BrowserTab, css, open_tab }
+import ../browsing { open_lesson, open_practice, put_progress, saved_progress }
 import ../pupil { Quirk, fire, journey, keep_answering, work_out }
 
 with test_tabs
@@ -38,8 +39,7 @@ test "a habit goes from possible to suspected to mended, and a new round opens i
 }
 
 test "a student who turns every pulse the wrong way has one suspect, and practices its parts with it" {
-  tab = open_tab("/")
-  keep_answering(tab, quirk: :left_hand)
+  tab = open_lesson(:left_hand)
   expect tab.has_text(css(".advice"), "left hand")
   parts: List<Text> = ["X +90°", "X −90°", "Y +90°", "Y −90°", "Z +90°", "Z −90°", "Minus ignored"]
   expect standing(tab, "Suspected") == ["Left hand"] and standing(tab, "Possible") == parts
@@ -56,12 +56,10 @@ test "a student who turns every pulse the wrong way has one suspect, and practic
 test "a pulse that still goes the wrong way isn't mended along with minus ignored" {
   quirk = Quirk.flips_both("X +90°", "Z −90°")
   expect work_out("+z", ["X +90°", "Z −90°"], quirk: quirk) == "−x"
-  tab = open_tab("/")
-  tab.click("Start from |0⟩")
-  keep_answering(tab, quirk: :ignores_minus)
-  lesson = tab.stored(:local, "where-the-qubit-points")
+  tab = open_lesson(:ignores_minus, is_switched_on: true)
+  lesson = saved_progress(tab)
   for _ in 0..5 {
-    tab.store(:local, "where-the-qubit-points", lesson)
+    put_progress(tab, lesson)
     while not tab.is_visible("Start a new round") {
       tab.click("Now I’ll try")
       keep_answering(tab, quirk: quirk)
@@ -72,10 +70,7 @@ test "a pulse that still goes the wrong way isn't mended along with minus ignore
 }
 
 test "minus ignored is mended on its gauge, and a pulse that a second habit could hide is practiced" {
-  tab = open_tab("/")
-  tab.click("Start from |0⟩")
-  keep_answering(tab, quirk: :ignores_minus)
-  tab.click("Now I’ll try")
+  tab = open_practice(:ignores_minus, is_switched_on: true)
   keep_answering(tab)
   expect standing(tab, "Mended").has("Minus ignored") and standing(tab, "Mended").has("X −90°")
   expect standing(tab, "Practiced").has("Z −90°")
@@ -88,8 +83,7 @@ test "each of the other habits about all three axes has its own gauge" {
     (Quirk.stops_short, "Stops short"),
   )
 
-  tab = open_tab("/")
-  keep_answering(tab, quirk: quirk)
+  tab = open_lesson(quirk)
   expect standing(tab, "Suspected") == [name]
 }
 

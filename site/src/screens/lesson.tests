@@ -1,14 +1,9 @@
-import test_tabs { BrowserTab, css, open_tab, wait }
+import test_tabs { css, wait }
+import ../browsing { open_lesson, open_practice, put_progress, saved_progress }
 import ../pupil { Quirk, answer, asked, heading, keep_answering, work_out }
 import ../reading { drawn }
 
 with test_tabs
-
-fn open_lesson(quirk: Quirk) -> BrowserTab {
-  tab = open_tab("/")
-  keep_answering(tab, quirk: quirk)
-  tab
-}
 
 test "each kind of habit is found, and gets its own advice" {
   (quirk, title, advised) = each(
@@ -77,8 +72,7 @@ test "an arrow that always flips goes over the sphere, while the white one stays
 }
 
 test "the suspect is then hidden in longer sequences, and never meets its own axis" {
-  tab = open_lesson(:flips("Y −90°"))
-  tab.click("Now I’ll try")
+  tab = open_practice(:flips("Y −90°"))
   for rung, name in ["Alone", "Hidden in 2", "Hidden in 3", "Hidden in 4"] {
     (start, pulses) = asked(tab)
     expect tab.texts(css(".ladder [aria-current=step]")) == [name]
@@ -95,8 +89,7 @@ test "the suspect is then hidden in longer sequences, and never meets its own ax
 }
 
 test "a left hand is mended by six right answers, and the next round is clear" {
-  tab = open_lesson(:left_hand)
-  tab.click("Now I’ll try")
+  tab = open_practice(:left_hand)
   for rung, length in [1, 2, 3, 3, 4, 4] {
     (start, pulses) = asked(tab)
     name: Text = if rung == 0 { "Alone" } else { "Hidden in {length}" }
@@ -116,8 +109,7 @@ test "a left hand is mended by six right answers, and the next round is clear" {
 }
 
 test "the same mistake in practice brings the lesson back" {
-  tab = open_lesson(:reads_backward)
-  tab.click("Now I’ll try")
+  tab = open_practice(:reads_backward)
   keep_answering(tab, most: 1)
   keep_answering(tab, quirk: :reads_backward)
   expect heading(tab) == "You seem to apply the last pulse first"
@@ -128,13 +120,13 @@ test "the same mistake in practice brings the lesson back" {
 
 test "a lesson is animated even if the review before it showed the same turn" {
   tab = open_lesson(:flips("Y +90°"))
-  (shown, lesson) = (asked(tab), tab.stored(:local, "where-the-qubit-points"))
+  (shown, lesson) = (asked(tab), saved_progress(tab))
   tab.click("Now I’ll try")
 
   // One draw in four asks the lesson's own example. This goes back to the lesson until one does.
   for _ in 0..40 {
     if asked(tab) == shown { break }
-    tab.store(:local, "where-the-qubit-points", lesson)
+    put_progress(tab, lesson)
     tab.click("Now I’ll try")
   }
 

@@ -1,4 +1,5 @@
 import test_tabs { css, open_tab, wait }
+import ../browsing { open_practice }
 import ../pupil { Quirk, answer, asked, fire, journey, keep_answering, work_out }
 import ../reading { drawn }
 
@@ -46,9 +47,7 @@ test "each answer is listed as it was given, after later ones and a reload" {
 }
 
 test "each round's finding is written down" {
-  tab = open_tab("/")
-  keep_answering(tab, quirk: :flips("X +90°"))
-  tab.click("Now I’ll try")
+  tab = open_practice(:flips("X +90°"))
   keep_answering(tab)
   tab.click("Start a new round")
   keep_answering(tab)
@@ -68,9 +67,7 @@ test "a habit about all three axes is named after a wrong answer, logged and rep
     (Quirk.stops_short, "a half turn that stops short"),
   )
 
-  tab = open_tab("/")
-  keep_answering(tab, quirk: quirk)
-  tab.click("Now I’ll try")
+  tab = open_practice(quirk)
   keep_answering(tab, most: 2)
   (start, pulses) = asked(tab)
   (right, wrong) = (work_out(start, pulses), work_out(start, pulses, quirk: quirk))

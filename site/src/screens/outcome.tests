@@ -1,4 +1,5 @@
 import test_tabs { css, open_tab }
+import ../browsing { open_drill, open_lesson, open_practice }
 import ../pupil { Quirk, fire, heading, journey, keep_answering, work_out }
 
 with test_tabs
@@ -30,8 +31,7 @@ test "a student who misreads one half turn isn't cleared, and its gauge isn't ru
     (Quirk.only_about("Y", :stops_short), "Stops short"),
   )
 
-  tab = open_tab("/")
-  if each(false, true) { tab.click("Start from |0⟩") }
+  tab = open_drill(is_switched_on: each(false, true))
   while tab.count(css(".go-on")) == 0 {
     keep_answering(tab, quirk: quirk, most: 1)
     expect not tab.texts(css(".gauge")).has("{gauge} Ruled out")
@@ -41,9 +41,7 @@ test "a student who misreads one half turn isn't cleared, and its gauge isn't ru
 }
 
 test "a student who learns the lesson is told that the habit is mended" {
-  tab = open_tab("/")
-  keep_answering(tab, quirk: :swaps("X", "Y"))
-  tab.click("Now I’ll try")
+  tab = open_practice(:swaps("X", "Y"))
   keep_answering(tab)
   expect heading(tab) == "That one’s mended"
   expect tab.has_text(
@@ -53,8 +51,7 @@ test "a student who learns the lesson is told that the habit is mended" {
 }
 
 test "a student who keeps the habit isn't kept in practice for ever" {
-  tab = open_tab("/")
-  keep_answering(tab, quirk: :flips("X +90°"))
+  tab = open_lesson(:flips("X +90°"))
   for _ in 0..3 {
     tab.click("Now I’ll try")
     keep_answering(tab, quirk: :flips("X +90°"))

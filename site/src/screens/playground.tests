@@ -1,5 +1,5 @@
 import test_tabs { css, wait }
-import ../pupil { open_playground }
+import ../browsing { open_playground }
 import ../reading { drawn, points_of, tip_of }
 
 with test_tabs
