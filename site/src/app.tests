@@ -1,6 +1,6 @@
 import test_tabs { BrowserTab, css, open_tab, wait }
 import ./browsing { open_drill }
-import ./pupil { Quirk, answer }
+import ./pupil { Quirk, answer, watch_round }
 
 with test_tabs
 
@@ -31,21 +31,13 @@ test "every step of a round fits a small phone" {
   tab = open_drill(is_switched_on: is_switched_on)
   tab.resize(340, 640)
   tab.set_frame_rate(4)
-  while not tab.is_visible("Start a new round") {
+  watch_round(tab, quirk, :learns_from_the_lesson, () => {
     expect_fit(tab)
     if tab.is_visible("Another example") {
       tab.click("Another example")
       expect_fit(tab)
     }
-
-    if tab.count(css(".go-on")) > 0 {
-      tab.click(css(".go-on"))
-    } else {
-      answer(tab, quirk: if tab.count(css(".ladder")) > 0 { :no_quirk } else { quirk })
-    }
-  }
-
-  expect_fit(tab)
+  })
 }
 
 test "a double click on a button that goes on moves only one step" {

@@ -1,7 +1,7 @@
 // The sphere is in view when a turn starts to play.
 import test_tabs { BrowserTab, css, open_blank_tab, wait }
 import ./browsing { switch }
-import ./pupil { answer }
+import ./pupil { watch_round }
 
 with test_tabs
 
@@ -49,21 +49,14 @@ test "each answer's and lesson's turn starts in view, in any window, wherever th
   set_time_limit(120s)
   phone = open_phone(windows[each(0..windows.size)])
   tab = phone.tab
-  while tab.count(css(".ladder .done")) == 0 {
-    if tab.is_visible("Next") {
-      tab.click("Next")
-    } else {
-      if tab.is_visible("Now I’ll try") { tab.click("Now I’ll try") }
-      answer(tab, quirk: if tab.is_visible("Misses: 1 of 3") { :no_quirk } else { :reads_backward })
-      phone.expect_sphere_in_view()
-    }
-
+  watch_round(tab, :reads_backward, :learns_from_a_miss, () => {
+    if tab.is_visible("Next") { phone.expect_sphere_in_view() }
     if tab.is_visible("Another example") {
       phone.expect_sphere_in_view()
       tab.click("Another example")
       phone.expect_sphere_in_view()
     }
-  }
+  })
 }
 
 test "so does a turn that's started by a key, by Replay, by coming back to it or by Watch" {

@@ -13,6 +13,8 @@ pub type Quirk =
   | stops_short
   // This pupil has the quirk about one axis, and reads the other two axes' pulses correctly.
   | only_about(Text, Quirk)
+  // This one has the quirk, but recalls the true answer for this start and these pulses.
+  | recalls(Text, List<Text>, Quirk)
 
 // Where each +90° pulse sends the four directions that it moves.
 fn cycle(axis: Str) -> List<Text> {
@@ -47,6 +49,11 @@ fn turn(arrow: Str, pulse: Str, quirk: Quirk) -> Text {
 }
 
 pub fn work_out(start: Str, pulses: [Text], quirk: Quirk = :no_quirk) -> Text {
+  if quirk is :recalls(seen_start, seen_pulses, inner) {
+    is_seen = start == seen_start and pulses == seen_pulses
+    return work_out(start, pulses, quirk: if is_seen { :no_quirk } else { inner })
+  }
+
   var arrow: Text = start
   ordered: List<Text> = if quirk == :reads_backward { pulses.reversed() } else { pulses }
   for pulse in ordered { arrow = turn(arrow, pulse, quirk) }
@@ -65,6 +72,8 @@ pub fn journey(tab: BrowserTab) -> (Text, Text)? {
 }
 
 pub fn heading(tab: BrowserTab) -> Text { tab.texts(css(".prompt h2"))[0] }
+
+pub fn is_asking(tab: BrowserTab) -> Bool { tab.count(css(".go-on")) == 0 }
 
 pub fn answer(tab: BrowserTab, quirk: Quirk = :no_quirk) {
   if journey(tab) is some((start, goal)) {
@@ -88,8 +97,36 @@ pub fn fire(tab: BrowserTab, pulses: [Text]) {
 // Answers until the page stops asking, or until it has given `most` answers.
 pub fn keep_answering(tab: BrowserTab, quirk: Quirk = :no_quirk, most: Int = 30) {
   for _ in 0..most {
-    if tab.count(css(".go-on")) > 0 { return }
+    if not is_asking(tab) { return }
     answer(tab, quirk: quirk)
     tab.click("Next")
   }
+}
+
+// When a pupil drops their quirk.
+pub type Learning = learns_nothing | learns_from_the_lesson | learns_from_a_miss
+
+fn has_learned(tab: BrowserTab, learning: Learning) -> Bool {
+  match learning {
+    :learns_nothing => false
+    :learns_from_the_lesson => tab.count(css(".ladder")) > 0
+    :learns_from_a_miss => tab.is_visible("Misses: 1 of 3")
+  }
+}
+
+// Plays on to the round's result. Each question, review and lesson gets a look, and so does that.
+pub fn watch_round(tab: BrowserTab, quirk: Quirk, learning: Learning, look: fn()) {
+  loop {
+    look()
+    if tab.is_visible("Start a new round") { return }
+    if is_asking(tab) {
+      answer(tab, quirk: if has_learned(tab, learning) { :no_quirk } else { quirk })
+    } else {
+      tab.click(css(".go-on"))
+    }
+  }
+}
+
+pub fn finish_round_unchanged(tab: BrowserTab, quirk: Quirk) {
+  watch_round(tab, quirk, :learns_nothing, () => {})
 }

@@ -1,7 +1,7 @@
 // The switch that starts questions from |0⟩.
 import test_tabs { BrowserTab, css, open_blank_tab, open_tab }
 import ./browsing { open_drill, open_lesson, open_practice, put_progress, saved_progress, switch }
-import ./pupil { Quirk, answer, asked, fire, heading, journey, keep_answering, work_out }
+import ./pupil { answer, asked, fire, heading, journey, keep_answering, watch_round, work_out }
 
 with test_tabs
 
@@ -185,9 +185,8 @@ fn shown_and_saved(tab: BrowserTab) -> (List<Text>, Text?) {
 
 test "a flip at any step of a round changes nothing that's shown or saved of it" {
   set_time_limit(120s)
-  quirk = Quirk.flips("X +90°")
   tab = open_tab("/")
-  while not tab.is_visible("Round 2 · Question 1") {
+  watch_round(tab, :flips("X +90°"), :learns_from_a_miss, () => {
     if tab.is_visible("Another example") { tab.click("Another example") }
     if tab.is_visible("Fire the pulses") { tab.click("Y 180°") }
     before = shown_and_saved(tab)
@@ -197,12 +196,10 @@ test "a flip at any step of a round changes nothing that's shown or saved of it"
     }
 
     if tab.is_visible("Fire the pulses") { tab.click("Undo") }
-    if tab.count(css(".go-on")) > 0 {
-      tab.click(css(".go-on"))
-    } else {
-      answer(tab, quirk: if tab.is_visible("Misses: 1 of 3") { :no_quirk } else { quirk })
-    }
-  }
+  })
+
+  tab.click("Start a new round")
+  expect tab.is_visible("Round 2 · Question 1")
 }
 
 test "two tabs share the switch" {

@@ -3,7 +3,7 @@
 // from the last one that would ask a missed question again.
 import test_tabs { BrowserTab, css, open_tab }
 import ../browsing { put_progress, switch }
-import ../pupil { asked, heading, keep_answering, work_out }
+import ../pupil { Quirk, asked, finish_round_unchanged, heading, keep_answering, work_out }
 
 with test_tabs
 
@@ -176,21 +176,8 @@ test "practice that asked a missed question again keeps its place, and can be me
 test "but the answer that was recalled in it doesn't mend a student who hasn't changed" {
   tab = load(each<[u8]>(asked_again, recalled))
   if each(false, true) { tab.click(switch) }
-  while not tab.is_visible("Start a new round") {
-    if tab.count(css(".go-on")) == 0 {
-      (start, pulses) = asked(tab)
-      is_recalled = (start, pulses) == ("+z", ["X +90°", "Z +90°"])
-      tab.click(
-        work_out(
-          start,
-          pulses,
-          quirk: if is_recalled { :no_quirk } else { :flips_both("Y +90°", "Z +90°") },
-        )
-      )
-    }
-
-    tab.click(css(".go-on"))
-  }
-
+  quirk = Quirk.recalls("+z", ["X +90°", "Z +90°"], :flips_both("Y +90°", "Z +90°"))
+  expect work_out("+z", ["X +90°", "Z +90°"], quirk: quirk) == "+x"
+  finish_round_unchanged(tab, quirk)
   expect heading(tab) == "That one needs more time"
 }

@@ -1,6 +1,6 @@
 import test_tabs { BrowserTab, css, open_tab }
 import ../browsing { open_lesson, open_practice, put_progress, saved_progress }
-import ../pupil { Quirk, fire, journey, keep_answering, work_out }
+import ../pupil { Quirk, finish_round_unchanged, fire, journey, keep_answering, work_out }
 
 with test_tabs
 
@@ -60,11 +60,7 @@ test "a pulse that still goes the wrong way isn't mended along with minus ignore
   lesson = saved_progress(tab)
   for _ in 0..5 {
     put_progress(tab, lesson)
-    while not tab.is_visible("Start a new round") {
-      tab.click("Now I’ll try")
-      keep_answering(tab, quirk: quirk)
-    }
-
+    finish_round_unchanged(tab, quirk)
     expect not standing(tab, "Mended").has("Z −90°")
   }
 }

@@ -1,5 +1,5 @@
 import test_tabs { css, open_tab, wait }
-import ../pupil { Quirk, answer }
+import ../pupil { Quirk, watch_round }
 
 with test_tabs
 
@@ -15,12 +15,11 @@ test "every step that has pulses plays them from the beginning, whatever came be
 
   tab = open_tab("/")
   tab.set_frame_rate(4)
-  while not tab.is_visible("Start a new round") {
-    if tab.count(css(".go-on")) > 0 { tab.click(css(".go-on")) } else { answer(tab, quirk: quirk) }
+  watch_round(tab, quirk, :learns_nothing, () => {
     if tab.is_visible("Next") or tab.is_visible("Now I’ll try") {
       expect tab.count(css(".trail")) == 0
       wait(750ms)
       expect tab.count(css(".trail")) > 0
     }
-  }
+  })
 }

@@ -1,6 +1,6 @@
 import test_tabs { css, open_tab }
 import ../browsing { open_drill, open_lesson, open_practice }
-import ../pupil { Quirk, fire, heading, journey, keep_answering, work_out }
+import ../pupil { Quirk, fire, heading, is_asking, journey, keep_answering, work_out }
 
 with test_tabs
 
@@ -32,7 +32,7 @@ test "a student who misreads one half turn isn't cleared, and its gauge isn't ru
   )
 
   tab = open_drill(is_switched_on: each(false, true))
-  while tab.count(css(".go-on")) == 0 {
+  while is_asking(tab) {
     keep_answering(tab, quirk: quirk, most: 1)
     expect not tab.texts(css(".gauge")).has("{gauge} Ruled out")
   }
