@@ -1,4 +1,4 @@
-// Reads the drawing back, for the page tests.
+// Reads the drawing and the logbook back, for the page tests.
 import test_tabs { BrowserTab, css }
 
 // Where the six dots are before any drag. These were worked out by hand, for a sphere of radius 188
@@ -29,4 +29,16 @@ pub fn tip_of(tab: BrowserTab, arrow: Str) -> (F64, F64) { points_of(tab, "{arro
 pub fn drawn(tab: BrowserTab, arrow: Str = ".arrow") -> Text? {
   (x, y) = tip_of(tab, arrow)
   dots.first_where(dot => (dot.1 - x).hypot(dot.2 - y) < 0.5).map(dot => dot.0)
+}
+
+// Where the logbook says that each answer started, from the oldest on.
+pub fn logged_starts(tab: BrowserTab) -> List<Text> {
+  tab.click("Logbook")
+  starts = tab.texts(css("tbody .circuit li:first-child")).reversed()
+  tab.click("Drill")
+  starts
+}
+
+pub fn were_all_from_ground(tab: BrowserTab) -> Bool {
+  Set.of(logged_starts(tab)) == Set.of(["+z"])
 }

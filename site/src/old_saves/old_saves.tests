@@ -132,7 +132,7 @@ test "practice from before the switch shows the same question and logbook" {
   ]
 }
 
-test "that practice is mended from +z once the switch is on" {
+test "practice from before the switch is mended from +z once the switch is on" {
   tab = load(one_miss)
   tab.click(switch)
   keep_answering(tab, most: 1)
@@ -173,7 +173,7 @@ test "practice that asked a missed question again keeps its place, and can be me
   expect heading(tab) == "That one’s mended"
 }
 
-test "but the answer that was recalled in it doesn't mend a student who hasn't changed" {
+test "an answer that an older page let a student recall doesn't mend them if they haven't changed" {
   tab = load(each<[u8]>(asked_again, recalled))
   if each(false, true) { tab.click(switch) }
   quirk = Quirk.recalls("+z", ["X +90°", "Z +90°"], :flips_both("Y +90°", "Z +90°"))

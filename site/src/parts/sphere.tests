@@ -107,7 +107,7 @@ test "a right click on a dot isn't an answer" {
   expect tab.is_visible("Next") and tab.is_visible("It ends at −y, not +y.")
 }
 
-test "nor is the second half of a double click, when a dot has scrolled under it" {
+test "the second half of a double click isn't an answer, when a dot has scrolled under it" {
   tab = open_tab("/")
   tab.resize(390, 664)
   dot = tab.bounding_box(css(".spoke.axis-y:not(.behind) circle"))

@@ -64,7 +64,7 @@ test "an arrow along the pulse's axis says nothing about which way it turns" {
   expect lead_of(:wrong_way(x90), [right_from_top, right_from_top]) == -8
 }
 
-test "nor does it when a swap would move that arrow" {
+test "an arrow along the pulse's axis says nothing of its direction, even if a swap would move it" {
   // Turning X +90° about y takes +x to −z, or to +z if it also goes the wrong way.
   for end in Direction.all {
     answers = List.filled(4, Answer { ..along_the_axis, end })
@@ -73,7 +73,7 @@ test "nor does it when a swap would move that arrow" {
   }
 }
 
-test "nor when reversed order would bring the pulse to another arrow" {
+test "a pulse on its own axis says nothing of its direction, even if reversed order would move it" {
   for end in Direction.all {
     answers = List.filled(4, Answer { start: :plus_z, pulses: [y90, x90], end })
     expect lead_of(:wrong_way(x90), answers) == -2

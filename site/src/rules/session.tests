@@ -256,7 +256,7 @@ test "the one pulse that's left of a left hand is named alone in the next round"
   expect session.outcomes == [:unmended(:left_hand), :unmended(:wrong_way(mz90))]
 }
 
-test "some other mistake repeats the rung without the lesson" {
+test "a miss that isn't the habit's repeats the rung without the lesson" {
   var session = taught(:wrong_way(x90))
   session.play(:point(:plus_x))
   session.play(:go_on(0, :anywhere))

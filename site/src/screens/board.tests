@@ -72,7 +72,7 @@ test "minus ignored is mended on its gauge, and a pulse that a second habit coul
   expect standing(tab, "Practiced").has("Z −90°")
 }
 
-test "each of the other habits about all three axes has its own gauge" {
+test "minus ignored, always flips and stops short are each suspected on a gauge of their own" {
   (quirk, name) = each(
     (Quirk.ignores_minus, "Minus ignored"),
     (Quirk.always_flips, "Always flips"),

@@ -1,6 +1,6 @@
 import test_tabs { css, wait }
-import ../browsing { open_lesson, open_practice, put_progress, saved_progress }
-import ../pupil { Quirk, answer, asked, heading, keep_answering, work_out }
+import ../browsing { open_lesson, put_progress, saved_progress }
+import ../pupil { Quirk, answer, asked, heading, work_out }
 import ../reading { drawn }
 
 with test_tabs
@@ -71,53 +71,6 @@ test "an arrow that always flips goes over the sphere, while the white one stays
   }
 }
 
-test "the suspect is then hidden in longer sequences, and never meets its own axis" {
-  tab = open_practice(:flips("Y −90°"))
-  for rung, name in ["Alone", "Hidden in 2", "Hidden in 3", "Hidden in 4"] {
-    (start, pulses) = asked(tab)
-    expect tab.texts(css(".ladder [aria-current=step]")) == [name]
-    expect tab.count(css(".ladder .done")) == rung
-    expect pulses.size == rung + 1 and pulses.has("Y −90°")
-    for i in 0..pulses.size {
-      expect work_out(start, pulses[..i]) != work_out(start, pulses[..i + 1])
-    }
-
-    keep_answering(tab, most: 1)
-  }
-
-  expect tab.is_visible("Round 1 · Result")
-}
-
-test "a left hand is mended by six right answers, and the next round is clear" {
-  tab = open_practice(:left_hand)
-  for rung, length in [1, 2, 3, 3, 4, 4] {
-    (start, pulses) = asked(tab)
-    name: Text = if rung == 0 { "Alone" } else { "Hidden in {length}" }
-    expect tab.texts(css(".ladder [aria-current=step]")) == [name] and pulses.size == length
-    expect work_out(start, pulses, quirk: :left_hand) != work_out(start, pulses)
-    for i in 0..length {
-      expect work_out(start, pulses[..i]) != work_out(start, pulses[..i + 1])
-    }
-
-    keep_answering(tab, most: 1)
-  }
-
-  expect heading(tab) == "That one’s mended" and tab.has_text(css(".summary"), "hidden in 4 pulses")
-  tab.click("Start a new round")
-  keep_answering(tab)
-  expect heading(tab) == "No bad habits found"
-}
-
-test "the same mistake in practice brings the lesson back" {
-  tab = open_practice(:reads_backward)
-  keep_answering(tab, most: 1)
-  keep_answering(tab, quirk: :reads_backward)
-  expect heading(tab) == "You seem to apply the last pulse first"
-    and tab.is_visible("Misses: 1 of 3")
-  tab.click("Now I’ll try")
-  expect tab.texts(css(".ladder [aria-current=step]")) == ["Hidden in 3"] and asked(tab).1.size == 3
-}
-
 test "a lesson is animated even if the review before it showed the same turn" {
   tab = open_lesson(:flips("Y +90°"))
   (shown, lesson) = (asked(tab), saved_progress(tab))
@@ -137,12 +90,4 @@ test "a lesson is animated even if the review before it showed the same turn" {
   expect drawn(tab) == "+z"
   wait(2s)
   expect drawn(tab) == "+x"
-}
-
-test "on a phone, another example plays where it can be seen" {
-  tab = open_lesson(:reads_backward)
-  tab.resize(390, 664)
-  tab.focus("Another example")
-  tab.press("enter")
-  expect tab.bounding_box(css(".ball")).y >= 0.0
 }

@@ -42,7 +42,7 @@ test "a wrong answer is acted out by a second arrow" {
   expect tab.texts(css(".tags.minus_y")) == ["ends here"]
 }
 
-test "each other wrong answer to the first question has its own reading" {
+test "a wrong answer to the first question is blamed on the swap that gives it, or is a slip" {
   (guess, reading) =
     each(("+x", "X and Y swapped"), ("+z", "X and Z swapped"), ("−z", "a slip"), ("−x", "a slip"))
   tab = open_tab("/")

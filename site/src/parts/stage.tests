@@ -1,7 +1,7 @@
 // The sphere is in view when a turn starts to play.
 import test_tabs { BrowserTab, css, open_blank_tab, wait }
-import ./browsing { switch }
-import ./pupil { watch_round }
+import ../browsing { switch }
+import ../pupil { watch_round }
 
 with test_tabs
 
@@ -40,9 +40,10 @@ test "on a phone, the first answer is told and played in view, and Enter goes on
   expect phone.tab.is_visible("Round 1 · Question 2")
 }
 
-// These are at the ends of the range, and on both sides of each change of layout.
+// These are common phones, the ends of the range, and both sides of each change of layout.
 const windows: List<(Int, Int)> = [
-  (340, 340), (375, 553), (360, 640), (640, 340), (660, 340), (844, 340), (880, 500), (1280, 340),
+  (340, 340), (375, 553), (360, 640), (390, 664),
+  (640, 340), (660, 340), (844, 340), (880, 500), (1280, 340),
 ]
 
 test "each answer's and lesson's turn starts in view, in any window, wherever the page was" {
@@ -55,11 +56,14 @@ test "each answer's and lesson's turn starts in view, in any window, wherever th
       phone.expect_sphere_in_view()
       tab.click("Another example")
       phone.expect_sphere_in_view()
+      tab.focus("Another example")
+      tab.press("enter")
+      phone.expect_sphere_in_view()
     }
   })
 }
 
-test "so does a turn that's started by a key, by Replay, by coming back to it or by Watch" {
+test "a turn that's started by a key, by Replay, by coming back to it or by Watch is in view" {
   set_time_limit(120s)
   phone = open_phone(windows[each(0..windows.size)])
   tab = phone.tab

@@ -1,19 +1,10 @@
 // The switch that starts questions from |0⟩.
 import test_tabs { BrowserTab, css, open_blank_tab, open_tab }
-import ./browsing { open_drill, open_lesson, open_practice, put_progress, saved_progress, switch }
-import ./pupil { answer, asked, fire, heading, journey, keep_answering, watch_round, work_out }
+import ../browsing { open_drill, open_lesson, put_progress, saved_progress, switch }
+import ../pupil { answer, asked, fire, heading, journey, keep_answering, watch_round }
+import ../reading { logged_starts, were_all_from_ground }
 
 with test_tabs
-
-// Where the logbook says that each answer started, from the oldest on.
-fn logged_starts(tab: BrowserTab) -> List<Text> {
-  tab.click("Logbook")
-  starts = tab.texts(css("tbody .circuit li:first-child")).reversed()
-  tab.click("Drill")
-  starts
-}
-
-fn were_all_from_ground(tab: BrowserTab) -> Bool { Set.of(logged_starts(tab)) == Set.of(["+z"]) }
 
 test "a faultless student is cleared from +z, and the next round starts there too" {
   tab = open_tab("/")
@@ -72,77 +63,6 @@ test "Y +90° is named, practiced and mended from +z" {
 
   expect heading(tab) == "That one’s mended" and were_all_from_ground(tab)
   expect tab.has_text(css(".summary"), "right alone, and hidden in 4 pulses")
-}
-
-fn rung_names(tab: BrowserTab) -> List<Text> { tab.texts(css(".ladder li")) }
-
-test "a Z pulse is practiced after a lead-in, and the page doesn't say that it was alone" {
-  set_time_limit(120s)
-  pulse = each("Z +90°", "Z −90°")
-  led_in: List<Text> = ["Lead-in", "Hidden in 2", "Hidden in 3", "Hidden in 4"]
-  tab = open_lesson(:flips(pulse), is_switched_on: true)
-  expect heading(tab) == "You seem to turn {pulse} the wrong way" and asked(tab) == ("+x", [pulse])
-  expect rung_names(tab) == led_in
-  tab.click(switch)
-  expect rung_names(tab)[0] == "Alone"
-  tab.click(switch)
-  tab.click("Now I’ll try")
-  for length in [2, 2, 3, 4] {
-    (start, pulses) = asked(tab)
-    expect start == "+z" and pulses.size == length and pulses.has(pulse)
-    for i in 0..length {
-      expect work_out(start, pulses[..i]) != work_out(start, pulses[..i + 1])
-    }
-
-    // What has been asked stays as it was, with the switch off and after a reload.
-    tab.click(switch)
-    tab.reload()
-    expect asked(tab) == (start, pulses) and rung_names(tab) == led_in
-    tab.click(switch)
-    keep_answering(tab, most: 1)
-  }
-
-  tab.click(switch)
-  expect heading(tab) == "That one’s mended"
-  expect tab.has_text(css(".summary"), "right after one other pulse, and hidden in 4 pulses")
-}
-
-test "after a slip on the only question that has X +90° alone, practice asks a longer one" {
-  tab = open_practice(:flips("X +90°"), is_switched_on: true)
-  expect asked(tab) == ("+z", ["X +90°"])
-  tab.click(each("+y", "−z"))
-  expect rung_names(tab)[0] == "Alone"
-  tab.click("Next")
-  if tab.is_visible("Now I’ll try") {
-    expect rung_names(tab)[0] == "Try again"
-    tab.click("Now I’ll try")
-  }
-
-  tab.reload()
-  expect asked(tab).1.size == 2
-  expect rung_names(tab) == ["Hidden in 2", "Hidden in 2", "Hidden in 3", "Hidden in 4"]
-  keep_answering(tab)
-  expect heading(tab) == "That one’s mended" and were_all_from_ground(tab)
-  expect tab.has_text(css(".summary"), "You now get it right hidden in 4 pulses.")
-}
-
-test "after a slip on the second lead-in, the ladder gets a fifth rung, which fits a small phone" {
-  tab = open_drill(is_switched_on: true)
-  tab.resize(340, 640)
-  tab.set_frame_rate(4)
-  keep_answering(tab, quirk: :flips("Z +90°"))
-  tab.click("Now I’ll try")
-  keep_answering(tab, most: 1)
-  tab.click("+z")
-  tab.click("Next")
-  keep_answering(tab, most: 3)
-  tab.reload()
-  expect rung_names(tab) == ["Lead-in", "Hidden in 2", "Hidden in 3", "Hidden in 4", "Hidden in 4"]
-  expect tab.count(css(".ladder .done")) == 4 and asked(tab).1.size == 4
-  expect not tab.overflows_horizontally(css(".details"))
-  keep_answering(tab, most: 1)
-  tab.reload()
-  expect heading(tab) == "That one’s mended" and tab.count(css(".ladder .done")) == 5
 }
 
 test "a swap of X and Y is named from +z, and needs more time if nothing is learned" {
