@@ -116,3 +116,13 @@ test "someone who clicks at random is never cleared, and seldom accused" {
   expect not verdicts.has(:clear)
   expect verdicts.count(verdict => verdict is :suspect(_)) <= 10
 }
+
+test "the third question and every fourth after it steer, whatever was answered" {
+  given = Answer { start: :plus_z, pulses: [x90], end: each(Direction.all) }
+  starts = each(Starts.all)
+  var rng = random.new(1)
+  steering = List
+    .filled_by(24, i => i + 1)
+    .filter(number => next_question(List.filled(number - 1, given), starts, edit rng) is :steer(_))
+  expect steering == [3, 7, 11, 15, 19, 23]
+}

@@ -45,6 +45,14 @@ test "a left hand is mended by six right answers, and the next round is clear" {
   expect heading(tab) == "No bad habits found"
 }
 
+test "reversed order is alone in a pair, and is then hidden in up to five pulses" {
+  tab = open_lesson(:reads_backward)
+  expect rung_names(tab) == ["Alone", "Hidden in 3", "Hidden in 4", "Hidden in 5"]
+  tab.click("Now I’ll try")
+  keep_answering(tab, most: 4)
+  expect tab.has_text(css(".summary"), "You now get it right alone, and hidden in 5 pulses.")
+}
+
 test "repeating the habit in practice brings the lesson back" {
   tab = open_practice(:reads_backward)
   keep_answering(tab, most: 1)
@@ -103,6 +111,23 @@ test "after a slip on the only question that has X +90° alone, practice asks a 
   keep_answering(tab)
   expect heading(tab) == "That one’s mended" and were_all_from_ground(tab)
   expect tab.has_text(css(".summary"), "You now get it right hidden in 4 pulses.")
+}
+
+test "a relapse on the second lead-in brings the lesson back, and the first still counts" {
+  tab = open_practice(:flips("Z +90°"), is_switched_on: true)
+  expect asked(tab) == ("+z", ["X +90°", "Z +90°"])
+  keep_answering(tab, most: 1)
+  expect asked(tab) == ("+z", ["Y +90°", "Z +90°"])
+  tab.click("−y")
+  expect tab.is_visible("It ends at +y, not −y.")
+  tab.click("Next")
+  expect rung_names(tab) == ["Lead-in", "Try again", "Hidden in 3", "Hidden in 4"]
+  tab.click("Now I’ll try")
+  keep_answering(tab)
+  expect tab.has_text(
+    css(".summary"),
+    "You now get it right after one other pulse, and hidden in 4 pulses.",
+  )
 }
 
 test "after a slip on the second lead-in, the ladder gets a fifth rung, which fits a small phone" {

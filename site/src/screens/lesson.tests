@@ -1,4 +1,4 @@
-import test_tabs { css, wait }
+import test_tabs { BrowserTab, css, wait }
 import ../browsing { open_lesson, put_progress, saved_progress }
 import ../pupil { Quirk, answer, asked, heading, work_out }
 import ../reading { drawn }
@@ -38,6 +38,32 @@ test "the suspect is animated alone, beside the student's version, from each sta
     expect tab.has_text(css(".advice"), "white arrow goes to {right},")
     expect tab.has_text(css(".advice"), "your way, to {wrong}.")
     tab.click("Another example")
+  }
+}
+
+// The lesson's start and pulses, and where its white and orange arrows end.
+fn example_shown(tab: BrowserTab) -> Text {
+  (start, pulses) = asked(tab)
+  tab.type("Pulses played", "{pulses.size}")
+  (white, orange) = (drawn(tab) else "no dot", drawn(tab, arrow: ".imagined") else "no dot")
+  "{pulses.join(" then ")} from {start}: white {white}, orange {orange}"
+}
+
+test "a lesson on reversed order shows a pair of pulses" {
+  tab = open_lesson(:reads_backward)
+  expect example_shown(tab) == "Y +90° then Z +90° from +z: white +y, orange +x"
+}
+
+test "a lesson on swapped axes shows each of the two pulses from one start, and then the next" {
+  tab = open_lesson(:swaps("X", "Y"))
+  expect example_shown(tab) == "X +90° from +z: white −y, orange +x"
+  for shown in [
+    "Y +90° from +z: white +x, orange −y",
+    "X +90° from +x: white +x, orange −z",
+    "Y +90° from +x: white −z, orange +x",
+  ] {
+    tab.click("Another example")
+    expect example_shown(tab) == shown
   }
 }
 

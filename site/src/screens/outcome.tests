@@ -58,8 +58,16 @@ test "a student who keeps the habit isn't kept in practice for ever" {
   }
 
   expect heading(tab) == "That one needs more time"
+  expect tab.texts(css(".summary")) == [
+    "The suspect was X +90° turned the wrong way, and practice stops after 3 misses. "
+      + "A second habit may be in the way, so a new round will look again.",
+  ]
+  expect tab.is_visible("Misses: 3 of 3") and tab.texts(css(".gauge")).has("X +90° Suspected")
   tab.click("Open the playground")
   expect heading(tab) == "Fire a pulse, and watch"
+  tab.click("Logbook")
+  expect tab.texts(css(".rounds p"))
+    == ["Round 1 found X +90° turned the wrong way, which needed more time."]
 }
 
 test "a student who always clicks the same place is told that there's no pattern" {
@@ -70,4 +78,11 @@ test "a student who always clicks the same place is told that there's no pattern
   }
 
   expect heading(tab) == "No clear pattern yet"
+  expect tab.has_text(
+    css(".summary"),
+    " right, and your answers don’t settle on any habit. "
+      + "It may help to watch single pulses in the playground first.",
+  )
+  tab.click("Logbook")
+  expect tab.texts(css(".rounds p")) == ["Round 1 found no clear pattern."]
 }
