@@ -1,5 +1,6 @@
-import ../pupil { Quirk, work_out }
+import ../pupil { Quirk }
 import ./notation { mx90, my90, x180, x90, y180, y90, z90 }
+import ./simulation { pupil_says }
 
 expect Mind.having(:wrong_way(x90)).misread(:plus_z, [x90, mx90, y90, x180])
   == [mx90, mx90, y90, x180]
@@ -67,9 +68,7 @@ test "each habit ends where the pupil with that quirk does" (
   start: Direction,
   pulses: List<Pulse>,
 ) {
-  labels = pulses.map(pulse => pulse.label())
   for habit in all_habits {
-    expect Mind.having(habit).predict(start, pulses).label
-      == work_out(start.label, labels, quirk: quirk_of(habit))
+    expect Mind.having(habit).predict(start, pulses) == pupil_says(quirk_of(habit), start, pulses)
   }
 }

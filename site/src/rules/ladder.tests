@@ -1,7 +1,8 @@
-import ../pupil { Quirk, work_out }
+import ../pupil { Quirk }
 import ./bloch { Axis }
 import ./habits { all_habits }
 import ./notation { mz90, x90, y90, z180 }
+import ./simulation { pupil_says }
 
 // The first rung is drawn from the opening, and the rest from `later`.
 fn draw_ladder(habit: Habit, opening: Starts, later: Starts, edit rng: Rng) -> List<Probe> {
@@ -29,17 +30,6 @@ test "from the ground state, a Z pulse gets a lead-in, and always flips opens ab
   expect draw_ladder(:always_flips, :ground, :ground, edit rng)[0].pulses == [z180]
 }
 
-// Whether a pupil who has the quirk about this one axis would get the question wrong.
-fn shows_about(axis: Axis, quirk: Quirk, asked: Probe) -> Bool {
-  var arrow: Text = asked.start.label
-  for pulse in asked.pulses {
-    arrow =
-      work_out(arrow, [pulse.label()], quirk: if pulse.axis == axis { quirk } else { :no_quirk })
-  }
-
-  arrow != run(asked.start, asked.pulses).label
-}
-
 test "practice tests a habit about all three axes" (seed: u32) {
   (habit, quirk) = each(
     (Habit.left_hand, Quirk.left_hand),
@@ -50,5 +40,10 @@ test "practice tests a habit about all three axes" (seed: u32) {
 
   var rng = random.new(seed)
   ladder = draw_ladder(habit, each(Starts.all), each(Starts.all), edit rng)
-  for axis in Axis.all { expect ladder.any(asked => shows_about(axis, quirk, asked)) }
+  for axis in Axis.all {
+    partial = Quirk.only_about(axis.letter, quirk)
+    expect ladder.any(
+      asked => pupil_says(partial, asked.start, asked.pulses) != run(asked.start, asked.pulses)
+    )
+  }
 }

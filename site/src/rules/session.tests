@@ -1,21 +1,6 @@
 import ./habits { QuarterTurn, all_habits }
 import ./notation { my90, mz90, x90, y90, z90 }
-import ./students { always_off, always_on, move_of, recall_through }
-
-// Answers the question that's open, and goes on from its review.
-fn answer_as(edit session: Session, mind: Mind, starts: Starts = :anywhere) {
-  for _ in 0..2 {
-    session.play(move_of(mind, session.step, session.log.size, starts: starts))
-  }
-}
-
-fn taught(habit: Habit, starts: Starts = :anywhere) -> Session {
-  var session = Session()
-  while session.step is :asking(_) { answer_as(edit session, Mind.having(habit), starts: starts) }
-  expect session.step == :teaching(habit)
-  session.play(:go_on(0, starts))
-  session
-}
+import ./simulation { Student, Switch, answer_as, off_and_on, taught, was_missed }
 
 fn length_asked(session: Session) -> Int? {
   if session.step is :asking(:predict(asked)) { asked.pulses.size } else { none }
@@ -23,45 +8,34 @@ fn length_asked(session: Session) -> Int? {
 
 test "a habit is taught, hidden in longer and longer sequences, and mended" {
   habit = all_habits[each(0..all_habits.size)]
-  starts = each(Starts.all)
-  var session = taught(habit, starts: starts), lengths = List<Int>()
-  surveyed = session.answers.size
-  while length_asked(session) is some(length) {
-    lengths.push(length)
-    answer_as(edit session, Mind {}, starts: starts)
-  }
-
+  switch = each(off_and_on)
+  lesson = taught(habit, switch: switch)
+  session = Student {}.play_round(lesson, switch: switch)
+  surveyed = lesson.answers.size
   expected: List<Int> = match habit {
-    :wrong_way(pulse) if pulse.axis == :z and starts == :ground => [2, 2, 3, 4]
+    :wrong_way(pulse) if pulse.axis == :z and switch == :on => [2, 2, 3, 4]
     :left_hand => [1, 2, 3, 3, 4, 4]
     :reversed_order => [2, 3, 4, 5]
     else => [1, 2, 3, 4]
   }
 
-  expect lengths == expected
+  expect session.log[surveyed..].map(entry => entry.answer.pulses.size) == expected
   expect session.step == :finished(:mended(habit))
   expect session.answers.size == surveyed and session.log.size == surveyed + expected.size
-  expect session.log.all(entry => entry.answer.start == :plus_z) == (starts == :ground)
+  expect session.log.all(entry => entry.answer.start == :plus_z) == (switch == :on)
 }
 
 test "a steady habit is named and mended, however the switch is flipped" (seed: u32, flips: u32) {
   habit = all_habits[seed % 14]
-  var session = Session()
-  while session.outcomes.is_empty() {
-    mind = if session.practice is none { Mind.having(habit) } else { Mind {} }
-    starts = Starts.all[(flips >> session.log.size) & 1]
-    session.play(move_of(mind, session.step, Int(seed) + session.log.size, starts: starts))
-  }
-
+  student = Student { mind: Mind.having(habit), effort: :learns([]) }
+  session = student.play_round(Session(), seed: seed, switch: :flipped(flips))
   expect session.outcomes == [:mended(habit)]
   expect session.log.size == session.answers.size + if habit == :left_hand { 6 } else { 4 }
 }
 
 // The start and the pulses of each answer, in a round that ends with the habit mended.
 fn transcript(habit: Habit) -> List<Text> {
-  var session = taught(habit)
-  while session.step is :asking(_) { answer_as(edit session, Mind {}) }
-  session.log.map(entry => {
+  Student {}.play_round(taught(habit)).log.map(entry => {
     "{entry.answer.start.label} {entry.answer.pulses.map(pulse => pulse.label()).join(" ")}"
   })
 }
@@ -82,11 +56,8 @@ test "from all six starts, a seed draws the questions that it drew before there 
 }
 
 test "the next round doesn't hold a mended habit against the student" {
-  var session = taught(:wrong_way(x90))
-  while session.step is :asking(_) { answer_as(edit session, Mind {}) }
-  session.play(:go_on(0, :anywhere))
-  while session.step is :asking(_) { answer_as(edit session, Mind {}) }
-  expect session.outcomes == [:mended(:wrong_way(x90)), :clear]
+  mended = Student {}.play_round(taught(:wrong_way(x90)))
+  expect Student {}.play_round(mended).outcomes == [:mended(:wrong_way(x90)), :clear]
 }
 
 test "a relapse brings the lesson back, and the third ends the round" {
@@ -105,12 +76,7 @@ test "a relapse brings the lesson back, and the third ends the round" {
 
 // How the first round ends for a student who learns nothing from it.
 fn unchanged_outcome(mind: Mind, seed: Int) -> Outcome {
-  var session = Session()
-  while session.outcomes.is_empty() {
-    session.play(move_of(mind, session.step, seed + session.log.size))
-  }
-
-  session.outcomes[0]
+  Student { mind }.play_round(Session(), seed: seed).outcomes[0]
 }
 
 test "a student who goes on reading backward isn't mended because wrong ways hide it" {
@@ -127,12 +93,7 @@ test "a student who goes on stopping short and turning X +90° the wrong way men
   }
 
   for habit in [Habit.stops_short, Habit.wrong_way(x90)] {
-    var session = taught(habit)
-    while session.outcomes.is_empty() {
-      session.play(move_of(mind, session.step, session.log.size))
-    }
-
-    expect session.outcomes == [:unmended(habit)]
+    expect Student { mind }.play_round(taught(habit)).outcomes == [:unmended(habit)]
   }
 }
 
@@ -143,14 +104,9 @@ test "a Z pulse isn't mended because its lead-in goes the wrong way too, whereve
     Mind { flipped: [z90, y90], swap: :xy, is_reversed: true },
   )
 
-  lesson = taught(:wrong_way(z90), starts: :ground)
+  lesson = taught(:wrong_way(z90), switch: :on)
   for flips in 0..64 {
-    var session = copy lesson
-    while session.outcomes.is_empty() {
-      starts = Starts.all[(flips >> (session.log.size - lesson.log.size)) & 1]
-      session.play(move_of(mind, session.step, flips + session.log.size, starts: starts))
-    }
-
+    session = Student { mind }.play_round(lesson, seed: flips, switch: :flipped(flips))
     expect session.outcomes == [:unmended(:wrong_way(z90))]
     expect session.log[lesson.log.size].answer.is_right()
   }
@@ -163,34 +119,36 @@ test "a student whose two wrong ways cancel isn't mended by recalling the answer
     (x90, Mind { flipped: [x90, mz90] }),
   )
   habit = Habit.wrong_way(QuarterTurn.of(pulse) else panic("it's a quarter turn"))
-  lesson = taught(habit, starts: :ground)
+  lesson = taught(habit, switch: :on)
+  student = Student { mind, effort: :recalls }
   for round in 0..30 {
-    expect recall_through(lesson, mind, 100 * round, always_on).outcomes == [:unmended(habit)]
+    expect student.play_round(lesson, seed: 100 * round, switch: :on).outcomes == [:unmended(habit)]
   }
 }
 
 test "nobody who still has the habit, or just a part of it, is mended by recall" {
   set_time_limit(120s)
   habit = all_habits[each(0..all_habits.size)]
-  lessons = Starts.all.map(starts => taught(habit, starts: starts))
+  (from_anywhere, from_ground) = (taught(habit), taught(habit, switch: :on))
   for i, mind in all_minds {
     if not mind.has(habit) and not mind.has_only_part_of(habit) { continue }
 
     // The mixes take turns to have the switch off, on, and flipped along the way.
-    switch = [always_off, always_on, i][i % 3]
-    expect recall_through(lessons[switch & 1], mind, i, switch).outcomes == [:unmended(habit)]
+    switch = [Switch.off, :on, :flipped(i)][i % 3]
+    lesson = if switch.starts() == :ground { from_ground } else { from_anywhere }
+    session = Student { mind, effort: :recalls }.play_round(lesson, seed: i, switch: switch)
+    expect session.outcomes == [:unmended(habit)]
   }
 }
 
 test "after a wide habit, no gauge says Mended for a habit that the student still has" {
   set_time_limit(120s)
   whole = each(Habit.minus_ignored, Habit.left_hand)
-  starts = each(Starts.all)
-  lesson = taught(whole, starts: starts)
+  switch = each(off_and_on)
+  lesson = taught(whole, switch: switch)
   for i, mind in all_minds {
     if not mind.has_only_wrong_ways() and i % 7 > 0 { continue }
-    session =
-      recall_through(lesson, mind, i, if starts == :ground { always_on } else { always_off })
+    session = Student { mind, effort: :recalls }.play_round(lesson, seed: i, switch: switch)
     for habit in all_habits {
       if mind.has(habit) or mind.has_only_part_of(habit) {
         expect session.mending(habit) != :mended
@@ -201,20 +159,16 @@ test "after a wide habit, no gauge says Mended for a habit that the student stil
 
 test "a student who slips once or twice isn't asked those again, and is mended by one more rung at most" {
   habit = all_habits[each(0..all_habits.size)]
-  starts = each(Starts.all)
-  lesson = taught(habit, starts: starts)
+  switch = each(off_and_on)
+  lesson = taught(habit, switch: switch)
   for pattern in 0..16 {
-    slips = [pattern % 4, pattern % 4 + pattern / 4]
-    var session = copy lesson
-    while session.outcomes.is_empty() {
-      given = session.practice_answers()
-      if session.step is :asking(:predict(asked)) {
-        missed = given.filter(answer => not answer.is_right())
-        expect missed.all(answer => (answer.start, answer.pulses) != (asked.start, asked.pulses))
-      }
-
-      mind = if slips.has(given.size) { Mind.having(habit) } else { Mind {} }
-      session.play(move_of(mind, session.step, 100 * pattern + session.log.size, starts: starts))
+    relapses: List<Int> = [pattern % 4, pattern % 4 + pattern / 4]
+    student = Student { mind: Mind.having(habit), effort: :learns(relapses) }
+    session = student.play_round(lesson, seed: 100 * pattern, switch: switch)
+    given = session.log[lesson.log.size..].map(entry => entry.answer)
+    for i, answer in given {
+      expect answer.is_right() != relapses.has(i)
+      expect not was_missed(answer.start, answer.pulses, given[..i])
     }
 
     expect session.outcomes == [:mended(habit)]
@@ -234,16 +188,12 @@ test "a first rung that's asked again has a lead-in just if the switch is on by 
 
 test "a wide habit isn't mended while any of its pulses still goes the wrong way" {
   (habit, count) = each((Habit.left_hand, 63), (Habit.minus_ignored, 7))
-  starts = each(Starts.all)
-  lesson = taught(habit, starts: starts)
+  switch = each(off_and_on)
+  lesson = taught(habit, switch: switch)
   partly_mended = all_minds.filter(mind => mind.has_only_part_of(habit))
   expect partly_mended.size == count
   for i, mind in partly_mended {
-    var session = copy lesson
-    while session.outcomes.is_empty() {
-      session.play(move_of(mind, session.step, 100 * i + session.log.size, starts: starts))
-    }
-
+    session = Student { mind }.play_round(lesson, seed: 100 * i, switch: switch)
     expect session.outcomes == [:unmended(habit)]
   }
 }
@@ -251,8 +201,8 @@ test "a wide habit isn't mended while any of its pulses still goes the wrong way
 test "the one pulse that's left of a left hand is named alone in the next round" {
   mind = Mind { flipped: [mz90] }
   expect run(:plus_x, [mz90]) == :minus_y and mind.predict(:plus_x, [mz90]) == :plus_y
-  var session = taught(:left_hand)
-  while session.outcomes.size < 2 { session.play(move_of(mind, session.step, session.log.size)) }
+  student = Student { mind }
+  session = student.play_round(student.play_round(taught(:left_hand)))
   expect session.outcomes == [:unmended(:left_hand), :unmended(:wrong_way(mz90))]
 }
 
@@ -290,14 +240,18 @@ test "a question can't be skipped, answered in the wrong form or answered twice"
   expect session.log.map(entry => entry.answer.end) == [:plus_y]
 }
 
+// Tries each kind of move in turn, until this many rounds have ended or there have been 40 tries.
+fn try_every_move(edit session: Session, end: Direction, starts: Starts, rounds: Int) {
+  for seed in 0..40 {
+    if session.outcomes.size >= rounds { return }
+    for move in [Move.point(end), Move.fire([x90]), Move.go_on(seed, starts)] { session.play(move) }
+  }
+}
+
 test "whatever a student does, a round ends" (moves: List<Move>, end: Direction, starts: Starts) {
   var session = Session()
   for move in moves { session.play(move) }
-  for seed in 0..40 {
-    if not session.outcomes.is_empty() { break }
-    for move in [Move.point(end), Move.fire([x90]), Move.go_on(seed, starts)] { session.play(move) }
-  }
-
+  try_every_move(edit session, end, starts, 1)
   expect not session.outcomes.is_empty()
 }
 
@@ -318,10 +272,6 @@ test "saved progress that's believed, whatever it says, can be played to a round
     each<(Step, Practice?)>((review, underway), (review, none), (:teaching(habit), underway))
   entries = log.map(answer => Entry { question, answer, cause: none })
   var session = Session { step, answers, practice, log: entries, outcomes }
-  for seed in 0..40 {
-    if session.outcomes.size > outcomes.size { break }
-    for move in [Move.point(end), Move.fire([x90]), Move.go_on(seed, starts)] { session.play(move) }
-  }
-
+  try_every_move(edit session, end, starts, outcomes.size + 1)
   expect session.outcomes.size == outcomes.size + 1
 }

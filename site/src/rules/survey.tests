@@ -1,13 +1,20 @@
-import ../pupil { Quirk, work_out }
+import ../pupil { Quirk }
 import ./bloch { Axis, Direction, Pulse, run }
 import ./diagnosis { Verdict, diagnose }
 import ./habits { Habit, Mind, all_habits, all_minds }
 import ./notation { mx90, my90, mz90, x90, y90, z90 }
-import ./students { answer_of }
+import ./simulation { answer_of, pupil_says }
 
 // Plays a round, and returns its verdict and the answers that it took. At the positions in
-// `guesses`, the student clicks anywhere. No round may ask for one prediction twice.
-fn play(mind: Mind, starts: Starts, seed: Int, guesses: [Int] = []) -> (Verdict, List<Answer>) {
+// `guesses`, the student clicks anywhere. With a quirk, it's the pupil who says where each arrow
+// ends. No round may ask for one prediction twice.
+fn play(
+  mind: Mind,
+  starts: Starts,
+  seed: Int,
+  guesses: [Int] = [],
+  quirk: Quirk? = none,
+) -> (Verdict, List<Answer>) {
   var rng = random.new(seed), answers = List<Answer>()
   loop {
     if diagnose(answers) is some(verdict) { return (verdict, answers) }
@@ -20,6 +27,7 @@ fn play(mind: Mind, starts: Starts, seed: Int, guesses: [Int] = []) -> (Verdict,
       )
     }
 
+    if quirk is some(fault) { answer.end = pupil_says(fault, answer.start, answer.pulses) }
     if guesses.has(answers.size) { answer.end = probe.pick(Direction.all, edit rng) }
     answers.push(answer)
   }
@@ -38,17 +46,8 @@ test "a student who misreads one half turn is told of that habit, or of no patte
     each((Habit.always_flips, Quirk.always_flips), (Habit.stops_short, Quirk.stops_short))
   (axis, starts) = (each(Axis.all), each(Starts.all))
   for seed in 0..8 {
-    var rng = random.new(seed), answers = List<Answer>()
-    while diagnose(answers) is none {
-      var answer = answer_of(Mind {}, next_question(answers, starts, edit rng))
-      pulses = answer.pulses.map(pulse => pulse.label())
-      said = work_out(answer.start.label, pulses, quirk: :only_about(axis.letter, quirk))
-      answer.end =
-        Direction.all.first_where(end => end.label == said) else panic("it's a direction")
-      answers.push(answer)
-    }
-
-    expect diagnose(answers) == :suspect(habit) or diagnose(answers) == :no_pattern
+    (verdict, _) = play(Mind {}, starts, seed, quirk: Quirk.only_about(axis.letter, quirk))
+    expect verdict == :suspect(habit) or verdict == :no_pattern
   }
 }
 
