@@ -2,8 +2,8 @@
 // rules.
 import storage
 import ./rules/bloch { Pulse }
-import ./rules/probe { Starts }
 import ./rules/session { Move, Session }
+import ./rules/starts { Starts }
 
 live saved = storage.slot("where-the-qubit-points", Session(), on.outside_change: leave_step())
 

@@ -10,7 +10,8 @@
 import random { Rng }
 import ./bloch { Pulse, run }
 import ./habits { Answer, Habit, Mind, all_minds }
-import ./probe { Probe, Starts, fewest_pulses, needs_lead_in }
+import ./probe { Probe, fewest_pulses, needs_lead_in }
+import ./starts { Starts }
 
 const probes_to_compare = 64
 

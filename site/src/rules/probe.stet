@@ -2,7 +2,9 @@
 import json { Json }
 import random { Rng }
 import ./bloch { Direction, Pulse, all_pulses, run }
+import ./chance { pick }
 import ./habits { Answer, Habit, Mind }
+import ./starts { Starts }
 
 // No other file can build or change one, so these hold for every probe that the page asks.
 pub type Probe {
@@ -74,18 +76,6 @@ pub fn fewest_pulses(aim: Habit) -> Size {
   if aim is :reversed_order { 2 } else { 1 }
 }
 
-// Where questions start: in any of the six directions, or in the ground state, as the lab does.
-pub type Starts = anywhere | ground
-
-pub Starts is Json
-
-pub fn Starts.draw(self, edit rng: Rng) -> Direction {
-  match self {
-    :anywhere => pick(Direction.all, edit rng)
-    :ground => :plus_z
-  }
-}
-
 // A Z pulse can't turn an arrow at +z, so there another pulse has to tip the arrow over first.
 pub fn needs_lead_in(aim: Habit, starts: Starts) -> Bool {
   starts == :ground and aim is :wrong_way(pulse) and pulse.axis == :z
@@ -142,8 +132,4 @@ fn pad(take core: List<Pulse>, padding: Size, edit rng: Rng) -> List<Pulse> {
 // Two pulses in a row about one axis would only be one pulse in disguise.
 fn draw_neighbor(pulse: Pulse, edit rng: Rng) -> Pulse {
   pick(all_pulses.filter(other => other.axis != pulse.axis), edit rng)
-}
-
-pub fn pick<T: Copy>(choices: [T], edit rng: Rng) -> T {
-  rng.choice(choices) else panic("there's nothing to pick from")
 }

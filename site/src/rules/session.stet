@@ -8,7 +8,8 @@ import ./habits { Answer, Habit, Mind, all_habits, all_minds }
 import ./ladder {
   catches, draw_after_miss, draw_rung, has_outgrown, holdouts, rung_length, rungs, stopping_rung,
 }
-import ./probe { Probe, Starts }
+import ./probe { Probe }
+import ./starts { Starts }
 import ./survey { Question, next_question }
 
 pub const most_misses = 3

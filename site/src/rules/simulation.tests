@@ -2,8 +2,9 @@
 import ../pupil { Quirk, work_out }
 import ./bloch { Direction, Pulse, all_pulses }
 import ./habits { Answer, Habit, Mind }
-import ./probe { Probe, Starts }
+import ./probe { Probe }
 import ./session { Move, Session, Step }
+import ./starts { Starts }
 import ./survey { Question }
 import ./target { Target }
 

@@ -4,7 +4,8 @@ import random { Rng }
 import ./bloch { Direction }
 import ./diagnosis { Evidence, Story, weigh_all }
 import ./habits { Answer }
-import ./probe { Probe, Starts }
+import ./probe { Probe }
+import ./starts { Starts }
 import ./target { Target }
 
 const questions_per_target = 4

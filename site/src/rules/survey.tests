@@ -1,5 +1,6 @@
 import ../pupil { Quirk }
 import ./bloch { Axis, Direction, Pulse, run }
+import ./chance { pick }
 import ./diagnosis { Verdict, diagnose }
 import ./habits { Habit, Mind, all_habits, all_minds }
 import ./notation { mx90, my90, mz90, x90, y90, z90 }
@@ -28,7 +29,7 @@ fn play(
     }
 
     if quirk is some(fault) { answer.end = pupil_says(fault, answer.start, answer.pulses) }
-    if guesses.has(answers.size) { answer.end = probe.pick(Direction.all, edit rng) }
+    if guesses.has(answers.size) { answer.end = pick(Direction.all, edit rng) }
     answers.push(answer)
   }
 }

@@ -2,8 +2,9 @@
 import json { Json }
 import random { Rng }
 import ./bloch { Axis, Direction, Pulse, all_pulses, run }
+import ./chance { pick }
 import ./habits { Answer }
-import ./probe { Starts, pick }
+import ./starts { Starts }
 
 // The goal is a quarter turn away, since a half turn would be right whichever way it went.
 pub data Target { start: Direction, goal: Direction } where start.axis != goal.axis
