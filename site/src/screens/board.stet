@@ -1,5 +1,5 @@
 // What this round's answers say about each habit.
-import ../rules/diagnosis { Evidence, ruled_out_lead, suspect_lead, weigh_all }
+import ../rules/diagnosis { Evidence, ruled_out_lead, suspect_margin, weigh_all }
 import ../rules/habits { Habit, half_turn_habits, swaps, wide_habits, wrong_ways }
 import ../rules/session { Mending, Session }
 import ../words { both_axes }
@@ -54,14 +54,14 @@ view Gauge(item: Evidence, mending: Mending?) {
   // Only a suspect fills its gauge, however sure it is that a part of it is there. And only a habit
   // that's ruled out empties it.
   live least = if item.is_ruled_out() { ruled_out_lead } else { ruled_out_lead + 1 }
-  live most = if item.standing() == :suspected { suspect_lead } else { suspect_lead - 1 }
+  live most = if item.standing() == :suspected { suspect_margin } else { suspect_margin - 1 }
   live lead = match mending {
     some(:mended) => ruled_out_lead
     some(:practiced) => ruled_out_lead / 2
     none => item.lead().clamp(@least, @most)
   }
 
-  live percent = 100 * (@lead - ruled_out_lead) / (suspect_lead - ruled_out_lead)
+  live percent = 100 * (@lead - ruled_out_lead) / (suspect_margin - ruled_out_lead)
 
   <li class="gauge {mending?.name else item.standing().name}">
     <b>{short_name(item.habit)}</b>
