@@ -1,6 +1,6 @@
 import test_tabs { BrowserTab, css, open_tab }
 import ./browsing { open_lesson, open_practice, put_progress, saved_progress }
-import ./pupil { asked, heading, keep_answering }
+import ./pupil { answer, asked, heading, keep_answering }
 
 with test_tabs
 
@@ -74,6 +74,15 @@ test "saved practice of the left hand is held to its six rungs" {
   tab.reload()
   expect heading(tab) == "That one’s mended"
   tamper(tab, `"rung":6`, `"rung":4`)
+  expect tab.has_text(css(".alert"), "couldn’t be read")
+}
+
+test "saved practice with more extra rungs than answers is refused" {
+  tab = open_practice(:flips("X +90°"))
+  answer(tab, quirk: :flips("X +90°"))
+  tamper(tab, `"rung":0`, `"rung":5`)
+  expect tab.count(css(".alert")) == 0 and tab.count(css(".ladder .done")) == 5
+  tamper(tab, `"rung":5`, `"rung":5000000000`)
   expect tab.has_text(css(".alert"), "couldn’t be read")
 }
 

@@ -5,23 +5,11 @@ import random { Rng }
 import ./bloch { Direction, Pulse, run }
 import ./diagnosis { diagnose, likeliest_cause, telling_against, weigh_all }
 import ./habits { Answer, Habit, Mind, all_habits, all_minds }
-import ./ladder {
-  catches, draw_after_miss, draw_rung, has_outgrown, holdouts, rung_length, rungs, stopping_rung,
-}
+import ./ladder { catches, has_outgrown, holdouts, rung_length, rungs, stopping_rung }
+import ./practice { Practice, most_misses }
 import ./probe { Probe }
 import ./starts { Starts }
 import ./survey { Question, next_question }
-
-pub const most_misses = 3
-
-// `rung` counts the right answers so far, and decides how well the suspect is hidden next.
-// `opening` is the starts that the first rung was last drawn from.
-pub data Practice { habit: Habit, rung: Size = 0, misses: Size = 0, opening: Starts = :anywhere }
-
-// Until the first rung is passed, the opening follows the starts that are asked for.
-pub fn Practice.drawn_from(self, starts: Starts) -> Practice {
-  if @rung == 0 { Practice { ..self, opening: starts } } else { self }
-}
 
 pub data Entry { question: Question, answer: Answer, cause: Habit? }
 
@@ -50,8 +38,13 @@ pub type Session {
         or asked.pulses.size == rung_length(practice.habit, practice.opening, practice.rung))
   }
   claim fits(@step, @practice)
-  // Each rung past the top of the ladder took an answer.
-  claim if @practice is some(practice) { practice.rung <= rungs(practice.habit) + @log.size }
+  // Only a miss leads to extra rungs, and each of those took an answer that's in the log. No proof
+  // needs the log's size here. It's for saved progress, which is checked against these claims: the
+  // page draws every rung, so a made-up count of billions would hang it.
+  claim if @practice is some(practice) {
+    most_extra_rungs = if practice.phase() == :past_plan { @log.size } else { 0 }
+    practice.rung <= rungs(practice.habit) + most_extra_rungs
+  }
   // A new session is earned, and stays so. Saved progress isn't checked for that, since retuning
   // the diagnosis would then cost students their logbooks.
   claim every pub method {
@@ -63,30 +56,17 @@ pub type Session {
   }
 
 // The habit that's taught, practiced and called mended is the same one. Practice stops at the third
-// miss, and only goes past the top of the ladder after a miss.
+// miss.
 spec fn fits(step: Step, underway: Practice?) -> Bool {
   match (step, underway) {
     (:asking(_) | :reviewing(_) | :finished(:clear | :no_pattern), none) => true
-    (:asking(_), some(practice)) => can_ask(practice)
-    (:reviewing(_), some(practice)) =>
-      can_ask(practice) or is_at_top(practice) or practice.misses == 3
-    (:teaching(habit), some(practice)) => habit == practice.habit and can_ask(practice)
-    (:finished(:mended(habit)), some(practice)) => habit == practice.habit and is_at_top(practice)
+    (:asking(_), some(practice)) => practice.can_ask()
+    (:reviewing(_), some(practice)) => practice.misses <= 3
+    (:teaching(habit), some(practice)) => habit == practice.habit and practice.can_ask()
+    (:finished(:mended(habit)), some(practice)) => habit == practice.habit and practice.can_pass()
     (:finished(:unmended(habit)), some(practice)) =>
       habit == practice.habit and practice.misses == 3
     else => false
-  }
-}
-
-spec fn can_ask(practice: Practice) -> Bool {
-  if practice.misses == 0 { practice.rung < rungs(practice.habit) } else { practice.misses < 3 }
-}
-
-spec fn is_at_top(practice: Practice) -> Bool {
-  if practice.misses == 0 {
-    practice.rung == rungs(practice.habit)
-  } else {
-    practice.rung >= rungs(practice.habit) and practice.misses < 3
   }
 }
 
@@ -125,8 +105,9 @@ spec fn follows_log(session: Session) -> Bool {
 // miss, the habit is mended only if no such mix is left.
 spec fn follows_ladder(session: Session) -> Bool {
   practice = session.practice else return true
-  if practice.misses > 0 {
-    return session.step is not :finished(:mended(_)) or session.has_passed()
+  if practice.phase() is :after_miss | :past_plan {
+    return session.step is not :finished(:mended(_))
+      or practice.has_passed(session.practice_answers())
   }
 
   log = session.log
@@ -145,7 +126,6 @@ spec fn is_prefix<T: Equal>(earlier: [T], later: [T]) -> Bool {
   earlier.size <= later.size and later[..earlier.size] == earlier
 }
 
-pub Practice is Json
 pub Entry is Json
 pub Outcome is Json
 pub Step is Json
@@ -165,13 +145,6 @@ pub fn Session.new() -> Session {
 pub fn Session.practice_answers(self) -> List<Answer> {
   practice = @practice else return []
   @log[max(@log.size - practice.rung - practice.misses, 0)..].map(entry => entry.answer)
-}
-
-// Whether practice has shown enough to call its habit mended.
-pub fn Session.has_passed(self) -> Bool {
-  practice = @practice else return false
-  practice.rung >= rungs(practice.habit)
-    and (practice.misses == 0 or holdouts(practice.habit, @practice_answers()).is_empty())
 }
 
 // What a round that has ended in a mended habit says on that habit's gauge, and on those it covers.
@@ -260,7 +233,8 @@ pub fn Session.play(edit self, move: Move) {
     (entry.cause == now.habit) == Mind.having(now.habit).explains(entry.answer)
   }
 
-  // A lesson leads to a question, and comes back when that mistake does.
+  // A lesson leads to a question, and comes back when that mistake does. The end of practice is
+  // spelled out from the count, so that this checks `phase` and `has_passed` too.
   claim if old @step is :teaching(_) and move is :go_on(_, _) { @step is :asking(_) }
   claim if old @step is :reviewing(last)
       and old @practice is some(practice)
@@ -397,7 +371,7 @@ fn Session.go_on_practicing(
 
   if practice.misses >= most_misses {
     @finish(:unmended(practice.habit))
-  } else if @has_passed() {
+  } else if practice.has_passed(@practice_answers()) {
     @finish(:mended(practice.habit))
   } else if last.cause == practice.habit {
     @step = :teaching(practice.habit)
@@ -408,16 +382,10 @@ fn Session.go_on_practicing(
 
 fn Session.ask_practice(edit self, practice: Practice, starts: Starts, edit rng: Rng) {
   require @practice == practice
-  proved require can_ask(practice)
+  proved require practice.can_ask()
 
   now = practice.drawn_from(starts)
-  asked = if now.misses == 0 {
-    draw_rung(now.habit, now.opening, now.rung, starts, edit rng)
-  } else {
-    draw_after_miss(now.habit, now.opening, now.rung, @practice_answers(), starts, edit rng)
-  }
-
-  @step = :asking(:predict(asked))
+  @step = :asking(:predict(now.draw(@practice_answers(), starts, edit rng)))
   @practice = now
 }
 

@@ -6,8 +6,9 @@ import ../rules/bloch { run }
 import ../rules/diagnosis { seems_left_handed }
 import ../rules/habits { Mind }
 import ../rules/ladder { rung_length, rungs }
+import ../rules/practice { Practice, most_misses }
 import ../rules/probe { Probe, fewest_pulses, needs_lead_in }
-import ../rules/session { Practice, Session, most_misses }
+import ../rules/session { Session }
 import ../student
 import ../words { accusation, advice }
 import ./question { GoOn }
@@ -86,7 +87,7 @@ pub fn rung_lengths(progress: Session, practice: Practice) -> List<Int> {
     asked.push(last.pulses.size)
   }
 
-  count = if progress.has_passed() {
+  count = if practice.has_passed(answers) {
     practice.rung
   } else {
     max(practice.rung + 1, rungs(practice.habit))

@@ -1,8 +1,9 @@
 // How a round ended.
 import ../rules/diagnosis { diagnose }
 import ../rules/ladder { rung_length }
+import ../rules/practice { most_misses }
 import ../rules/probe { needs_lead_in }
-import ../rules/session { Outcome, Session, most_misses }
+import ../rules/session { Outcome, Session }
 import ../words { habit_name }
 import ./lesson { rung_lengths }
 import ./question { GoOn }
