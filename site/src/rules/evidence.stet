@@ -60,12 +60,15 @@ pub fn Evidence.margin(self) -> Int { @rival.cost - @guilty.cost }
 
 pub fn Evidence.is_ruled_out(self) -> Bool { @lead() <= ruled_out_lead and @untested.is_empty() }
 
+// What a gauge says. The evidence gives the first five, and only practice gives the last two.
 pub table Standing | label: Str {
   ruled_out        | "Ruled out"
   unlikely         | "Unlikely"
   open             | "Open"
   possible         | "Possible"
   suspected        | "Suspected"
+  practiced        | "Practiced"
+  mended           | "Mended"
 }
 
 pub fn Evidence.standing(self) -> Standing {

@@ -3,9 +3,10 @@
 import json { Json }
 import random { Rng }
 import ./bloch { Direction, Pulse, run }
-import ./diagnosis { diagnose, likeliest_cause, telling_against, weigh_all }
-import ./habits { Answer, Habit, Mind, all_habits, all_minds }
-import ./ladder { catches, has_outgrown, holdouts, rung_length, rungs, stopping_rung }
+import ./diagnosis { diagnose, likeliest_cause, weigh_all }
+import ./grounds { is_earned }
+import ./habits { Answer, Habit, Mind, all_habits }
+import ./ladder { holdouts, rung_length, rungs }
 import ./practice { Practice, most_misses }
 import ./probe { Probe }
 import ./starts { Starts }
@@ -70,58 +71,6 @@ spec fn fits(step: Step, underway: Practice?) -> Bool {
   }
 }
 
-// What a student is told follows from the answers at the end of their logbook.
-spec fn is_earned(session: Session) -> Bool {
-  follows_verdict(session) and follows_log(session) and follows_ladder(session)
-}
-
-spec fn follows_verdict(session: Session) -> Bool {
-  match (session.step, session.practice) {
-    (_, some(practice)) => diagnose(session.answers) == :suspect(practice.habit)
-    (:finished(:clear), none) => diagnose(session.answers) == :clear
-    (:finished(_), none) => diagnose(session.answers) == :no_pattern
-    else => true
-  }
-}
-
-// The log ends with the answers that are weighed, and then those that the ladder counts.
-spec fn follows_log(session: Session) -> Bool {
-  log = session.log
-  practice_start = log.size
-    - if session.practice is some(practice) { practice.rung + practice.misses } else { 0 }
-  round_start = practice_start - session.answers.size
-  round_start >= 0
-    and every i in 0..session.answers.size { log[round_start + i].answer == session.answers[i] }
-    and if session.practice is some(practice) {
-      log[practice_start..].count(entry => entry.answer.is_right()) == practice.rung
-        and every i in practice_start..log.size {
-          log[i].question is :predict(asked) and asked.aim == practice.habit
-        }
-    }
-}
-
-// Until there's a miss, each mix that has the habit, or just a part of it, is caught at its own
-// rung. So a student who has passed that rung has given an answer that the mix wouldn't. After a
-// miss, the habit is mended only if no such mix is left.
-spec fn follows_ladder(session: Session) -> Bool {
-  practice = session.practice else return true
-  if practice.phase() is :after_miss | :past_plan {
-    return session.step is not :finished(:mended(_))
-      or practice.has_passed(session.practice_answers())
-  }
-
-  log = session.log
-  every mind in all_minds {
-    if stopping_rung(practice.habit, practice.opening, mind) is some(stop) {
-      if stop < practice.rung {
-        any i in log.size - practice.rung..log.size { i >= 0 and not mind.explains(log[i].answer) }
-      } else if stop == practice.rung and session.step is :asking(:predict(asked)) {
-        catches(asked, mind)
-      }
-    }
-  }
-}
-
 spec fn is_prefix<T: Equal>(earlier: [T], later: [T]) -> Bool {
   earlier.size <= later.size and later[..earlier.size] == earlier
 }
@@ -145,28 +94,6 @@ pub fn Session.new() -> Session {
 pub fn Session.practice_answers(self) -> List<Answer> {
   practice = @practice else return []
   @log[max(@log.size - practice.rung - practice.misses, 0)..].map(entry => entry.answer)
-}
-
-// What a round that has ended in a mended habit says on that habit's gauge, and on those it covers.
-pub table Mending | label: Str {
-  mended          | "Mended"
-  practiced       | "Practiced"
-}
-
-pub fn Session.mending(self, habit: Habit) -> Mending? {
-  claim (result is not none)
-    == (@step is :finished(:mended(whole)) and Mind.having(whole).has(habit))
-  claim if @step == :finished(:mended(habit)) { result == :mended }
-
-  :finished(:mended(whole)) = @step else return none
-  if not Mind.having(whole).has(habit) { return none }
-
-  // The questions were chosen for the whole habit, so a second one may have hidden this part.
-  if habit == whole or holdouts(habit, @practice_answers()).is_empty() {
-    :mended
-  } else {
-    :practiced
-  }
 }
 
 // A move that doesn't fit the step, such as a second answer to one question, does nothing.
@@ -394,64 +321,4 @@ fn Session.finish(edit self, outcome: Outcome) {
 
   @outcomes.push(outcome)
   @step = :finished(outcome)
-}
-
-// Nobody is accused, cleared or called mended without the answers to show for it.
-pub proof fn findings_have_grounds(session: Session, habit: Habit) {
-  require is_earned(session)
-
-  claim if session.step is :teaching(_) | :finished(:mended(_) | :unmended(_)) {
-    session.answers.count(answer => not answer.is_right()) >= 3
-  }
-
-  claim if session.step == :finished(:clear) { telling_against(habit, session.answers) >= 2 }
-  claim if session.step == :finished(:mended(habit)) {
-    session.practice is some(practice)
-      and session.log[session.log.size - practice.rung - practice.misses..].count(
-        entry => entry.answer.is_right()
-      ) == practice.rung
-      and if practice.misses == 0 {
-        practice.rung == rungs(habit)
-      } else {
-        practice.rung >= rungs(habit)
-      }
-  }
-}
-
-// Whatever other habits a student has, they can't be called mended without giving an answer in
-// practice that they wouldn't have given before, and hadn't just been shown. Nor can one who has
-// mended only part of the habit.
-pub proof fn mending_takes_a_change(session: Session, habit: Habit, mind: Mind) {
-  require is_earned(session) and session.step == :finished(:mended(habit))
-  require all_minds.has(mind) and (mind.has(habit) or mind.has_only_part_of(habit))
-  claim has_changed(session, mind)
-
-  if session.practice?.misses != 0 { prove has_outgrown(mind, session.practice_answers()) }
-}
-
-// The same goes for every gauge that says "Mended".
-pub proof fn gauges_are_mended_by_a_change(session: Session, habit: Habit, mind: Mind) {
-  require is_earned(session) and session.mending(habit) == :mended
-  require all_minds.has(mind) and (mind.has(habit) or mind.has_only_part_of(habit))
-  claim has_changed(session, mind)
-
-  if session.step == :finished(:mended(habit)) {
-    mending_takes_a_change(session, habit, mind)
-  } else {
-    prove has_outgrown(mind, session.practice_answers())
-  }
-}
-
-// Some answer in practice isn't the mix's, and is to a question that hadn't been missed in it.
-spec fn has_changed(session: Session, mind: Mind) -> Bool {
-  practice = session.practice else return false
-  log = session.log
-  first = log.size - practice.rung - practice.misses
-  first >= 0 and any i in first..log.size {
-    answer = log[i].answer
-    not mind.explains(answer) and every j in first..i {
-      earlier = log[j].answer
-      earlier.is_right() or earlier.start != answer.start or earlier.pulses != answer.pulses
-    }
-  }
 }

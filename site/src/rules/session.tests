@@ -1,4 +1,4 @@
-import ./habits { QuarterTurn, all_habits }
+import ./habits { QuarterTurn, all_habits, all_minds }
 import ./notation { my90, mz90, x90, y90, z90 }
 import ./simulation { Student, Switch, answer_as, off_and_on, taught, was_missed }
 
@@ -138,22 +138,6 @@ test "nobody who still has the habit, or just a part of it, is mended by recall"
     lesson = if switch.starts() == :ground { from_ground } else { from_anywhere }
     session = Student { mind, effort: :recalls }.play_round(lesson, seed: i, switch: switch)
     expect session.outcomes == [:unmended(habit)]
-  }
-}
-
-test "after a wide habit, no gauge says Mended for a habit that the student still has" {
-  set_time_limit(120s)
-  whole = each(Habit.minus_ignored, Habit.left_hand)
-  switch = each(off_and_on)
-  lesson = taught(whole, switch: switch)
-  for i, mind in all_minds {
-    if not mind.has_only_wrong_ways() and i % 7 > 0 { continue }
-    session = Student { mind, effort: :recalls }.play_round(lesson, seed: i, switch: switch)
-    for habit in all_habits {
-      if mind.has(habit) or mind.has_only_part_of(habit) {
-        expect session.mending(habit) != :mended
-      }
-    }
   }
 }
 

@@ -1,72 +1,45 @@
 // What this round's answers say about each habit.
-import ../rules/diagnosis { Evidence, ruled_out_lead, suspect_margin, weigh_all }
+import ../rules/diagnosis { weigh_all }
+import ../rules/gauges { Gauge, gauge_of }
 import ../rules/habits { Habit, half_turn_habits, swaps, wide_habits, wrong_ways }
-import ../rules/session { Mending, Session }
+import ../rules/session { Session }
 import ../words { both_axes }
 
 pub view Board(progress: Session) {
   live answers = progress.answers
   live evidence = weigh_all(@answers)
+  live shown = @evidence.map(item => gauge_of(item, progress))
 
   <section class="board" aria-labelledby="board-title">
     <h3 id="board-title" class="eyebrow">"What this round’s answers suggest"</h3>
-    <Family
-      title="Turned the wrong way"
-      habits={wrong_ways}
-      evidence={@evidence}
-      progress={progress}
-    />
+    <Family title="Turned the wrong way" habits={wrong_ways} gauges={@shown}/>
     <div class="others pairs">
-      <Family
-        title="Wrong way about every axis"
-        habits={wide_habits}
-        evidence={@evidence}
-        progress={progress}
-      />
-      <Family
-        title="Half turns"
-        habits={half_turn_habits}
-        evidence={@evidence}
-        progress={progress}
-      />
+      <Family title="Wrong way about every axis" habits={wide_habits} gauges={@shown}/>
+      <Family title="Half turns" habits={half_turn_habits} gauges={@shown}/>
     </div>
     <div class="others">
-      <Family title="Axes swapped" habits={swaps} evidence={@evidence} progress={progress}/>
-      <Family title="Order" habits={[:reversed_order]} evidence={@evidence} progress={progress}/>
+      <Family title="Axes swapped" habits={swaps} gauges={@shown}/>
+      <Family title="Order" habits={[:reversed_order]} gauges={@shown}/>
     </div>
   </section>
 }
 
-view Family(title: Str, habits: List<Habit>, evidence: List<Evidence>, progress: Session) {
+view Family(title: Str, habits: List<Habit>, gauges: List<Gauge>) {
   <div class="family" style.flex-grow={habits.size}>
     <h4>{title}</h4>
     <ul class.many={habits.size > 3}>
-      for i, item in evidence key i {
-        if habits.has(item.habit) {
-          <Gauge item={item} mending={progress.mending(item.habit)}/>
-        }
+      for i, gauge in gauges key i {
+        if habits.has(gauge.habit) { <Meter gauge={gauge}/> }
       }
     </ul>
   </div>
 }
 
-view Gauge(item: Evidence, mending: Mending?) {
-  // Only a suspect fills its gauge, however sure it is that a part of it is there. And only a habit
-  // that's ruled out empties it.
-  live least = if item.is_ruled_out() { ruled_out_lead } else { ruled_out_lead + 1 }
-  live most = if item.standing() == :suspected { suspect_margin } else { suspect_margin - 1 }
-  live lead = match mending {
-    some(:mended) => ruled_out_lead
-    some(:practiced) => ruled_out_lead / 2
-    none => item.lead().clamp(@least, @most)
-  }
-
-  live percent = 100 * (@lead - ruled_out_lead) / (suspect_margin - ruled_out_lead)
-
-  <li class="gauge {mending?.name else item.standing().name}">
-    <b>{short_name(item.habit)}</b>
-    <div class="track"><div class="level" style.width="{@percent}%"></div></div>
-    <span>{mending?.label else item.standing().label}</span>
+view Meter(gauge: Gauge) {
+  <li class="gauge {gauge.standing.name}">
+    <b>{short_name(gauge.habit)}</b>
+    <div class="track"><div class="level" style.width="{gauge.percent}%"></div></div>
+    <span>{gauge.standing.label}</span>
   </li>
 }
 
