@@ -1,16 +1,19 @@
 // The drill's screen. One sphere stays in place, and the words round it follow the session's step.
 import ../drawing/staging { film_of, tags_of }
 import ../parts/stage { Stage }
+import ../rules/climb { climb_of }
 import ../rules/examples { example }
 import ../rules/session { Session }
 import ../student
 import ./board { Board }
-import ./lesson { Ladder, Lesson, LessonPrompt }
+import ./ladder { Ladder }
+import ./lesson { Lesson, LessonPrompt }
 import ./outcome { OutcomePrompt, Summary }
 import ./question { Instructions, QuestionPrompt, Review, Steering }
 
 pub view Drill(on.explore) {
   live step = student.progress.step
+  live climb = climb_of(student.progress, student.starts)
 
   <div class="bench">
     <header class="prompt">
@@ -38,15 +41,12 @@ pub view Drill(on.explore) {
         :teaching(habit) => <Lesson example={example(habit, student.example_number)}/>
         :finished(outcome) => <Summary
           outcome={outcome}
-          progress={student.progress}
+          answers={student.progress.answers}
+          climb={@climb}
           on.explore={on.explore()}
         />
       }
-      if student.progress.practice is some(practice) {
-        // Under a lesson, the ladder tells of the question that will be drawn next.
-        shown = if @step is :teaching(_) { practice.drawn_from(student.starts) } else { practice }
-        <Ladder progress={student.progress} practice={shown}/>
-      }
+      if @climb is some(climb) { <Ladder climb={climb}/> }
     </div>
     <label class="starts">
       <input

@@ -1,11 +1,10 @@
 // How a round ended.
+import ../rules/climb { Climb }
 import ../rules/diagnosis { diagnose }
-import ../rules/ladder { rung_length }
+import ../rules/habits { Answer }
 import ../rules/practice { most_misses }
-import ../rules/probe { needs_lead_in }
-import ../rules/session { Outcome, Session }
+import ../rules/session { Outcome }
 import ../words { habit_name }
-import ./lesson { rung_lengths }
 import ./question { GoOn }
 
 pub view OutcomePrompt(outcome: Outcome) {
@@ -19,16 +18,15 @@ pub view OutcomePrompt(outcome: Outcome) {
   </h2>
 }
 
-pub view Summary(outcome: Outcome, progress: Session, on.explore) {
-  <p class="summary">{summary(outcome, progress)}</p>
+pub view Summary(outcome: Outcome, answers: List<Answer>, climb: Climb?, on.explore) {
+  <p class="summary">{summary(outcome, answers, climb)}</p>
   <div class="row">
     <GoOn label="Start a new round"/>
     <button on.click={on.explore()}>"Open the playground"</button>
   </div>
 }
 
-fn summary(outcome: Outcome, progress: Session) -> Text {
-  answers = progress.answers
+fn summary(outcome: Outcome, answers: [Answer], climb: Climb?) -> Text {
   score = "You got {answers.count(answer => answer.is_right())} of {answers.size} right"
   match outcome {
     // A saved verdict is believed, but its answers may say nothing of the habits added since.
@@ -42,15 +40,12 @@ fn summary(outcome: Outcome, progress: Session) -> Text {
         + "It may help to watch single pulses in the playground first."
     }
     :mended(habit) => {
-      practice = progress.practice else panic("a habit is only mended in practice")
-      lengths = rung_lengths(progress, practice)
-      longest = lengths.max() else panic("a ladder has rungs")
-      first = if lengths[0] > rung_length(habit, practice.opening, 0) {
-        ""
-      } else if needs_lead_in(habit, practice.opening) {
-        "after one other pulse, and "
-      } else {
-        "alone, and "
+      rungs = climb?.rungs else panic("a habit is only mended in practice")
+      longest = rungs.map(rung => rung.length).max() else panic("a ladder has rungs")
+      first = match rungs[0].cover {
+        :alone => "alone, and "
+        :lead_in => "after one other pulse, and "
+        :hidden | :undecided => ""
       }
 
       "The habit was {habit_name(habit)}. You now get it right {first}hidden in "
