@@ -1,7 +1,7 @@
 // What the sphere shows at each step of the drill.
 import ../rules/bloch { Direction, Pulse, run }
 import ../rules/examples { example }
-import ../rules/habits { Habit, Mind }
+import ../rules/habits { Habit, Mix }
 import ../rules/session { Entry, Step }
 import ./film { Film }
 
@@ -17,7 +17,7 @@ pub data Tag { at: Direction, mark: Mark }
 // While a question is open, its film has no pulses, so nothing on the sphere gives the answer away.
 pub fn film_of(step: Step, example_number: Size) -> Film {
   claim if step is :asking(_) { result.pulses.is_empty() and result.ghost.is_empty() }
-  claim if step is :asking(:predict(probe)) { result.start == probe.start }
+  claim if step is :asking(:predict(prediction)) { result.start == prediction.start }
   claim if step is :asking(:steer(target)) { result.start == target.start }
 
   // A review plays the answer's own pulses, and its orange arrow has the habit that was blamed.
@@ -25,7 +25,7 @@ pub fn film_of(step: Step, example_number: Size) -> Film {
     result.start == entry.answer.start
       and result.pulses == entry.answer.pulses
       and if entry.cause is some(habit) {
-        result.ghost == Mind.having(habit).misread(result.start, result.pulses)
+        result.ghost == Mix.having(habit).misread(result.start, result.pulses)
       } else {
         result.ghost.is_empty()
       }
@@ -34,7 +34,7 @@ pub fn film_of(step: Step, example_number: Size) -> Film {
   // A lesson's orange arrow has the habit that's taught, and ends apart from the true one. A pulse
   // that's turned the wrong way is played alone.
   claim if step is :teaching(habit) {
-    result.ghost == Mind.having(habit).misread(result.start, result.pulses)
+    result.ghost == Mix.having(habit).misread(result.start, result.pulses)
       and run(result.start, result.ghost) != run(result.start, result.pulses)
       and if habit is :wrong_way(pulse) { result.pulses == [pulse] }
   }
@@ -42,7 +42,7 @@ pub fn film_of(step: Step, example_number: Size) -> Film {
   claim result.must_be_in_view == (step is :reviewing(_) | :teaching(_))
 
   match step {
-    :asking(:predict(probe)) => Film { start: probe.start }
+    :asking(:predict(prediction)) => Film { start: prediction.start }
     :asking(:steer(target)) => Film { start: target.start }
     :reviewing(entry) => acted_out(entry.answer.start, entry.answer.pulses, entry.cause)
     :teaching(habit) => {
@@ -68,19 +68,19 @@ fn acted_out(start: Direction, pulses: [Pulse], cause: Habit?) -> Film {
   Film {
     start,
     pulses,
-    ghost: cause.map(habit => Mind.having(habit).misread(start, pulses)) else [],
+    ghost: cause.map(habit => Mix.having(habit).misread(start, pulses)) else [],
     must_be_in_view: true,
   }
 }
 
 pub fn tags_of(step: Step) -> List<Tag> {
   // No tag gives a prediction away.
-  claim if step is :asking(:predict(probe)) {
-    every tag in result { tag.at == probe.start and tag.mark == :start }
+  claim if step is :asking(:predict(prediction)) {
+    every tag in result { tag.at == prediction.start and tag.mark == :start }
   }
 
   match step {
-    :asking(:predict(probe)) => [Tag { at: probe.start, mark: :start }]
+    :asking(:predict(prediction)) => [Tag { at: prediction.start, mark: :start }]
     :asking(:steer(target)) => [
       Tag { at: target.start, mark: :start },
       Tag { at: target.goal, mark: :goal },

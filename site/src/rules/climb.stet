@@ -3,7 +3,7 @@
 import ./habits { Answer }
 import ./ladder { rung_length, rungs }
 import ./practice { Practice }
-import ./probe { fewest_pulses, needs_lead_in }
+import ./prediction { fewest_pulses, needs_lead_in }
 import ./session { Session, Step }
 import ./starts { Starts }
 

@@ -1,7 +1,7 @@
 // The verdict on a round's answers, and all that's promised of it and of the gauges. The scoring
 // behind them is in evidence.stet, and the steps of the proofs are in diagnosis_lemmas.stet.
 import ./bloch { Axis, Pulse, run }
-import ./habits { Answer, Habit, Mind, all_habits, all_minds, misread_about, only_meets_own_axis }
+import ./habits { Answer, Habit, Mix, all_habits, all_mixes, misread_about, only_meets_own_axis }
 
 part evidence, diagnosis_lemmas
 
@@ -41,18 +41,18 @@ pub fn diagnose(answers: [Answer]) -> Verdict? {
 
   // If one habit explains every answer, the student is neither cleared nor accused of another.
   claim every habit in all_habits {
-    if answers.all(answer => Mind.having(habit).explains(answer)) {
+    if answers.all(answer => Mix.having(habit).explains(answer)) {
       result != :clear and if result is some(:suspect(named)) { named == habit }
     }
   }
 
   // If wrong quarter turns alone explain every answer, the habit that's named is made only of them.
-  claim every mind in all_minds {
-    if mind.has_only_wrong_ways()
-        and answers.all(answer => mind.explains(answer))
+  claim every mix in all_mixes {
+    if mix.has_only_wrong_ways()
+        and answers.all(answer => mix.explains(answer))
         and result is some(:suspect(named)) {
-      mind.has_whole(named) and every pulse: Pulse {
-        if named.covers(pulse) { mind.flipped.has(pulse) }
+      mix.has_whole(named) and every pulse: Pulse {
+        if named.covers(pulse) { mix.flipped.has(pulse) }
       }
     }
   }
@@ -92,8 +92,8 @@ pub proof fn own_axis_counts_for_nothing(
 
   spec before = answers[..answers.size - 1]
   prove is_weighed(earlier, before) and is_weighed(later, answers)
-  prove every mind in all_minds {
-    cost_for(later.habit, mind, answers) == cost_for(later.habit, mind, before)
+  prove every mix in all_mixes {
+    cost_for(later.habit, mix, answers) == cost_for(later.habit, mix, before)
   }
 
   prove later.guilty.cost == earlier.guilty.cost
@@ -106,12 +106,12 @@ pub proof fn own_axis_counts_for_nothing(
 pub proof fn ruling_out_takes_two(item: Evidence, answers: [Answer]) {
   require weigh_all(answers).has(item)
   claim if item.standing() == :ruled_out {
-    slips_for(item.habit, Mind.having(item.habit), answers) >= 2
+    slips_for(item.habit, Mix.having(item.habit), answers) >= 2
   }
 
-  habits.simple_minds_are_listed()
+  habits.simple_mixes_are_listed()
   prove is_weighed(item, answers)
-  prove all_minds.has(Mind.having(item.habit))
+  prove all_mixes.has(Mix.having(item.habit))
   prove item.innocent.cost >= 0
 }
 
@@ -150,7 +150,7 @@ pub proof fn one_misread_half_turn_is_not_cleared(habit: Habit, axis: Axis, answ
 fn unexplained(answers: [Answer], evidence: [Evidence]) -> Int {
   order = evidence.first_where(item => item.habit == :reversed_order) else panic("it's a habit")
   best = if order.lead() > 0 { order.guilty } else { order.innocent }
-  slips(best.mind, answers)
+  slips(best.mix, answers)
 }
 
 // Gauges alone can't clear a student. A pulse's gauge may blame its mistakes on a swap, while the
@@ -158,14 +158,14 @@ fn unexplained(answers: [Answer], evidence: [Evidence]) -> Int {
 fn is_refuted(habit: Habit, answers: [Answer]) -> Bool {
   claim result == (telling_against(habit, answers) >= 2)
 
-  mind = Mind.having(habit)
-  answers.count(answer => answer.is_right() and not mind.explains(answer)) >= answers_to_rule_out
+  mix = Mix.having(habit)
+  answers.count(answer => answer.is_right() and not mix.explains(answer)) >= answers_to_rule_out
 }
 
 // How many answers are right, and would have been wrong with this habit.
 pub spec fn telling_against(habit: Habit, answers: [Answer]) -> Int {
   answers.count(answer => {
     answer.end == run(answer.start, answer.pulses)
-      and answer.end != Mind.having(habit).predict(answer.start, answer.pulses)
+      and answer.end != Mix.having(habit).predict(answer.start, answer.pulses)
   })
 }

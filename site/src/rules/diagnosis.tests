@@ -33,8 +33,8 @@ expect diagnose(List.filled(24, right_from_top)) == :no_pattern
 
 // This many right answers against each of these habits. Those on half turns go round the axes.
 fn refutations(refuted: [Habit], count: Size = 2) -> List<Answer> {
-  probes = refuted.flat_map(habit => List.filled_by(count, number => example(habit, number)))
-  probes.map(probe => probe.answer(run(probe.start, probe.pulses)))
+  predictions = refuted.flat_map(habit => List.filled_by(count, number => example(habit, number)))
+  predictions.map(prediction => prediction.answer(run(prediction.start, prediction.pulses)))
 }
 
 test "a student isn't cleared while any habit has only one answer against it, or a half turn none" {
@@ -109,8 +109,10 @@ expect likeliest_cause(along_the_axis, weigh_all([])) is none
 
 // What a student with this habit says to the first examples of its lesson.
 fn mistakes_of(habit: Habit, count: Size) -> List<Answer> {
-  probes = List.filled_by(count, number => example(habit, number))
-  probes.map(probe => probe.answer(Mind.having(habit).predict(probe.start, probe.pulses)))
+  predictions = List.filled_by(count, number => example(habit, number))
+  predictions.map(
+    prediction => prediction.answer(Mix.having(habit).predict(prediction.start, prediction.pulses))
+  )
 }
 
 test "wrong −90° pulses aren't named until +90° pulses say which habit is behind them" {

@@ -8,10 +8,10 @@ proof fn strongest_is_a_fair_suspect(strongest: Evidence, answers: [Answer]) {
   claim strongest.margin()
     <= slip_cost * answers.count(answer => not answer.is_right()) - habit_cost
   claim every habit in all_habits { is_fair_to_steady_habit(strongest, habit, answers) }
-  claim every mind in all_minds { is_fair_to_wrong_ways(strongest, mind, answers) }
-  claim every mind: Mind {
+  claim every mix in all_mixes { is_fair_to_wrong_ways(strongest, mix, answers) }
+  claim every mix: Mix {
     every pulse: Pulse {
-      if mind.has(strongest.habit) and strongest.habit.covers(pulse) { mind.flipped.has(pulse) }
+      if mix.has(strongest.habit) and strongest.habit.covers(pulse) { mix.flipped.has(pulse) }
     }
   }
 
@@ -24,20 +24,20 @@ proof fn strongest_is_a_fair_suspect(strongest: Evidence, answers: [Answer]) {
     }
   }
 
-  prove every mind in all_minds { is_fair_to_wrong_ways(strongest, mind, answers) } by {
-    wrong_ways_are_a_close_rival(mind, strongest, answers)
+  prove every mix in all_mixes { is_fair_to_wrong_ways(strongest, mix, answers) } by {
+    wrong_ways_are_a_close_rival(mix, strongest, answers)
   }
 }
 
 spec fn is_fair_to_steady_habit(strongest: Evidence, habit: Habit, answers: [Answer]) -> Bool {
-  if answers.all(answer => Mind.having(habit).explains(answer)) {
+  if answers.all(answer => Mix.having(habit).explains(answer)) {
     strongest.margin() >= -habit_cost and (strongest.habit == habit or strongest.margin() <= 0)
   }
 }
 
-spec fn is_fair_to_wrong_ways(strongest: Evidence, mind: Mind, answers: [Answer]) -> Bool {
-  if mind.has_only_wrong_ways() and answers.all(answer => mind.explains(answer)) {
-    mind.has_whole(strongest.habit) or strongest.margin() < suspect_margin
+spec fn is_fair_to_wrong_ways(strongest: Evidence, mix: Mix, answers: [Answer]) -> Bool {
+  if mix.has_only_wrong_ways() and answers.all(answer => mix.explains(answer)) {
+    mix.has_whole(strongest.habit) or strongest.margin() < suspect_margin
   }
 }
 
@@ -47,13 +47,13 @@ proof fn margin_needs_mistakes(item: Evidence, answers: [Answer]) {
   claim item.rival.cost - item.guilty.cost
     <= slip_cost * answers.count(answer => not answer.is_right()) - habit_cost
 
-  // The mind with no habits is among those that were weighed.
-  habits.simple_minds_are_listed()
-  prove every answer in answers { Mind {}.explains(answer) == answer.is_right() } by {
+  // The mix with no habits is among those that were weighed.
+  habits.simple_mixes_are_listed()
+  prove every answer in answers { Mix {}.explains(answer) == answer.is_right() } by {
     habits.no_habits_means_right(answer)
   }
 
-  prove slips_for(item.habit, Mind {}, answers) <= answers.count(answer => not answer.is_right())
+  prove slips_for(item.habit, Mix {}, answers) <= answers.count(answer => not answer.is_right())
   prove item.guilty.cost >= habit_cost
 }
 
@@ -61,7 +61,7 @@ proof fn margin_needs_mistakes(item: Evidence, answers: [Answer]) {
 proof fn steady_habit_has_the_best_margin(habit: Habit, item: Evidence, answers: [Answer]) {
   require all_habits.has(habit)
   require is_weighed(item, answers)
-  claim if answers.all(answer => Mind.having(habit).explains(answer)) {
+  claim if answers.all(answer => Mix.having(habit).explains(answer)) {
     if item.habit == habit {
       item.guilty.cost <= item.rival.cost + habit_cost
     } else {
@@ -69,31 +69,31 @@ proof fn steady_habit_has_the_best_margin(habit: Habit, item: Evidence, answers:
     }
   }
 
-  habits.simple_minds_are_listed()
-  prove all_minds.has(Mind.having(habit))
+  habits.simple_mixes_are_listed()
+  prove all_mixes.has(Mix.having(habit))
   prove item.guilty.cost >= habit_cost
-  if answers.all(answer => Mind.having(habit).explains(answer)) {
-    prove cost_for(item.habit, Mind.having(habit), answers) == habit_cost
+  if answers.all(answer => Mix.having(habit).explains(answer)) {
+    prove cost_for(item.habit, Mix.having(habit), answers) == habit_cost
   }
 }
 
 // No mix of wrong ways costs so much that, if it explains every answer, it can be outdone.
-proof fn wrong_ways_are_a_close_rival(mind: Mind, item: Evidence, answers: [Answer]) {
-  require all_minds.has(mind)
+proof fn wrong_ways_are_a_close_rival(mix: Mix, item: Evidence, answers: [Answer]) {
+  require all_mixes.has(mix)
   require is_weighed(item, answers)
-  claim if mind.has_only_wrong_ways() and answers.all(answer => mind.explains(answer)) {
-    mind.has_whole(item.habit) or item.rival.cost - item.guilty.cost < suspect_margin
+  claim if mix.has_only_wrong_ways() and answers.all(answer => mix.explains(answer)) {
+    mix.has_whole(item.habit) or item.rival.cost - item.guilty.cost < suspect_margin
   }
 
-  habits.wrong_ways_are_few(mind)
+  habits.wrong_ways_are_few(mix)
   prove item.guilty.cost >= habit_cost
-  if mind.has_only_wrong_ways() and answers.all(answer => mind.explains(answer)) {
-    prove cost_for(item.habit, mind, answers) <= suspect_margin
+  if mix.has_only_wrong_ways() and answers.all(answer => mix.explains(answer)) {
+    prove cost_for(item.habit, mix, answers) <= suspect_margin
   }
 }
 
-proof fn slips_split(habit: Habit, mind: Mind, answers: [Answer]) {
-  claim slips(mind, answers)
-    == slips_for(habit, mind, answers)
-      + slips(mind, answers.filter(answer => answer.is_blind_to(habit)))
+proof fn slips_split(habit: Habit, mix: Mix, answers: [Answer]) {
+  claim slips(mix, answers)
+    == slips_for(habit, mix, answers)
+      + slips(mix, answers.filter(answer => answer.is_blind_to(habit)))
 }

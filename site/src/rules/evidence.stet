@@ -12,33 +12,31 @@ const answers_to_rule_out = 2
 pub const suspect_margin = answers_to_suspect * slip_cost - habit_cost
 pub const ruled_out_lead = -answers_to_rule_out * slip_cost - habit_cost
 
-pub data Story { mind: Mind, cost: Int }
+pub data Story { mix: Mix, cost: Int }
 
-fn slips(mind: Mind, answers: [Answer]) -> Int {
-  answers.count(answer => not mind.explains(answer))
-}
+fn slips(mix: Mix, answers: [Answer]) -> Int { answers.count(answer => not mix.explains(answer)) }
 
-fn cost(mind: Mind, answers: [Answer]) -> Int {
-  habit_cost * mind.habit_count() - handedness_discount(mind) + slip_cost * slips(mind, answers)
+fn cost(mix: Mix, answers: [Answer]) -> Int {
+  habit_cost * mix.habit_count() - handedness_discount(mix) + slip_cost * slips(mix, answers)
 }
 
 // Wrong ways come together, so each after the first costs less. The six of the left hand cost as
 // much as one habit, and so do the three of minus ignored.
-fn handedness_discount(mind: Mind) -> Int {
-  wrong_ways = mind.flipped.size
-  if not mind.has(:minus_ignored) { return max(wrong_ways - 1, 0) }
-  as_one = if mind.has(:left_hand) { wrong_ways } else { 3 }
+fn handedness_discount(mix: Mix) -> Int {
+  wrong_ways = mix.flipped.size
+  if not mix.has(:minus_ignored) { return max(wrong_ways - 1, 0) }
+  as_one = if mix.has(:left_hand) { wrong_ways } else { 3 }
   (as_one - 1) * habit_cost + (wrong_ways - as_one)
 }
 
 // A rival story is an innocent one, or one in which the habit is just part of a wider mistake.
 type Side = guilty | innocent | rival
 
-fn Side.admits(self, mind: Mind, habit: Habit) -> Bool {
+fn Side.admits(self, mix: Mix, habit: Habit) -> Bool {
   match self {
-    :guilty => mind.has(habit)
-    :innocent => not mind.has(habit)
-    :rival => not mind.has_whole(habit)
+    :guilty => mix.has(habit)
+    :innocent => not mix.has(habit)
+    :rival => not mix.has_whole(habit)
   }
 }
 
@@ -81,28 +79,25 @@ pub fn Evidence.standing(self) -> Standing {
 // A story with a swap or a reversal moves an arrow that really lies along a pulse's axis, and so
 // would read a turning direction into it. What such answers cost each story is given back.
 fn weigh(habit: Habit, stories: [Story], answers: [Answer]) -> Evidence {
-  proved require stories.size == all_minds.size
+  proved require stories.size == all_mixes.size
   proved require every i, story in stories {
-    story.mind == all_minds[i] and story.cost == cost(story.mind, answers)
+    story.mix == all_mixes[i] and story.cost == cost(story.mix, answers)
   }
 
   claim result.habit == habit and is_weighed(result, answers)
   claim result.untested == untested_half_turns(habit, answers)
 
   blind = answers.filter(answer => answer.is_blind_to(habit))
-  prove every mind in all_minds {
-    cost_for(habit, mind, answers) == cost(mind, answers) - slip_cost * slips(mind, blind)
+  prove every mix in all_mixes {
+    cost_for(habit, mix, answers) == cost(mix, answers) - slip_cost * slips(mix, blind)
   } by {
-    slips_split(habit, mind, answers)
+    slips_split(habit, mix, answers)
   }
 
   if blind.is_empty() { return gather_evidence(habit, stories, answers) }
   gather_evidence(
     habit,
-    stories.map(story => Story {
-      ..story,
-      cost: story.cost - slip_cost * slips(story.mind, blind),
-    }),
+    stories.map(story => Story { ..story, cost: story.cost - slip_cost * slips(story.mix, blind) }),
     answers,
   )
 }
@@ -128,22 +123,22 @@ fn untested_half_turns(habit: Habit, answers: [Answer]) -> List<Pulse> {
 }
 
 fn cheapest(stories: [Story], habit: Habit, side: Side) -> Story {
-  claim stories.has(result) and side.admits(result.mind, habit)
+  claim stories.has(result) and side.admits(result.mix, habit)
   claim every story in stories {
-    if side.admits(story.mind, habit) { result.cost <= story.cost }
+    if side.admits(story.mix, habit) { result.cost <= story.cost }
   }
 
   var best: read Story? = none
   for at, story in stories {
     invariant every earlier in stories[..at] {
-      if side.admits(earlier.mind, habit) { best is some(found) and found.cost <= earlier.cost }
+      if side.admits(earlier.mix, habit) { best is some(found) and found.cost <= earlier.cost }
     }
 
     if best is some(found) and found.cost <= story.cost { continue }
-    if side.admits(story.mind, habit) { best = story }
+    if side.admits(story.mix, habit) { best = story }
   }
 
-  best else panic("some minds have each habit, and some don't")
+  best else panic("some mixes have each habit, and some don't")
 }
 
 pub fn weigh_all(answers: [Answer]) -> List<Evidence> {
@@ -151,7 +146,7 @@ pub fn weigh_all(answers: [Answer]) -> List<Evidence> {
   claim every item in result { is_weighed(item, answers) }
   claim every item in result { item.untested == untested_half_turns(item.habit, answers) }
 
-  stories = all_minds.map(mind => Story { mind, cost: cost(mind, answers) })
+  stories = all_mixes.map(mix => Story { mix, cost: cost(mix, answers) })
   all_habits.map(habit => weigh(habit, stories, answers))
 }
 
@@ -162,41 +157,39 @@ spec fn is_weighed(item: Evidence, answers: [Answer]) -> Bool {
 }
 
 spec fn is_cheapest(story: Story, habit: Habit, side: Side, answers: [Answer]) -> Bool {
-  side.admits(story.mind, habit)
-    and all_minds.has(story.mind)
-    and story.cost == cost_for(habit, story.mind, answers)
-    and every mind in all_minds {
-      if side.admits(mind, habit) { story.cost <= cost_for(habit, mind, answers) }
+  side.admits(story.mix, habit)
+    and all_mixes.has(story.mix)
+    and story.cost == cost_for(habit, story.mix, answers)
+    and every mix in all_mixes {
+      if side.admits(mix, habit) { story.cost <= cost_for(habit, mix, answers) }
     }
 }
 
 // What a story costs when this habit is the one that's being weighed.
-spec fn cost_for(habit: Habit, mind: Mind, answers: [Answer]) -> Int {
-  habit_cost * mind.habit_count()
-    - handedness_discount(mind)
-    + slip_cost * slips_for(habit, mind, answers)
+spec fn cost_for(habit: Habit, mix: Mix, answers: [Answer]) -> Int {
+  habit_cost * mix.habit_count()
+    - handedness_discount(mix)
+    + slip_cost * slips_for(habit, mix, answers)
 }
 
-spec fn slips_for(habit: Habit, mind: Mind, answers: [Answer]) -> Int {
-  answers.count(answer => not answer.is_blind_to(habit) and not mind.explains(answer))
+spec fn slips_for(habit: Habit, mix: Mix, answers: [Answer]) -> Int {
+  answers.count(answer => not answer.is_blind_to(habit) and not mix.explains(answer))
 }
 
 // Whether the simplest story that has this habit turns every pulse the wrong way.
 pub fn seems_left_handed(habit: Habit, answers: [Answer]) -> Bool {
-  weigh_all(answers).any(item => item.habit == habit and item.guilty.mind.has(:left_hand))
+  weigh_all(answers).any(item => item.habit == habit and item.guilty.mix.has(:left_hand))
 }
 
 // Of the habits that would give this wrong answer by themselves, the one with the most evidence.
 pub fn likeliest_cause(answer: Answer, evidence: [Evidence]) -> Habit? {
-  claim if result is some(habit) {
-    Mind.having(habit).explains(answer) and not answer.is_right()
-  }
+  claim if result is some(habit) { Mix.having(habit).explains(answer) and not answer.is_right() }
 
   claim if result is none and not answer.is_right() {
-    every item in evidence { not Mind.having(item.habit).explains(answer) }
+    every item in evidence { not Mix.having(item.habit).explains(answer) }
   }
 
   if answer.is_right() { return none }
-  causes = evidence.filter(item => Mind.having(item.habit).explains(answer))
+  causes = evidence.filter(item => Mix.having(item.habit).explains(answer))
   causes.max_by(item => item.margin())?.habit
 }

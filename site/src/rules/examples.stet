@@ -1,20 +1,20 @@
 // The examples that a lesson animates. Each shows the suspected pulse with nothing round it.
 import ./bloch { Direction, Pulse }
 import ./habits { Habit }
-import ./probe { Probe, fewest_pulses }
+import ./prediction { Prediction, fewest_pulses }
 
 // Starts on the near side come first, since they're the easiest to follow.
 const starts: List<Direction> = [:plus_z, :plus_x, :plus_y, :minus_z, :minus_x, :minus_y]
 
 // The examples go round, so any number has one.
-pub fn example(habit: Habit, number: Size) -> Probe {
+pub fn example(habit: Habit, number: Size) -> Prediction {
   claim result.aim == habit and result.pulses.size == fewest_pulses(habit)
   claim if habit is :wrong_way(pulse) { result.pulses == [pulse] }
 
   // The pulses change before the start does, so a habit's three axes come one after another.
   shown = demonstrations(habit)
   pulses = shown[number % shown.size]
-  found = starts.filter_map(start => Probe.checked(habit, start, pulses))
+  found = starts.filter_map(start => Prediction.checked(habit, start, pulses))
   found[number / shown.size % found.size]
 }
 

@@ -1,6 +1,6 @@
 // What each habit's gauge shows: the round's evidence, until practice has mended the habit.
 import ./diagnosis { Evidence, Standing, ruled_out_lead, suspect_margin }
-import ./habits { Habit, Mind }
+import ./habits { Habit, Mix }
 import ./ladder { holdouts }
 import ./session { Session }
 
@@ -13,7 +13,7 @@ pub fn gauge_of(item: Evidence, session: Session) -> Gauge {
   claim result.habit == item.habit
 
   // Practice speaks for the mended habit and those that it covers, and the evidence for all others.
-  claim if session.step is :finished(:mended(whole)) and Mind.having(whole).has(item.habit) {
+  claim if session.step is :finished(:mended(whole)) and Mix.having(whole).has(item.habit) {
     result.standing is :mended | :practiced
   } else {
     result.standing == item.standing() and result.standing is not :mended | :practiced
@@ -22,7 +22,7 @@ pub fn gauge_of(item: Evidence, session: Session) -> Gauge {
   claim if session.step == :finished(:mended(item.habit)) { result.standing == :mended }
 
   habit = item.habit
-  if session.step is :finished(:mended(whole)) and Mind.having(whole).has(habit) {
+  if session.step is :finished(:mended(whole)) and Mix.having(whole).has(habit) {
     // The questions were chosen for the whole habit, so a second one may have hidden this part.
     if habit == whole or holdouts(habit, session.practice_answers()).is_empty() {
       return Gauge { habit, standing: :mended, percent: 0 }

@@ -1,5 +1,5 @@
 import ./diagnosis { weigh_all }
-import ./habits { all_minds }
+import ./habits { all_mixes }
 import ./simulation { Student, off_and_on, taught }
 
 test "after a wide habit, no gauge says Mended for a habit that the student still has" {
@@ -8,11 +8,11 @@ test "after a wide habit, no gauge says Mended for a habit that the student stil
   switch = each(off_and_on)
   lesson = taught(whole, switch: switch)
   evidence = weigh_all(lesson.answers)
-  for i, mind in all_minds {
-    if not mind.has_only_wrong_ways() and i % 7 > 0 { continue }
-    session = Student { mind, effort: :recalls }.play_round(lesson, seed: i, switch: switch)
+  for i, mix in all_mixes {
+    if not mix.has_only_wrong_ways() and i % 7 > 0 { continue }
+    session = Student { mix, effort: :recalls }.play_round(lesson, seed: i, switch: switch)
     for item in evidence {
-      if mind.has(item.habit) or mind.has_only_part_of(item.habit) {
+      if mix.has(item.habit) or mix.has_only_part_of(item.habit) {
         expect gauge_of(item, session).standing != :mended
       }
     }

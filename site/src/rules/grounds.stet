@@ -2,7 +2,7 @@
 // all proof, and none of it runs.
 import ./diagnosis { Evidence, diagnose, telling_against }
 import ./gauges { gauge_of }
-import ./habits { Habit, Mind, all_minds }
+import ./habits { Habit, Mix, all_mixes }
 import ./ladder { catches, has_outgrown, holdouts, rungs, stopping_rung }
 import ./session { Session }
 
@@ -30,26 +30,26 @@ pub proof fn findings_have_grounds(session: Session, habit: Habit) {
 // Whatever other habits a student has, they can't be called mended without giving an answer in
 // practice that they wouldn't have given before, and hadn't just been shown. Nor can one who has
 // mended only part of the habit. That goes for a round's outcome, and for every gauge.
-pub proof fn mended_takes_a_change(session: Session, item: Evidence, mind: Mind) {
+pub proof fn mended_takes_a_change(session: Session, item: Evidence, mix: Mix) {
   require is_earned(session)
   require session.step == :finished(:mended(item.habit))
     or gauge_of(item, session).standing == :mended
-  require all_minds.has(mind) and (mind.has(item.habit) or mind.has_only_part_of(item.habit))
-  claim has_changed(session, mind)
+  require all_mixes.has(mix) and (mix.has(item.habit) or mix.has_only_part_of(item.habit))
+  claim has_changed(session, mix)
 
   // A flawless climb passed the mix's own rung. In every other case, no holdout is left.
   if session.step != :finished(:mended(item.habit)) or session.practice?.phase() != :flawless {
     prove holdouts(item.habit, session.practice_answers()).is_empty()
-    outgrowing_is_a_change(session, mind)
+    outgrowing_is_a_change(session, mix)
   }
 }
 
 // Some answer in practice isn't the mix's, and is to a question that hadn't been missed in it.
-spec fn has_changed(session: Session, mind: Mind) -> Bool {
+spec fn has_changed(session: Session, mix: Mix) -> Bool {
   (log, first) = (session.log, practice_start(session))
   first >= 0 and any i in first..log.size {
     answer = log[i].answer
-    not mind.explains(answer) and every j in first..i {
+    not mix.explains(answer) and every j in first..i {
       earlier = log[j].answer
       earlier.is_right() or earlier.start != answer.start or earlier.pulses != answer.pulses
     }
@@ -96,12 +96,12 @@ spec fn follows_ladder(session: Session) -> Bool {
   }
 
   log = session.log
-  every mind in all_minds {
-    if stopping_rung(practice.habit, practice.opening, mind) is some(stop) {
+  every mix in all_mixes {
+    if stopping_rung(practice.habit, practice.opening, mix) is some(stop) {
       if stop < practice.rung {
-        any i in practice_start(session)..log.size { i >= 0 and not mind.explains(log[i].answer) }
+        any i in practice_start(session)..log.size { i >= 0 and not mix.explains(log[i].answer) }
       } else if stop == practice.rung and session.step is :asking(:predict(asked)) {
-        catches(asked, mind)
+        catches(asked, mix)
       }
     }
   }
@@ -114,7 +114,7 @@ spec fn practice_start(session: Session) -> Int {
 }
 
 // A lemma, which leads from the code's test of practice's answers to the log.
-proof fn outgrowing_is_a_change(session: Session, mind: Mind) {
-  require practice_start(session) >= 0 and has_outgrown(mind, session.practice_answers())
-  claim has_changed(session, mind)
+proof fn outgrowing_is_a_change(session: Session, mix: Mix) {
+  require practice_start(session) >= 0 and has_outgrown(mix, session.practice_answers())
+  claim has_changed(session, mix)
 }

@@ -93,29 +93,29 @@ pub spec fn only_meets_own_axis(habit: Habit, answer: Answer) -> Bool {
 
 pub type HalfTurn = right | always_flips | stops_short
 
-// All the habits that one student has. With the defaults, it has none.
-pub data Mind {
+// A mix is all the habits that one student has. With the defaults, it has none.
+pub data Mix {
   flipped: List<Pulse> = [],
   swap: AxisPair? = none,
   is_reversed: Bool = false,
   half_turn: HalfTurn = :right,
 }
 
-pub fn Mind.having(habit: Habit) -> Mind {
+pub fn Mix.having(habit: Habit) -> Mix {
   claim every other: Habit { result.has_whole(other) == (other == habit) }
   claim every pulse: QuarterTurn { result.has(:wrong_way(pulse)) == habit.covers(pulse) }
 
   match habit {
-    :wrong_way(pulse) => Mind { flipped: [pulse] }
-    :swapped(pair) => Mind { swap: pair }
-    :reversed_order => Mind { is_reversed: true }
-    :always_flips => Mind { half_turn: :always_flips }
-    :stops_short => Mind { half_turn: :stops_short }
-    :minus_ignored | :left_hand => Mind { flipped: habit.tour() }
+    :wrong_way(pulse) => Mix { flipped: [pulse] }
+    :swapped(pair) => Mix { swap: pair }
+    :reversed_order => Mix { is_reversed: true }
+    :always_flips => Mix { half_turn: :always_flips }
+    :stops_short => Mix { half_turn: :stops_short }
+    :minus_ignored | :left_hand => Mix { flipped: habit.tour() }
   }
 }
 
-pub fn Mind.has(self, habit: Habit) -> Bool {
+pub fn Mix.has(self, habit: Habit) -> Bool {
   match habit {
     :wrong_way(pulse) => @flipped.has(pulse)
     :swapped(pair) => @swap == pair
@@ -127,12 +127,12 @@ pub fn Mind.has(self, habit: Habit) -> Bool {
   }
 }
 
-fn Mind.flips_every(self, turn: Turn) -> Bool {
+fn Mix.flips_every(self, turn: Turn) -> Bool {
   Axis.all.all(axis => @flipped.has(Pulse { axis, turn }))
 }
 
 // Whether the habit is a whole mistake of this student's, and not just part of a wider one.
-pub fn Mind.has_whole(self, habit: Habit) -> Bool {
+pub fn Mix.has_whole(self, habit: Habit) -> Bool {
   @has(habit) and match habit {
     :wrong_way(pulse) => not @has(if pulse.turn == :minus { :minus_ignored } else { :left_hand })
     :minus_ignored => not @has(:left_hand)
@@ -140,24 +140,24 @@ pub fn Mind.has_whole(self, habit: Habit) -> Bool {
   }
 }
 
-pub fn Mind.has_only_wrong_ways(self) -> Bool {
+pub fn Mix.has_only_wrong_ways(self) -> Bool {
   @swap is none and not @is_reversed and @half_turn == :right
 }
 
 // Whether this student's only fault is that one or more of the habit's pulses go the wrong way.
-pub fn Mind.has_only_part_of(self, habit: Habit) -> Bool {
+pub fn Mix.has_only_part_of(self, habit: Habit) -> Bool {
   @has_only_wrong_ways() and not @flipped.is_empty() and @flipped.all(pulse => habit.covers(pulse))
 }
 
 // Left hand and minus ignored are counted as the wrong ways that they're made of.
-pub fn Mind.habit_count(self) -> Int {
+pub fn Mix.habit_count(self) -> Int {
   @flipped.size
     + (if @swap is none { 0 } else { 1 })
     + (if @is_reversed { 1 } else { 0 })
     + (if @half_turn == :right { 0 } else { 1 })
 }
 
-fn Mind.misread_pulse(self, pulse: Pulse, arrow: Direction) -> Pulse {
+fn Mix.misread_pulse(self, pulse: Pulse, arrow: Direction) -> Pulse {
   axis = if @swap is some(pair) { pair.exchange(pulse.axis) } else { pulse.axis }
   if pulse.turn == :half and @half_turn != :stops_short {
     // To flip an arrow that lies along the axis is to turn it about another. So this habit's arrow
@@ -174,7 +174,7 @@ fn Mind.misread_pulse(self, pulse: Pulse, arrow: Direction) -> Pulse {
 }
 
 // The pulses that this student really carries out when given these.
-pub fn Mind.misread(self, start: Direction, pulses: [Pulse]) -> List<Pulse> {
+pub fn Mix.misread(self, start: Direction, pulses: [Pulse]) -> List<Pulse> {
   claim result.size == pulses.size
   claim every i in 0..pulses.size {
     written = pulses[if @has(:reversed_order) { pulses.size - 1 - i } else { i }]
@@ -198,8 +198,8 @@ pub fn Mind.misread(self, start: Direction, pulses: [Pulse]) -> List<Pulse> {
 }
 
 // What the habits mean for one pulse, spelled out with none of the code that carries them out.
-spec fn is_read_as(mind: Mind, written: Pulse, done: Pulse, arrow: Direction) -> Bool {
-  axis: Axis = match (mind.swap, written.axis) {
+spec fn is_read_as(mix: Mix, written: Pulse, done: Pulse, arrow: Direction) -> Bool {
+  axis: Axis = match (mix.swap, written.axis) {
     (some(:xy), :y) | (some(:xz), :z) => :x
     (some(:xy), :x) | (some(:yz), :z) => :y
     (some(:xz), :x) | (some(:yz), :y) => :z
@@ -207,9 +207,9 @@ spec fn is_read_as(mind: Mind, written: Pulse, done: Pulse, arrow: Direction) ->
   }
 
   turn: Turn = match written.turn {
-    :plus if mind.has(:wrong_way(written)) => :minus
-    :minus if mind.has(:wrong_way(written)) => :plus
-    :half if mind.has(:stops_short) => if mind.flipped.has(Pulse {
+    :plus if mix.has(:wrong_way(written)) => :minus
+    :minus if mix.has(:wrong_way(written)) => :plus
+    :half if mix.has(:stops_short) => if mix.flipped.has(Pulse {
       axis: written.axis,
       turn: :plus,
     }) {
@@ -220,7 +220,7 @@ spec fn is_read_as(mind: Mind, written: Pulse, done: Pulse, arrow: Direction) ->
     else => written.turn
   }
 
-  if written.turn == :half and mind.has(:always_flips) {
+  if written.turn == :half and mix.has(:always_flips) {
     return done.apply(arrow) == opposite(arrow) and (done.axis == axis or arrow.axis == axis)
   }
 
@@ -228,7 +228,7 @@ spec fn is_read_as(mind: Mind, written: Pulse, done: Pulse, arrow: Direction) ->
 }
 
 // This runs for every mix on every answer, so it builds no list.
-pub fn Mind.predict(self, start: Direction, pulses: [Pulse]) -> Direction {
+pub fn Mix.predict(self, start: Direction, pulses: [Pulse]) -> Direction {
   claim result == run(start, @misread(start, pulses))
 
   var arrow = start
@@ -250,7 +250,7 @@ pub fn Habit.predict_in(self, only: Pulse, start: Direction, pulses: [Pulse]) ->
   var arrow = start
   for pulse in pulses {
     arrow = if pulse == only {
-      Mind.having(self).predict(arrow, [pulse])
+      Mix.having(self).predict(arrow, [pulse])
     } else {
       pulse.apply(arrow)
     }
@@ -273,7 +273,7 @@ pub spec fn misread_about(
   if habit == :always_flips { opposite(arrow) } else { Pulse { axis, turn: :plus }.apply(arrow) }
 }
 
-pub fn Mind.explains(self, answer: Answer) -> Bool {
+pub fn Mix.explains(self, answer: Answer) -> Bool {
   claim result == (run(answer.start, @misread(answer.start, answer.pulses)) == answer.end)
 
   @predict(answer.start, answer.pulses) == answer.end
@@ -281,48 +281,48 @@ pub fn Mind.explains(self, answer: Answer) -> Bool {
 
 // Every mix that has at most one swap and one habit of half turns. A student who has two habits
 // gives answers that neither would explain alone, so answers are tested against all of these.
-pub const all_minds: List<Mind> = mix_habits()
+pub const all_mixes: List<Mix> = mix_habits()
 
-fn mix_habits() -> List<Mind> {
-  var minds: List<Mind> = [Mind {}] + AxisPair.all.map(pair => Mind { swap: pair })
-  minds += minds.map(mind => Mind { ..mind, is_reversed: true })
+fn mix_habits() -> List<Mix> {
+  var mixes: List<Mix> = [Mix {}] + AxisPair.all.map(pair => Mix { swap: pair })
+  mixes += mixes.map(mix => Mix { ..mix, is_reversed: true })
   for pulse in Habit.left_hand.tour() {
-    minds += minds.map(mind => Mind { ..mind, flipped: mind.flipped + [pulse] })
+    mixes += mixes.map(mix => Mix { ..mix, flipped: mix.flipped + [pulse] })
   }
 
-  HalfTurn.all.flat_map(half_turn => minds.map(mind => Mind { ..mind, half_turn }))
+  HalfTurn.all.flat_map(half_turn => mixes.map(mix => Mix { ..mix, half_turn }))
 }
 
-// The prover can't unroll 1,536 minds, so the build works this out for it.
-const has_simple_minds: Bool =
-  all_minds.has(Mind {}) and all_habits.all(habit => all_minds.has(Mind.having(habit)))
+// The prover can't unroll 1,536 mixes, so the build works this out for it.
+const has_simple_mixes: Bool =
+  all_mixes.has(Mix {}) and all_habits.all(habit => all_mixes.has(Mix.having(habit)))
 
-pub proof fn simple_minds_are_listed() {
-  claim all_minds.has(Mind {})
-  claim every habit in all_habits { all_minds.has(Mind.having(habit)) }
+pub proof fn simple_mixes_are_listed() {
+  claim all_mixes.has(Mix {})
+  claim every habit in all_habits { all_mixes.has(Mix.having(habit)) }
 
-  prove has_simple_minds
+  prove has_simple_mixes
 }
 
-const has_few_wrong_ways: Bool = all_minds.all(mind => mind.flipped.size <= 6)
+const has_few_wrong_ways: Bool = all_mixes.all(mix => mix.flipped.size <= 6)
 
-pub proof fn wrong_ways_are_few(mind: Mind) {
-  require all_minds.has(mind)
-  claim mind.flipped.size <= 6
+pub proof fn wrong_ways_are_few(mix: Mix) {
+  require all_mixes.has(mix)
+  claim mix.flipped.size <= 6
 
   prove has_few_wrong_ways
 }
 
 pub proof fn covered_pulses_are_flipped(habit: Habit) {
-  claim every mind: Mind {
+  claim every mix: Mix {
     every pulse: Pulse {
-      if mind.has(habit) and habit.covers(pulse) { mind.flipped.has(pulse) }
+      if mix.has(habit) and habit.covers(pulse) { mix.flipped.has(pulse) }
     }
   }
 }
 
 pub proof fn no_habits_means_right(answer: Answer) {
-  claim Mind {}.explains(answer) == answer.is_right()
+  claim Mix {}.explains(answer) == answer.is_right()
 }
 
 pub proof fn every_habit_is_listed(habit: Habit) { claim all_habits.has(habit) }
@@ -330,21 +330,21 @@ pub proof fn every_habit_is_listed(habit: Habit) { claim all_habits.has(habit) }
 // On the sphere, a wrong way ends opposite the right answer, and spoils no other pulse.
 pub proof fn wrong_way_ends_opposite(flipped: QuarterTurn, pulse: Pulse, start: Direction) {
   spec right = pulse.apply(start)
-  claim Mind.having(:wrong_way(flipped)).predict(start, [pulse])
+  claim Mix.having(:wrong_way(flipped)).predict(start, [pulse])
     == if pulse == flipped and start.axis != pulse.axis { opposite(right) } else { right }
 }
 
 // The same goes for all six quarter turns with the left hand, and for the three with a minus.
 pub proof fn wide_habits_end_opposite(pulse: Pulse, start: Direction) {
   spec right = pulse.apply(start)
-  claim Mind.having(:left_hand).predict(start, [pulse])
+  claim Mix.having(:left_hand).predict(start, [pulse])
     == if pulse.turn != :half and start.axis != pulse.axis { opposite(right) } else { right }
-  claim Mind.having(:minus_ignored).predict(start, [pulse])
+  claim Mix.having(:minus_ignored).predict(start, [pulse])
     == if pulse.turn == :minus and start.axis != pulse.axis { opposite(right) } else { right }
 }
 
 pub proof fn reversal_changes_only_the_order(start: Direction, pulses: [Pulse]) {
-  claim Mind.having(:reversed_order).misread(start, pulses) == pulses.reversed()
+  claim Mix.having(:reversed_order).misread(start, pulses) == pulses.reversed()
 }
 
 // Unless one of its pulses turns the arrow, a habit of turning direction gives the right answer. So
@@ -355,9 +355,9 @@ pub proof fn wrong_way_needs_a_turn(habit: Habit, start: Direction, pulses: [Pul
     if habit.covers(pulses[i]) { run(start, pulses[..i]).axis == pulses[i].axis }
   }
 
-  claim Mind.having(habit).predict(start, pulses) == run(start, pulses)
+  claim Mix.having(habit).predict(start, pulses) == run(start, pulses)
 
-  spec imagined = Mind.having(habit).misread(start, pulses)
+  spec imagined = Mix.having(habit).misread(start, pulses)
   prove every i in 0..pulses.size {
     imagined[i].apply(run(start, pulses[..i])) == pulses[i].apply(run(start, pulses[..i]))
   }

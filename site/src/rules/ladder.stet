@@ -9,11 +9,11 @@
 // new ones, chosen for the mixes that are left, and there are more rungs for as long as any is.
 import random { Rng }
 import ./bloch { Pulse, run }
-import ./habits { Answer, Habit, Mind, all_minds }
-import ./probe { Probe, fewest_pulses, needs_lead_in }
+import ./habits { Answer, Habit, Mix, all_mixes }
+import ./prediction { Prediction, fewest_pulses, needs_lead_in }
 import ./starts { Starts }
 
-const probes_to_compare = 64
+const predictions_to_compare = 64
 
 // The left hand has a rung for each of its six pulses.
 pub fn rungs(habit: Habit) -> Size {
@@ -55,17 +55,17 @@ spec fn lengths_of(habit: Habit, opening: Starts) -> [Int] {
 // alone. But for any pair of pulses, some mix hides reversed order, so there each rung takes a
 // share of the mixes. Someone who has mended part of a habit is stopped at the first pulse that's
 // left.
-pub fn stopping_rung(habit: Habit, opening: Starts, mind: Mind) -> Size? {
-  claim (result is not none) == (mind.has(habit) or mind.has_only_part_of(habit))
+pub fn stopping_rung(habit: Habit, opening: Starts, mix: Mix) -> Size? {
+  claim (result is not none) == (mix.has(habit) or mix.has_only_part_of(habit))
   claim if result is some(rung) { rung < rungs(habit) }
 
-  if not mind.has(habit) {
-    if not mind.has_only_part_of(habit) { return none }
-    return habit.tour().find_where(pulse => mind.flipped.has(pulse))
+  if not mix.has(habit) {
+    if not mix.has_only_part_of(habit) { return none }
+    return habit.tour().find_where(pulse => mix.flipped.has(pulse))
   }
 
-  if needs_lead_in(habit, opening) { return stopping_rung_after_lead_in(mind) }
-  match (habit, mind.swap) {
+  if needs_lead_in(habit, opening) { return stopping_rung_after_lead_in(mix) }
+  match (habit, mix.swap) {
     (:reversed_order, some(:xy)) => 1
     (:reversed_order, some(:yz)) => 2
     (:reversed_order, some(:xz)) => 3
@@ -76,24 +76,24 @@ pub fn stopping_rung(habit: Habit, opening: Starts, mind: Mind) -> Size? {
 // A lead-in that goes the wrong way cancels the Z pulse after it, so no one question from +z
 // catches every mix. The first rung leads in with X +90°, the second with Y +90°, and the third has
 // both. Swapping X and Y while reading backward takes four pulses to catch.
-fn stopping_rung_after_lead_in(mind: Mind) -> Size {
-  match (mind.swap, mind.is_reversed) {
+fn stopping_rung_after_lead_in(mix: Mix) -> Size {
+  match (mix.swap, mix.is_reversed) {
     (some(:xy), true) => 3
     (some(_), true) => 2
     (some(_), false) | (none, true) => 0
-    (none, false) if not mind.flipped.has(Pulse { axis: :x, turn: :plus }) => 0
-    (none, false) if not mind.flipped.has(Pulse { axis: :y, turn: :plus }) => 1
+    (none, false) if not mix.flipped.has(Pulse { axis: :x, turn: :plus }) => 0
+    (none, false) if not mix.flipped.has(Pulse { axis: :y, turn: :plus }) => 1
     (none, false) => 2
   }
 }
 
-pub fn catches(asked: Probe, mind: Mind) -> Bool {
-  mind.predict(asked.start, asked.pulses) != run(asked.start, asked.pulses)
+pub fn catches(asked: Prediction, mix: Mix) -> Bool {
+  mix.predict(asked.start, asked.pulses) != run(asked.start, asked.pulses)
 }
 
 // The rungs take a habit's tour in order. Each catches a student who misreads just that pulse, so
 // between them they test the habit about all three axes.
-pub fn tests_its_axis(asked: Probe, opening: Starts, rung: Size) -> Bool {
+pub fn tests_its_axis(asked: Prediction, opening: Starts, rung: Size) -> Bool {
   tour = asked.aim.tour()
   if tour.is_empty() or rung >= rungs(asked.aim) { return true }
 
@@ -108,20 +108,20 @@ pub fn draw_rung(
   rung: Size,
   starts: Starts,
   edit rng: Rng,
-) -> Probe {
+) -> Prediction {
   proved require rung > 0 or opening == starts
 
   claim if starts == :ground { result.start == :plus_z }
   claim result.aim == habit and result.pulses.size == rung_length(habit, opening, rung)
   claim tests_its_axis(result, opening, rung)
-  claim every mind in all_minds {
-    if stopping_rung(habit, opening, mind) == rung { catches(result, mind) }
+  claim every mix in all_mixes {
+    if stopping_rung(habit, opening, mix) == rung { catches(result, mix) }
   }
 
-  to_stop = all_minds.filter(mind => stopping_rung(habit, opening, mind) == rung)
+  to_stop = all_mixes.filter(mix => stopping_rung(habit, opening, mix) == rung)
   loop {
-    drawn = Probe.draw(habit, other_pulses(habit, opening, rung), starts, edit rng)
-    if tests_its_axis(drawn, opening, rung) and to_stop.all(mind => catches(drawn, mind)) {
+    drawn = Prediction.draw(habit, other_pulses(habit, opening, rung), starts, edit rng)
+    if tests_its_axis(drawn, opening, rung) and to_stop.all(mix => catches(drawn, mix)) {
       return drawn
     }
   }
@@ -129,21 +129,21 @@ pub fn draw_rung(
 
 // The mixes that have the habit, or just a part of it, and that the student may still be using
 // after these answers in practice.
-pub fn holdouts(habit: Habit, answers: [Answer]) -> List<Mind> {
-  all_minds.filter(
-    mind => (mind.has(habit) or mind.has_only_part_of(habit)) and not has_outgrown(mind, answers)
+pub fn holdouts(habit: Habit, answers: [Answer]) -> List<Mix> {
+  all_mixes.filter(
+    mix => (mix.has(habit) or mix.has_only_part_of(habit)) and not has_outgrown(mix, answers)
   )
 }
 
 // A right answer may only be recalled if its question was missed before, as older pages let it be.
-pub fn has_outgrown(mind: Mind, answers: [Answer]) -> Bool {
+pub fn has_outgrown(mix: Mix, answers: [Answer]) -> Bool {
   for i, answer in answers {
     is_recalled = answers[..i].any(
       earlier => earlier.start == answer.start
         and earlier.pulses == answer.pulses
         and not earlier.is_right()
     )
-    if answer.is_right() and not is_recalled and not mind.explains(answer) { return true }
+    if answer.is_right() and not is_recalled and not mix.explains(answer) { return true }
   }
 
   false
@@ -158,7 +158,7 @@ pub fn draw_after_miss(
   answers: [Answer],
   starts: Starts,
   edit rng: Rng,
-) -> Probe {
+) -> Prediction {
   proved require rung > 0 or opening == starts
 
   claim if starts == :ground { result.start == :plus_z }
@@ -170,10 +170,11 @@ pub fn draw_after_miss(
   loop {
     invariant others >= other_pulses(habit, opening, rung)
 
-    drawn = List.filled_by(probes_to_compare, _ => Probe.draw(habit, others, starts, edit rng))
+    drawn =
+      List.filled_by(predictions_to_compare, _ => Prediction.draw(habit, others, starts, edit rng))
     fitting = drawn.filter(one => one.is_new(answers) and tests_its_axis(one, opening, rung))
-    if fitting.max_by(one => left.count(mind => catches(one, mind))) is some(best)
-        and (left.is_empty() or left.any(mind => catches(best, mind))) {
+    if fitting.max_by(one => left.count(mix => catches(one, mix))) is some(best)
+        and (left.is_empty() or left.any(mix => catches(best, mix))) {
       prove drawn.has(best)
       return best
     }

@@ -5,7 +5,7 @@ import ./notation { mz90, x90, y90, z180 }
 import ./simulation { pupil_says }
 
 // The first rung is drawn from the opening, and the rest from `later`.
-fn draw_ladder(habit: Habit, opening: Starts, later: Starts, edit rng: Rng) -> List<Probe> {
+fn draw_ladder(habit: Habit, opening: Starts, later: Starts, edit rng: Rng) -> List<Prediction> {
   List.filled_by(rungs(habit), rung => {
     draw_rung(habit, opening, rung, if rung == 0 { opening } else { later }, edit rng)
   })
@@ -16,8 +16,8 @@ test "each rung finds a question, and between them they catch every mix" (seed: 
   var rng = random.new(seed)
   for habit in all_habits {
     ladder = draw_ladder(habit, opening, later, edit rng)
-    for mind in all_minds {
-      if mind.has(habit) { expect ladder.any(asked => catches(asked, mind)) }
+    for mix in all_mixes {
+      if mix.has(habit) { expect ladder.any(asked => catches(asked, mix)) }
     }
   }
 }

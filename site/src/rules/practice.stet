@@ -3,7 +3,7 @@ import json { Json }
 import random { Rng }
 import ./habits { Answer, Habit }
 import ./ladder { draw_after_miss, draw_rung, holdouts, rungs }
-import ./probe { Probe }
+import ./prediction { Prediction }
 import ./starts { Starts }
 
 pub const most_misses = 3
@@ -50,7 +50,7 @@ pub fn Practice.drawn_from(self, starts: Starts) -> Practice {
 }
 
 // The question that follows these answers in practice.
-pub fn Practice.draw(self, answers: [Answer], starts: Starts, edit rng: Rng) -> Probe {
+pub fn Practice.draw(self, answers: [Answer], starts: Starts, edit rng: Rng) -> Prediction {
   proved require @can_ask() and self == @drawn_from(starts)
 
   if @phase() == :on_plan { return draw_rung(@habit, @opening, @rung, starts, edit rng) }

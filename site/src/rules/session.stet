@@ -5,10 +5,10 @@ import random { Rng }
 import ./bloch { Direction, Pulse, run }
 import ./diagnosis { diagnose, likeliest_cause, weigh_all }
 import ./grounds { is_earned }
-import ./habits { Answer, Habit, Mind, all_habits }
+import ./habits { Answer, Habit, Mix, all_habits }
 import ./ladder { holdouts, rung_length, rungs }
 import ./practice { Practice, most_misses }
-import ./probe { Probe }
+import ./prediction { Prediction }
 import ./starts { Starts }
 import ./survey { Question, next_question }
 
@@ -85,7 +85,7 @@ pub fn Session.new() -> Session {
   claim is_earned(result) and result.log.is_empty() and result.outcomes.is_empty()
 
   pulse = Pulse { axis: :x, turn: :plus }
-  opener = Probe.checked(:wrong_way(pulse), :plus_z, [pulse]) else panic("the opener is fair")
+  opener = Prediction.checked(:wrong_way(pulse), :plus_z, [pulse]) else panic("the opener is fair")
   Session { step: :asking(:predict(opener)) }
 }
 
@@ -157,7 +157,7 @@ pub fn Session.play(edit self, move: Move) {
 
   // In practice, a mistake that the suspected habit would make is blamed on it before any other.
   claim if is_answer(old @step, move) and @step is :reviewing(entry) and @practice is some(now) {
-    (entry.cause == now.habit) == Mind.having(now.habit).explains(entry.answer)
+    (entry.cause == now.habit) == Mix.having(now.habit).explains(entry.answer)
   }
 
   // A lesson leads to a question, and comes back when that mistake does. The end of practice is
@@ -230,9 +230,9 @@ spec fn is_going_on(step: Step, move: Move) -> Bool {
 // A mistake is blamed on a habit that would give it, and is called a slip only if none would.
 spec fn is_blamed_fairly(entry: Entry) -> Bool {
   match entry.cause {
-    some(habit) => not entry.answer.is_right() and Mind.having(habit).explains(entry.answer)
+    some(habit) => not entry.answer.is_right() and Mix.having(habit).explains(entry.answer)
     none => entry.answer.is_right()
-      or every habit in all_habits { not Mind.having(habit).explains(entry.answer) }
+      or every habit in all_habits { not Mix.having(habit).explains(entry.answer) }
   }
 }
 
@@ -249,7 +249,7 @@ fn Session.record(edit self, question: Question, answer: Answer) {
 }
 
 fn Session.cause_of(self, answer: Answer) -> Habit? {
-  if @practice is some(practice) and Mind.having(practice.habit).explains(answer) {
+  if @practice is some(practice) and Mix.having(practice.habit).explains(answer) {
     return practice.habit
   }
 

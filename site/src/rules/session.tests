@@ -1,4 +1,4 @@
-import ./habits { QuarterTurn, all_habits, all_minds }
+import ./habits { QuarterTurn, all_habits, all_mixes }
 import ./notation { my90, mz90, x90, y90, z90 }
 import ./simulation { Student, Switch, answer_as, off_and_on, taught, was_missed }
 
@@ -27,7 +27,7 @@ test "a habit is taught, hidden in longer and longer sequences, and mended" {
 
 test "a steady habit is named and mended, however the switch is flipped" (seed: u32, flips: u32) {
   habit = all_habits[seed % 14]
-  student = Student { mind: Mind.having(habit), effort: :learns([]) }
+  student = Student { mix: Mix.having(habit), effort: :learns([]) }
   session = student.play_round(Session(), seed: seed, switch: :flipped(flips))
   expect session.outcomes == [:mended(habit)]
   expect session.log.size == session.answers.size + if habit == :left_hand { 6 } else { 4 }
@@ -64,63 +64,63 @@ test "a relapse brings the lesson back, and the third ends the round" {
   habit = Habit.swapped(:yz)
   var session = taught(habit)
   for _ in 0..2 {
-    answer_as(edit session, Mind.having(habit))
+    answer_as(edit session, Mix.having(habit))
     expect session.step == :teaching(habit)
     session.play(:go_on(0, :anywhere))
     expect length_asked(session) == 1
   }
 
-  answer_as(edit session, Mind.having(habit))
+  answer_as(edit session, Mix.having(habit))
   expect session.step == :finished(:unmended(habit))
 }
 
 // How the first round ends for a student who learns nothing from it.
-fn unchanged_outcome(mind: Mind, seed: Int) -> Outcome {
-  Student { mind }.play_round(Session(), seed: seed).outcomes[0]
+fn unchanged_outcome(mix: Mix, seed: Int) -> Outcome {
+  Student { mix }.play_round(Session(), seed: seed).outcomes[0]
 }
 
 test "a student who goes on reading backward isn't mended because wrong ways hide it" {
-  mind = Mind { flipped: [my90, z90], is_reversed: true }
-  outcomes = List.filled_by(20, round => unchanged_outcome(mind, 100 * round))
+  mix = Mix { flipped: [my90, z90], is_reversed: true }
+  outcomes = List.filled_by(20, round => unchanged_outcome(mix, 100 * round))
   expect outcomes.all(outcome => outcome is :unmended(_))
     and outcomes.has(:unmended(:reversed_order))
 }
 
 test "a student who goes on stopping short and turning X +90° the wrong way mends neither" {
-  mind = Mind { flipped: [x90], half_turn: :stops_short }
+  mix = Mix { flipped: [x90], half_turn: :stops_short }
   for round in 0..20 {
-    expect unchanged_outcome(mind, 100 * round) is :unmended(habit) and mind.has(habit)
+    expect unchanged_outcome(mix, 100 * round) is :unmended(habit) and mix.has(habit)
   }
 
   for habit in [Habit.stops_short, Habit.wrong_way(x90)] {
-    expect Student { mind }.play_round(taught(habit)).outcomes == [:unmended(habit)]
+    expect Student { mix }.play_round(taught(habit)).outcomes == [:unmended(habit)]
   }
 }
 
 test "a Z pulse isn't mended because its lead-in goes the wrong way too, wherever the switch goes" {
-  mind = each(
-    Mind { flipped: [z90, x90] },
-    Mind { flipped: [z90, x90, y90] },
-    Mind { flipped: [z90, y90], swap: :xy, is_reversed: true },
+  mix = each(
+    Mix { flipped: [z90, x90] },
+    Mix { flipped: [z90, x90, y90] },
+    Mix { flipped: [z90, y90], swap: :xy, is_reversed: true },
   )
 
   lesson = taught(:wrong_way(z90), switch: :on)
   for flips in 0..64 {
-    session = Student { mind }.play_round(lesson, seed: flips, switch: :flipped(flips))
+    session = Student { mix }.play_round(lesson, seed: flips, switch: :flipped(flips))
     expect session.outcomes == [:unmended(:wrong_way(z90))]
     expect session.log[lesson.log.size].answer.is_right()
   }
 }
 
 test "a student whose two wrong ways cancel isn't mended by recalling the answer that they missed" {
-  (pulse, mind) = each(
-    (z90, Mind { flipped: [y90, z90] }),
-    (mz90, Mind { flipped: [x90, mz90] }),
-    (x90, Mind { flipped: [x90, mz90] }),
+  (pulse, mix) = each(
+    (z90, Mix { flipped: [y90, z90] }),
+    (mz90, Mix { flipped: [x90, mz90] }),
+    (x90, Mix { flipped: [x90, mz90] }),
   )
   habit = Habit.wrong_way(QuarterTurn.of(pulse) else panic("it's a quarter turn"))
   lesson = taught(habit, switch: :on)
-  student = Student { mind, effort: :recalls }
+  student = Student { mix, effort: :recalls }
   for round in 0..30 {
     expect student.play_round(lesson, seed: 100 * round, switch: :on).outcomes == [:unmended(habit)]
   }
@@ -130,13 +130,13 @@ test "nobody who still has the habit, or just a part of it, is mended by recall"
   set_time_limit(120s)
   habit = all_habits[each(0..all_habits.size)]
   (from_anywhere, from_ground) = (taught(habit), taught(habit, switch: :on))
-  for i, mind in all_minds {
-    if not mind.has(habit) and not mind.has_only_part_of(habit) { continue }
+  for i, mix in all_mixes {
+    if not mix.has(habit) and not mix.has_only_part_of(habit) { continue }
 
     // The mixes take turns to have the switch off, on, and flipped along the way.
     switch = [Switch.off, :on, :flipped(i)][i % 3]
     lesson = if switch.starts() == :ground { from_ground } else { from_anywhere }
-    session = Student { mind, effort: :recalls }.play_round(lesson, seed: i, switch: switch)
+    session = Student { mix, effort: :recalls }.play_round(lesson, seed: i, switch: switch)
     expect session.outcomes == [:unmended(habit)]
   }
 }
@@ -147,7 +147,7 @@ test "a student who slips once or twice isn't asked those again, and is mended b
   lesson = taught(habit, switch: switch)
   for pattern in 0..16 {
     relapses: List<Int> = [pattern % 4, pattern % 4 + pattern / 4]
-    student = Student { mind: Mind.having(habit), effort: :learns(relapses) }
+    student = Student { mix: Mix.having(habit), effort: :learns(relapses) }
     session = student.play_round(lesson, seed: 100 * pattern, switch: switch)
     given = session.log[lesson.log.size..].map(entry => entry.answer)
     for i, answer in given {
@@ -174,18 +174,18 @@ test "a wide habit isn't mended while any of its pulses still goes the wrong way
   (habit, count) = each((Habit.left_hand, 63), (Habit.minus_ignored, 7))
   switch = each(off_and_on)
   lesson = taught(habit, switch: switch)
-  partly_mended = all_minds.filter(mind => mind.has_only_part_of(habit))
+  partly_mended = all_mixes.filter(mix => mix.has_only_part_of(habit))
   expect partly_mended.size == count
-  for i, mind in partly_mended {
-    session = Student { mind }.play_round(lesson, seed: 100 * i, switch: switch)
+  for i, mix in partly_mended {
+    session = Student { mix }.play_round(lesson, seed: 100 * i, switch: switch)
     expect session.outcomes == [:unmended(habit)]
   }
 }
 
 test "the one pulse that's left of a left hand is named alone in the next round" {
-  mind = Mind { flipped: [mz90] }
-  expect run(:plus_x, [mz90]) == :minus_y and mind.predict(:plus_x, [mz90]) == :plus_y
-  student = Student { mind }
+  mix = Mix { flipped: [mz90] }
+  expect run(:plus_x, [mz90]) == :minus_y and mix.predict(:plus_x, [mz90]) == :plus_y
+  student = Student { mix }
   session = student.play_round(student.play_round(taught(:left_hand)))
   expect session.outcomes == [:unmended(:left_hand), :unmended(:wrong_way(mz90))]
 }
@@ -206,7 +206,7 @@ test "practice ends at the fourth right answer or the third miss, in whatever or
       if session.step == :teaching(habit) { session.play(:go_on(pattern, :anywhere)) }
       expect session.step is :asking(_)
       is_right = ((pattern >> (right + wrong)) & 1) == 1
-      answer_as(edit session, if is_right { Mind {} } else { Mind.having(habit) })
+      answer_as(edit session, if is_right { Mix {} } else { Mix.having(habit) })
       if is_right { right += 1 } else { wrong += 1 }
     }
 

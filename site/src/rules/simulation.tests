@@ -1,8 +1,8 @@
 // The simulated student, for the tests of whole rounds.
 import ../pupil { Quirk, work_out }
 import ./bloch { Direction, Pulse, all_pulses }
-import ./habits { Answer, Habit, Mind }
-import ./probe { Probe }
+import ./habits { Answer, Habit, Mix }
+import ./prediction { Prediction }
 import ./session { Move, Session, Step }
 import ./starts { Starts }
 import ./survey { Question }
@@ -17,7 +17,7 @@ pub type Effort =
   | learns(relapses: List<Int>)
 
 // With the defaults, a student has no habits.
-pub data Student { mind: Mind = Mind {}, effort: Effort = :learns_nothing }
+pub data Student { mix: Mix = Mix {}, effort: Effort = :learns_nothing }
 
 // Where "Start from |0⟩" stands. In a pattern, bit n is whether it's on after n more answers.
 pub type Switch = off | on | flipped(pattern: Int)
@@ -41,7 +41,7 @@ pub fn Student.play_round(self, from: Session, seed: Int = 0, switch: Switch = :
 
 // The first question of practice, for a student who has just this habit.
 pub fn taught(habit: Habit, switch: Switch = :off) -> Session {
-  student = Student { mind: Mind.having(habit) }
+  student = Student { mix: Mix.having(habit) }
   var session =
     student.play_until(Session(), 0, switch, now => now.step is :teaching(_) | :finished(_))
   expect session.step == :teaching(habit)
@@ -59,21 +59,21 @@ fn Student.play_until(
 ) -> Session {
   var session = copy from, practiced = List<Answer>()
   while not is_done(session) {
-    var mind = copy @mind
+    var mix = copy @mix
     if session.practice is not none and session.step is :asking(:predict(asked)) {
-      if @knows(asked, practiced) { mind = Mind {} }
-      practiced.push(answer_of(mind, :predict(asked)))
+      if @knows(asked, practiced) { mix = Mix {} }
+      practiced.push(answer_of(mix, :predict(asked)))
     }
 
     starts = switch.starts(answered: session.log.size - from.log.size)
-    session.play(move_of(mind, session.step, seed + session.log.size, starts))
+    session.play(move_of(mix, session.step, seed + session.log.size, starts))
   }
 
   session
 }
 
 // Whether the student gives the true answer, after these earlier ones in practice.
-fn Student.knows(self, asked: Probe, earlier: [Answer]) -> Bool {
+fn Student.knows(self, asked: Prediction, earlier: [Answer]) -> Bool {
   match @effort {
     :learns_nothing => false
     :recalls => was_missed(asked.start, asked.pulses, earlier)
@@ -86,31 +86,31 @@ pub fn was_missed(start: Direction, pulses: [Pulse], earlier: [Answer]) -> Bool 
 }
 
 // Answers the question that's open, and goes on from its review.
-pub fn answer_as(edit session: Session, mind: Mind) {
+pub fn answer_as(edit session: Session, mix: Mix) {
   for _ in 0..2 {
-    session.play(move_of(mind, session.step, session.log.size, :anywhere))
+    session.play(move_of(mix, session.step, session.log.size, :anywhere))
   }
 }
 
-fn move_of(mind: Mind, step: Step, seed: Int, starts: Starts) -> Move {
+fn move_of(mix: Mix, step: Step, seed: Int, starts: Starts) -> Move {
   match step {
-    :asking(:predict(probe)) => :point(mind.predict(probe.start, probe.pulses))
-    :asking(:steer(goal)) => :fire(route_of(mind, goal))
+    :asking(:predict(prediction)) => :point(mix.predict(prediction.start, prediction.pulses))
+    :asking(:steer(goal)) => :fire(route_of(mix, goal))
     else => :go_on(seed, starts)
   }
 }
 
-pub fn answer_of(mind: Mind, question: Question) -> Answer {
+pub fn answer_of(mix: Mix, question: Question) -> Answer {
   match question {
-    :predict(probe) => probe.answer(mind.predict(probe.start, probe.pulses))
-    :steer(goal) => goal.answer(route_of(mind, goal))
+    :predict(prediction) => prediction.answer(mix.predict(prediction.start, prediction.pulses))
+    :steer(goal) => goal.answer(route_of(mix, goal))
   }
 }
 
-fn route_of(mind: Mind, goal: Target) -> List<Pulse> {
+fn route_of(mix: Mix, goal: Target) -> List<Pulse> {
   // Someone who turns X +90° and X −90° the same way needs three of them to go the other.
   routes = [1, 3].flat_map(times => all_pulses.map(pulse => List.filled(times, pulse)))
-  routes.first_where(route => mind.explains(goal.answer(route))) else panic("there's no route")
+  routes.first_where(route => mix.explains(goal.answer(route))) else panic("there's no route")
 }
 
 // Where the page tests' pupil says that the arrow ends. Its quirks needn't be any mix.

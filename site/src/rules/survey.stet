@@ -1,10 +1,11 @@
-// Chooses the questions that will tell the most about a student's habits.
+// The survey is a round's questions before any lesson. This chooses those that will tell the most
+// about a student's habits.
 import json { Json }
 import random { Rng }
 import ./bloch { Direction }
 import ./diagnosis { Evidence, Story, weigh_all }
 import ./habits { Answer }
-import ./probe { Probe }
+import ./prediction { Prediction }
 import ./starts { Starts }
 import ./target { Target }
 
@@ -13,10 +14,10 @@ const first_steering = 3
 const steering_every = 4
 
 const warm_up_questions = 4
-const probes_to_compare = 16
+const predictions_to_compare = 16
 const longest_from_ground = 4
 
-pub type Question = predict(Probe) | steer(Target)
+pub type Question = predict(Prediction) | steer(Target)
 
 pub Question is Json
 
@@ -58,11 +59,16 @@ fn urgency(item: Evidence) -> Urgency {
   Urgency {
     is_in_doubt: not item.is_ruled_out(),
     margin: item.margin(),
-    is_whole: item.guilty.mind.has_whole(item.habit),
+    is_whole: item.guilty.mix.has_whole(item.habit),
   }
 }
 
-fn draw_candidates(aim: Evidence, answered: Size, starts: Starts, edit rng: Rng) -> List<Probe> {
+fn draw_candidates(
+  aim: Evidence,
+  answered: Size,
+  starts: Starts,
+  edit rng: Rng,
+) -> List<Prediction> {
   claim if starts == :ground {
     every one in result { one.start == :plus_z }
   }
@@ -75,16 +81,16 @@ fn draw_candidates(aim: Evidence, answered: Size, starts: Starts, edit rng: Rng)
   // From +z a habit has so few short questions that a round can use them up, or find that none of
   // them tells it from its rival. Longer ones are there to fall back on.
   longest = if starts == :ground { longest_from_ground } else { length }
-  var drawn = List<Probe>()
+  var drawn = List<Prediction>()
   for size in length..=longest {
     invariant if starts == :ground {
       every one in drawn { one.start == :plus_z }
     }
 
-    padding = size - probe.fewest_pulses(aim.habit)
+    padding = size - prediction.fewest_pulses(aim.habit)
     drawn += List.filled_by(
-      probes_to_compare,
-      _ => Probe.draw(aim.habit, padding, starts, edit rng),
+      predictions_to_compare,
+      _ => Prediction.draw(aim.habit, padding, starts, edit rng),
     )
   }
 
@@ -109,7 +115,7 @@ data Merit {
 
 Merit is Ordered
 
-fn merit(question: Probe, aim: Evidence, evidence: [Evidence], answers: [Answer]) -> Merit {
+fn merit(question: Prediction, aim: Evidence, evidence: [Evidence], answers: [Answer]) -> Merit {
   Merit {
     is_new: question.is_new(answers),
     tests_a_new_axis: aim.untested.any(pulse => question.shows_in(aim.habit, pulse)),
@@ -120,20 +126,20 @@ fn merit(question: Probe, aim: Evidence, evidence: [Evidence], answers: [Answer]
   }
 }
 
-// Whether two stories would answer this probe differently.
-fn separates(question: Probe, one: Story, other: Story) -> Bool {
-  end = one.mind.predict(question.start, question.pulses)
-  end != other.mind.predict(question.start, question.pulses)
+// Whether two stories would answer this prediction differently.
+fn separates(question: Prediction, one: Story, other: Story) -> Bool {
+  end = one.mix.predict(question.start, question.pulses)
+  end != other.mix.predict(question.start, question.pulses)
 }
 
 // A half turn can be misread in so many ways that a guess is likely to fit one. So after a mistake
 // a question has as few as it can, or random clicking would be accused twice as often.
-fn loopholes(question: Probe, answers: [Answer]) -> Int {
+fn loopholes(question: Prediction, answers: [Answer]) -> Int {
   if answers.all(answer => answer.is_right()) { return 0 }
   question.pulses.count(pulse => pulse.turn == :half)
 }
 
-fn doubts_tested(question: Probe, evidence: [Evidence]) -> Int {
+fn doubts_tested(question: Prediction, evidence: [Evidence]) -> Int {
   evidence.count(
     item => not item.is_ruled_out() and separates(question, item.guilty, item.innocent)
   )

@@ -1,4 +1,4 @@
-// A target asks for pulses that take the arrow to a goal.
+// A target is a question that asks the student to steer: to choose pulses that reach a goal.
 import json { Json }
 import random { Rng }
 import ./bloch { Axis, Direction, Pulse, all_pulses, run }

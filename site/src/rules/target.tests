@@ -16,7 +16,7 @@ expect up_to_x.is_detour([x90, z90]) and not up_to_x.is_detour([z90, y90])
 test "a route is judged by where it ends, and not by where a student who always flips expects" {
   up_to_minus_x = Target { start: :plus_z, goal: :minus_x }
   (wasted, flipped) = (up_to_minus_x.answer([z180, y90]), up_to_minus_x.answer([x180, y90]))
-  expect habits.Mind.having(:always_flips).explains(wasted)
+  expect habits.Mix.having(:always_flips).explains(wasted)
   expect run(:plus_z, wasted.pulses) == :plus_x and not wasted.is_right()
   expect flipped.is_right()
 }

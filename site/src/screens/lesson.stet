@@ -3,22 +3,22 @@ import ../parts/dials { Dial }
 import ../parts/pulses { Circuit }
 import ../rules/bloch { run }
 import ../rules/diagnosis { seems_left_handed }
-import ../rules/habits { Mind }
-import ../rules/probe { Probe }
+import ../rules/habits { Mix }
+import ../rules/prediction { Prediction }
 import ../student
 import ../words { accusation, advice }
 import ./question { GoOn }
 
-pub view LessonPrompt(example: Probe) {
+pub view LessonPrompt(example: Prediction) {
   live end = run(example.start, example.pulses)
 
   <h2 id="prompt" tabindex="-1">{accusation(example.aim)}</h2>
   <Circuit start={example.start.label} pulses={example.pulses} end={@end.label}/>
 }
 
-pub view Lesson(example: Probe) {
+pub view Lesson(example: Prediction) {
   live end = run(example.start, example.pulses)
-  live imagined = Mind.having(example.aim).predict(example.start, example.pulses)
+  live imagined = Mix.having(example.aim).predict(example.start, example.pulses)
   live motion = if example.aim == :always_flips { "stays at" } else { "goes to" }
 
   <div class="lesson">

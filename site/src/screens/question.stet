@@ -12,10 +12,10 @@ import ../words { habit_name }
 
 pub view QuestionPrompt(question: Question, answer: Answer?) {
   match question {
-    :predict(probe) => {
-      end = if answer is none { "?" } else { run(probe.start, probe.pulses).label }
+    :predict(prediction) => {
+      end = if answer is none { "?" } else { run(prediction.start, prediction.pulses).label }
       <h2 id="prompt" tabindex="-1">"Where does the arrow end up?"</h2>
-      <Circuit start={probe.start.label} pulses={probe.pulses} end={end}/>
+      <Circuit start={prediction.start.label} pulses={prediction.pulses} end={end}/>
     }
     :steer(target) => {
       <h2 id="prompt" tabindex="-1">"Steer from {target.start.label} to {target.goal.label}"</h2>

@@ -1,13 +1,13 @@
-// A probe asks where the arrow ends, in order to test for one habit.
+// A prediction is a question that asks where the arrow ends, in order to test for one habit.
 import json { Json }
 import random { Rng }
 import ./bloch { Direction, Pulse, all_pulses, run }
 import ./chance { pick }
-import ./habits { Answer, Habit, Mind }
+import ./habits { Answer, Habit, Mix }
 import ./starts { Starts }
 
-// No other file can build or change one, so these hold for every probe that the page asks.
-pub type Probe {
+// No other file can build or change one, so these hold for every prediction that the page asks.
+pub type Prediction {
   pub readonly aim: Habit,
   pub readonly start: Direction,
   pub readonly pulses: List<Pulse>,
@@ -17,19 +17,19 @@ pub type Probe {
     every i in 0..@pulses.size { run(@start, @pulses[..i]).axis != @pulses[i].axis }
   }
   // A student who has just the habit that's tested for can't be right by accident.
-  claim Mind.having(@aim).predict(@start, @pulses) != run(@start, @pulses)
+  claim Mix.having(@aim).predict(@start, @pulses) != run(@start, @pulses)
 
-pub Probe is Json
+pub Prediction is Json
 
 // Returns none unless the pulses are a fair test of the habit.
-pub fn Probe.checked(aim: Habit, start: Direction, pulses: [Pulse]) -> Probe? {
-  claim if result is some(probe) {
-    probe.aim == aim and probe.start == start and probe.pulses == pulses
+pub fn Prediction.checked(aim: Habit, start: Direction, pulses: [Pulse]) -> Prediction? {
+  claim if result is some(prediction) {
+    prediction.aim == aim and prediction.start == start and prediction.pulses == pulses
   }
 
   // No fair test is turned down.
   claim if result is none {
-    Mind.having(aim).predict(start, pulses) == run(start, pulses)
+    Mix.having(aim).predict(start, pulses) == run(start, pulses)
       or (aim is :wrong_way(_) | :minus_ignored | :left_hand
         and any i in 0..pulses.size { run(start, pulses[..i]).axis == pulses[i].axis })
   }
@@ -40,33 +40,33 @@ pub fn Probe.checked(aim: Habit, start: Direction, pulses: [Pulse]) -> Probe? {
     }
   }
 
-  if Mind.having(aim).predict(start, pulses) == run(start, pulses) { return none }
-  Probe { aim, start, pulses }
+  if Mix.having(aim).predict(start, pulses) == run(start, pulses) { return none }
+  Prediction { aim, start, pulses }
 }
 
-pub fn Probe.answer(self, end: Direction) -> Answer {
+pub fn Prediction.answer(self, end: Direction) -> Answer {
   claim result.is_right() == (end == run(@start, @pulses))
 
   Answer { start: @start, pulses: @pulses, end }
 }
 
 // A question that has just been reviewed would only test the student's memory.
-pub fn Probe.is_new(self, answers: [Answer]) -> Bool {
+pub fn Prediction.is_new(self, answers: [Answer]) -> Bool {
   not answers.any(answer => answer.start == @start and answer.pulses == @pulses)
 }
 
-// Whether a student who has the habit in just this pulse would get the probe wrong.
-pub fn Probe.shows_in(self, habit: Habit, only: Pulse) -> Bool {
+// Whether a student who has the habit in just this pulse would get the prediction wrong.
+pub fn Prediction.shows_in(self, habit: Habit, only: Pulse) -> Bool {
   habit.predict_in(only, @start, @pulses) != run(@start, @pulses)
 }
 
 // However well it's hidden, the pulse under test is among those that are asked.
-pub proof fn probe_has_its_pulse(asked: Probe) {
+pub proof fn prediction_has_its_pulse(asked: Prediction) {
   claim if asked.aim is :wrong_way(pulse) { asked.pulses.has(pulse) }
   claim if asked.aim.is_about_direction() { asked.pulses.any(pulse => asked.aim.covers(pulse)) }
 
   if asked.aim.is_about_direction() and not asked.pulses.any(pulse => asked.aim.covers(pulse)) {
-    // Without it, a student with the habit would be right, and no probe allows that.
+    // Without it, a student with the habit would be right, and no prediction allows that.
     habits.wrong_way_needs_a_turn(asked.aim, asked.start, asked.pulses)
   }
 }
@@ -82,7 +82,7 @@ pub fn needs_lead_in(aim: Habit, starts: Starts) -> Bool {
 }
 
 // Draws sequences until one is fair. `padding` is how many other pulses hide the ones under test.
-pub fn Probe.draw(aim: Habit, padding: Size, starts: Starts, edit rng: Rng) -> Probe {
+pub fn Prediction.draw(aim: Habit, padding: Size, starts: Starts, edit rng: Rng) -> Prediction {
   proved require padding > 0 or not needs_lead_in(aim, starts)
 
   claim result.aim == aim
@@ -91,7 +91,9 @@ pub fn Probe.draw(aim: Habit, padding: Size, starts: Starts, edit rng: Rng) -> P
 
   loop {
     pulses = pad(draw_core(aim, edit rng), padding, edit rng)
-    if Probe.checked(aim, starts.draw(edit rng), pulses) is some(probe) { return probe }
+    if Prediction.checked(aim, starts.draw(edit rng), pulses) is some(prediction) {
+      return prediction
+    }
   }
 }
 
