@@ -16,6 +16,8 @@ proof fn strongest_is_a_fair_suspect(strongest: Evidence, answers: [Answer]) {
   }
 
   margin_needs_mistakes(strongest, answers)
+
+  // A mix that has the habit turns each pulse that it covers the wrong way.
   habits.covered_pulses_are_flipped(strongest.habit)
   prove every habit in all_habits { is_fair_to_steady_habit(strongest, habit, answers) } by {
     steady_habit_has_the_best_margin(habit, strongest, answers)
